@@ -1,0 +1,26 @@
+# Notes
+
+## Open questions
+**Which comes first, a flow's path or a hop's share?** SPEC.md asks that a leave moves only the
+leaver's buckets, and also that each hop then stays within one bucket of its share. No program can
+always do both. Take 8 buckets, one hop of weight 8 and eight hops of weight 1. The large hop holds
+4 buckets, and four of the small ones hold none. Remove those four, and no bucket may move, but the
+large hop's share is now 5⅓. A join can meet the same conflict.
+
+We keep the paths, since a moved flow is the harm that SPEC.md names. The table then reports
+`"is_balanced": false` until a later change mends it, or an operator asks for a rebalance. The other
+choices are to move a few bystanders' buckets at once, or to refuse hops with very small shares.
+
+## Rules that must always hold
+1. When a hop leaves or is drained, only its buckets move. When one joins, buckets move only to it.
+2. After a change, each hop is within one bucket of its weighted share, unless that would break
+   rule 1.
+3. A change moves no more buckets than it has to.
+4. No flow is sent to a hop that was drained or removed.
+5. A flow's bucket depends only on its addresses, its ports and the secret key, which never changes
+   and is never shown.
+6. A restart changes nothing, and a change that was acknowledged is never lost.
+7. Only an operator's key can change hops, and nobody can look up a flow without a key.
+
+## Other rules
+- "Within one" means less than one: a hop holds its exact share, rounded down or up.
