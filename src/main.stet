@@ -1,0 +1,56 @@
+// A service that maps flows onto next hops through a saved bucket table. NOTES.md lists the rules
+// that must always hold.
+
+import cores
+import settings
+import system
+import server/auth
+import server/config
+import server/http
+import server/rules
+import server/saved_state
+import ./hop_routes
+import ./state { database, max_buckets, BucketCount }
+
+fn add_routes(edit router: http.Router<()>) {
+  hop_routes.add_routes(edit router)
+  router.health("/healthz", () => true)
+}
+
+// Saves the layout on the first start. A later start can't ask for another number of buckets, since
+// that would move nearly every flow.
+fn set_up_layout(wanted: BucketCount?) {
+  if not database.state().is_set_up() {
+    database.change(rules.no_caller(), (state, _) => state.set_up(wanted else max_buckets))
+  }
+
+  saved = database.state().bucket_count()
+  if wanted is some(count) and count != saved {
+    fail settings.invalid("BUCKETS", "the saved table has {saved} buckets, and can't be resized")
+  }
+}
+
+fn main() {
+  system.private_file_modes()  // so that this machine's other users can't read what it saves
+  host = settings.host("HOST") else "127.0.0.1"
+  port = settings.port("PORT") else 8080
+  bucket_count = settings.int("BUCKETS", 1, max_buckets)
+  http_config = http.Config { max_body: 65_536 }
+
+  // Check the settings first, since opening the data may upgrade it, and that can't be undone.
+  http_config.validate(host)
+  with saved_state.Store = database.open() {
+    set_up_layout(bucket_count)
+    cores.each(config.core_count(port), _ => {
+      http.serve(
+        host,
+        port,
+        http_config,
+        auth.no_sign_in,
+        http.coded_errors,
+        add_routes,
+        store: database.upkeep(),
+      )
+    })
+  }
+}

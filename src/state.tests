@@ -1,0 +1,20 @@
+// Each test breaks a rule in `State.rules` on purpose, so that it's noticed if the rule is
+// weakened.
+
+fn is_allowed(before: State, after: State) -> Bool {
+  var tx = saved_state.fake_tx("", Moment.epoch())
+  saved_state.run_rules(before, after, edit tx)
+  tx.broken_rule is none
+}
+
+test "the layout is saved once, and never changes" {
+  var before = State {}
+  before.set_up(8)
+  expect is_allowed(State {}, before)
+
+  var after = copy before
+  after.layout.put(only_row, 9)
+  expect not is_allowed(before, after)
+  after.layout.remove(only_row)
+  expect not is_allowed(before, after)
+}
