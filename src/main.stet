@@ -7,14 +7,22 @@ import system
 import server/auth
 import server/config
 import server/http
+import server/members
 import server/rules
 import server/saved_state
+import ./access
+import ./admin_routes
 import ./hop_routes
 import ./state { database, max_buckets, BucketCount }
 
-fn add_routes(edit router: http.Router<()>) {
-  hop_routes.add_routes(edit router)
+fn add_routes(edit router: http.Router<Text>) {
+  admin_routes.add_routes(edit router)
+  router.with(access.by_key, group => hop_routes.add_routes(edit group))
   router.health("/healthz", () => true)
+}
+
+fn sign_in(request: http.SignInRequest) -> auth.SignIn<Text> {
+  members.identify_caller(request, database.members())
 }
 
 // Saves the layout on the first start. A later start can't ask for another number of buckets, since
@@ -35,18 +43,19 @@ fn main() {
   host = settings.host("HOST") else "127.0.0.1"
   port = settings.port("PORT") else 8080
   bucket_count = settings.int("BUCKETS", 1, max_buckets)
-  http_config = http.Config { max_body: 65_536 }
+  http_config = http.Config { max_body: 65_536, staff_role: access.admin_role }
 
   // Check the settings first, since opening the data may upgrade it, and that can't be undone.
   http_config.validate(host)
   with saved_state.Store = database.open() {
     set_up_layout(bucket_count)
+    members.add_admin_from_env("ADMIN_NAME", "ADMIN_PASSWORD", database, access.admin_role)
     cores.each(config.core_count(port), _ => {
       http.serve(
         host,
         port,
         http_config,
-        auth.no_sign_in,
+        sign_in,
         http.coded_errors,
         add_routes,
         store: database.upkeep(),

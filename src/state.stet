@@ -24,6 +24,8 @@ pub fn State.bucket_count(self) -> BucketCount {
 }
 
 pub State is saved_state.Stored {
+  keeps_members = true
+
   fn rules(before: State, after: State, edit tx: Tx) {
     State { layout } = after  // A new table won't compile until it's listed here.
 

@@ -1,0 +1,23 @@
+// The server's settings and callers, for the tests that run it.
+import json
+import server/scenarios { Reply, TestClient, anonymous, as_user }
+
+pub const admin_settings: List<Str> = ["ADMIN_NAME=admin", "ADMIN_PASSWORD=a long password"]
+
+pub fn log_in(password: Str = "a long password") -> Reply {
+  anonymous().post("/login", json.object().put("name", "admin").put("password", password).finish())
+}
+
+pub fn admin() -> TestClient { as_user("admin").with_login(log_in()) }
+
+pub fn create_key(by: TestClient, kind: Str) -> Reply {
+  by.post("/keys", json.object().put("kind", kind).put("label", "a {kind}").finish())
+}
+
+pub fn holder_of(created: Reply) -> TestClient {
+  as_user(created.text_at("kind")).with_header("authorization", "Bearer {created.text_at("key")}")
+}
+
+pub fn new_operator() -> TestClient { holder_of(create_key(admin(), "operator")) }
+
+pub fn new_router() -> TestClient { holder_of(create_key(admin(), "router")) }
