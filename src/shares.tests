@@ -1,0 +1,70 @@
+expect target_counts([12, 0], [1, 2], :only_to(1)) == [4, 8]
+expect target_counts([4, 4, 4], [1, 0, 1], :only_from(1)) == [6, 0, 6]
+expect target_counts([6, 6], [1, 3], :anywhere) == [3, 9]
+
+// A share of 3⅓ is met by 3 buckets, so the joiner doesn't take a fourth.
+expect target_counts([5, 5, 0], [1, 1, 1], :only_to(2)) == [3, 4, 3]
+
+// The shares are 4.76 and 5.24. The other rounding would be nearer, but isn't worth moving a flow.
+expect target_counts([4, 6], [10, 11], :anywhere) == [4, 6]
+
+expect is_balanced([3, 4, 3], [1, 1, 1])
+expect not is_balanced([5, 7], [1, 1])
+
+test "a bystander keeps its buckets, even if that leaves another hop short" {
+  (held, weights) = ([4, 1, 1, 1, 1, 0], [8, 1, 1, 1, 1, 0])
+  expect target_counts(held, weights, :only_from(5)) == held
+  expect not is_balanced(held, weights)
+  expect target_counts(held, weights, :anywhere) == [5, 0, 1, 1, 1, 0]
+}
+
+// Returns every way to deal `buckets` among this many hops.
+fn all_deals(buckets: Int, hops: Int) -> List<List<Int>> {
+  if hops == 1 { return [[buckets]] }
+  var deals = List<List<Int>>()
+  for last in 0..=buckets {
+    for rest in all_deals(buckets - last, hops - 1) { deals.push(rest + [last]) }
+  }
+
+  deals
+}
+
+fn is_rounded_share(deal: [Int], weights: [Int]) -> Bool {
+  for hop, count in deal {
+    due = deal.sum() * weights[hop]
+    if count != due / weights.sum() and count != due.ceil_div(weights.sum()) { return false }
+  }
+
+  true
+}
+
+fn moves_between(held: [Int], deal: [Int]) -> Int {
+  List.filled_by(held.size, hop => max(held[hop] - deal[hop], 0)).sum()
+}
+
+fn stays_in(scope: Scope, held: [Int], deal: [Int]) -> Bool {
+  moves_between(held, deal) == match scope {
+    :only_from(hop) => held[hop] - deal[hop]
+    :only_to(hop) => deal[hop] - held[hop]
+    :anywhere => moves_between(held, deal)
+  }
+}
+
+test "in a small table, no other deal is more balanced or moves less" {
+  deals = all_deals(5, 4)
+  for weights in all_deals(7, 4) {
+    balanced = deals.filter(deal => is_rounded_share(deal, weights))
+    for held in deals {
+      expect is_balanced(held, weights) == balanced.has(held)
+      var scopes: List<Scope> = [:anywhere]
+      if weights[1] == 0 { scopes.push(:only_from(1)) }
+      if held[1] == 0 { scopes.push(:only_to(1)) }
+      for scope in scopes {
+        counts = target_counts(held, weights, scope)
+        expect deals.has(counts) and stays_in(scope, held, counts)
+        expect balanced.has(counts) == balanced.any(deal => stays_in(scope, held, deal))
+        expect balanced.all(deal => moves_between(held, counts) <= moves_between(held, deal))
+      }
+    }
+  }
+}
