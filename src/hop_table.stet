@@ -1,0 +1,141 @@
+// The next hops, and which of them each bucket names.
+import server/store
+import ./buckets
+import ./shares { Scope }
+
+pub const max_buckets = 65_536
+pub const max_hops = 1_024
+pub const max_weight = 1_000_000
+
+pub type BucketCount = Int where 1 <= it <= max_buckets
+pub type Weight = Int where 1 <= it <= max_weight
+
+// A name has to work as a segment of a path, and may be an IP address.
+pub type HopName = Text
+  where is_hop_name(it),
+    "must be 1 to 64 letters, digits, '.', ':', '-' or '_', and not start with '.'"
+
+fn is_hop_name(name: Str) -> Bool {
+  1 <= name.size <= 64
+    and not name.starts_with(".")
+    and name.bytes.all(c => c is 'a'..='z' | 'A'..='Z' | '0'..='9' | '.' | ':' | '-' | '_')
+}
+
+// A drained hop keeps its weight for when it's resumed, and holds no buckets meanwhile.
+pub data Hop { name: HopName, weight: Weight, is_drained: Bool = false }
+
+pub type Change =
+  | add(HopName, Weight)
+  | remove(HopName)
+  | drain(HopName)
+  | resume(HopName)
+  | set_weight(HopName, Weight)
+  | rebalance
+
+pub type Refusal = name_taken | too_many_hops | no_such_hop | no_active_hop
+
+// Each bucket holds the position of a slot. A removed hop leaves its slot empty for the next one
+// that's added, so no other hop's position changes.
+pub type HopTable { pub readonly slots: List<Hop?>, pub readonly owners: List<Int> }
+
+pub HopTable is store.Row
+
+// Until the first hop is added, every bucket points to the empty slot that it will take.
+pub fn HopTable.new(bucket_count: BucketCount) -> HopTable {
+  HopTable { slots: [none], owners: List.filled(bucket_count, 0) }
+}
+
+pub fn HopTable.bucket_count(self) -> Size { @owners.size }
+
+// Returns none only if no hop has been added yet.
+pub fn HopTable.hop_of(self, bucket: Int) -> HopName? { @slots[@owners[bucket]]?.name }
+
+// Returns each hop, with the number of buckets that it holds.
+pub fn HopTable.holdings(self) -> List<(Hop, Int)> {
+  counts = buckets.count_by_hop(@owners, @slots.size)
+  var holdings = List<(Hop, Int)>()
+  for position, slot in @slots {
+    if slot is some(hop) { holdings.push((hop, counts[position])) }
+  }
+
+  holdings
+}
+
+// Returns whether every hop is within one bucket of its share, as is true if there are none.
+pub fn HopTable.is_balanced(self) -> Bool {
+  @slots == [none]
+    or shares.is_balanced(buckets.count_by_hop(@owners, @slots.size), active_weights(@slots))
+}
+
+// Returns the table after a change, or fails with a Refusal.
+pub fn HopTable.after(self, change: Change) -> HopTable {
+  var slots = copy @slots
+  scope = edit_slots(edit slots, change) else return self
+  weights = active_weights(slots)
+
+  // Every bucket has to name a hop, so the last active one can't leave.
+  if weights.sum() == 0 { fail Refusal.no_active_hop }
+  HopTable { slots, owners: buckets.reassigned(@owners, weights, scope) }
+}
+
+// Makes the change to the hops, and returns which buckets may move as a result. Returns none if the
+// hop is already as the change would leave it, so that repeating a request moves nothing.
+fn edit_slots(edit slots: List<Hop?>, change: Change) -> Scope? {
+  match change {
+    :add(name, weight) => {
+      if find_slot(slots, name) is not none { fail Refusal.name_taken }
+      position = empty_slot(edit slots)
+      slots[position] = Hop { name, weight }
+      :only_to(position)
+    }
+    :remove(name) => {
+      (position, _) = find_hop(slots, name)
+      slots[position] = none
+      :only_from(position)
+    }
+    :drain(name) => {
+      (position, hop) = find_hop(slots, name)
+      if hop.is_drained { return none }
+      slots[position] = Hop { ..hop, is_drained: true }
+      :only_from(position)
+    }
+    :resume(name) => {
+      (position, hop) = find_hop(slots, name)
+      if not hop.is_drained { return none }
+      slots[position] = Hop { ..hop, is_drained: false }
+      :only_to(position)
+    }
+    :set_weight(name, weight) => {
+      (position, hop) = find_hop(slots, name)
+      if hop.weight == weight { return none }
+      slots[position] = Hop { ..hop, weight }
+
+      // A drained hop's weight changes nobody's share, and it has no buckets to give.
+      if hop.is_drained { :only_from(position) } else { :anywhere }
+    }
+    :rebalance => :anywhere
+  }
+}
+
+fn find_slot(slots: [Hop?], name: Str) -> Int? {
+  slots.find_where(slot => slot is some(hop) and hop.name == name)
+}
+
+fn find_hop(slots: [Hop?], name: Str) -> (Int, Hop) {
+  position = find_slot(slots, name) else fail Refusal.no_such_hop
+  (position, slots[position] else panic("find_slot finds only a slot that has a hop"))
+}
+
+// Returns the position of an empty slot, and adds one if there's none.
+fn empty_slot(edit slots: List<Hop?>) -> Int {
+  if slots.find_where(slot => slot is none) is some(position) { return position }
+  if slots.size >= max_hops { fail Refusal.too_many_hops }
+  slots.push(none)
+  slots.size - 1
+}
+
+fn active_weights(slots: [Hop?]) -> List<Int> { slots.map(slot => active_weight(slot)) }
+
+fn active_weight(slot: Hop?) -> Int {
+  if slot is some(hop) and not hop.is_drained { hop.weight } else { 0 }
+}

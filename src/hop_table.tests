@@ -1,0 +1,53 @@
+fn table_after(bucket_count: BucketCount, changes: [Change]) -> HopTable {
+  var made = HopTable.new(bucket_count)
+  for change in changes { made = made.after(change) }
+  made
+}
+
+// Writes the hop of each bucket, or "-" for none.
+fn HopTable.picture(self) -> Text {
+  List.filled_by(@bucket_count(), bucket => Text(@hop_of(bucket) else "-")).join("")
+}
+
+const three_hops: List<Change> = [:add("a", 1), :add("b", 1), :add("c", 1)]
+
+fn picture_after(changes: [Change]) -> Text { table_after(6, three_hops + changes).picture() }
+
+expect table_after(6, []).picture() == "------"
+expect table_after(6, [:add("a", 1)]).picture() == "aaaaaa"
+expect picture_after([]) == "cbbcaa"
+expect picture_after([:remove("b")]) == "caccaa"
+expect picture_after([:drain("b")]) == "caccaa"
+expect picture_after([:drain("b"), :resume("b")]) == "bbccaa"
+expect picture_after([:drain("b"), :remove("b"), :add("d", 1)]) == "ddccaa"
+expect picture_after([:set_weight("a", 4)]) == "aabcaa"
+
+expect picture_after([:add("a", 2)]) fails :name_taken
+expect picture_after([:remove("a"), :drain("a")]) fails :no_such_hop
+expect picture_after([:drain("a"), :drain("b"), :drain("c")]) fails :no_active_hop
+expect picture_after([:drain("a"), :drain("b"), :remove("c")]) fails :no_active_hop
+expect table_after(6, [:rebalance]) fails :no_active_hop
+
+expect ["edge-1", "10.0.0.1", "::1", "a".repeat(64)[..]].all(name => is_hop_name(name))
+expect not ["", "..", "a/b", "a b", "é", "a".repeat(65)[..]].any(name => is_hop_name(name))
+
+test "a full table takes another hop only once one is removed" {
+  full = table_after(4, List.filled_by(max_hops, i => Change.add("hop-{i}", 1)))
+  expect full.after(:add("extra", 1)) fails :too_many_hops
+  expect full.after(:remove("hop-7")).after(:add("extra", 1)).holdings().size == max_hops
+}
+
+test "only a new weight or a rebalance moves a bystander's buckets" {
+  var made = table_after(8, [:add("big", 8)])
+  for i in 0..8 { made = made.after(:add("small-{i}", 1)) }
+  before = made.picture()
+  for (hop, count) in made.holdings() {
+    if count == 0 { made = made.after(:remove(hop.name)) }
+  }
+
+  expect made.picture() == before and not made.is_balanced()
+  expect made.after(:set_weight("big", 8)).picture() == before
+  expect made.after(:resume("big")).picture() == before
+  expect made.after(:set_weight("big", 9)).is_balanced()
+  expect made.after(:rebalance).is_balanced()
+}
