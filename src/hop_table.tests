@@ -51,3 +51,74 @@ test "only a new weight or a rebalance moves a bystander's buckets" {
   expect made.after(:set_weight("big", 9)).is_balanced()
   expect made.after(:rebalance).is_balanced()
 }
+
+// With few names, generated steps often meet the same hop.
+type Letter = a | b | c | d | e
+type Action = add | remove | drain | resume | set_weight | rebalance
+type FewBuckets = Int where 1 <= it <= 40
+
+fn change_for(action: Action, name: HopName, weight: Weight) -> Change {
+  match action {
+    :add => :add(name, weight)
+    :remove => :remove(name)
+    :drain => :drain(name)
+    :resume => :resume(name)
+    :set_weight => :set_weight(name, weight)
+    :rebalance => :rebalance
+  }
+}
+
+// A model of the hops, which knows nothing of slots. Returns none if the change should be refused.
+fn hops_after(before: Map<Text, Hop>, change: Change) -> Map<Text, Hop>? {
+  var hops = copy before
+  match change {
+    :add(name, weight) => {
+      if hops.has(name) { return none }
+      hops[name] = Hop { name, weight }
+    }
+    :remove(name) => _ = try hops.swap_remove(name)
+    :drain(name) => hops[name] = Hop { ..try before.get(name), is_drained: true }
+    :resume(name) => hops[name] = Hop { ..try before.get(name), is_drained: false }
+    :set_weight(name, weight) => hops[name] = Hop { ..try before.get(name), weight }
+    :rebalance => {}
+  }
+
+  if hops.all((_, hop) => hop.is_drained) { none } else { hops }
+}
+
+test "any series of changes follows the rules" (
+  bucket_count: FewBuckets,
+  steps: List<(Action, Letter, Weight)>,
+) {
+  var current = table_after(bucket_count, three_hops)
+  var hops = Map.of(current.holdings(), ((hop, _)) => (Text(hop.name), hop))
+  for (action, letter, weight) in steps {
+    change = change_for(action, letter.name, weight)
+    hops = hops_after(hops, change) else {
+      expect current.after(change) fails _
+      continue
+    }
+
+    next = current.after(change)
+    (was, now) = (current.picture(), next.picture())
+    expect now.size == bucket_count and next.holdings().size == hops.size
+    for bucket in 0..bucket_count {
+      expect hops.get(now[bucket..bucket + 1])?.is_drained == false
+      if now[bucket] == was[bucket] { continue }
+      if action is :remove | :drain { expect was[bucket] == letter.name[0] }
+      if action is :add | :resume { expect now[bucket] == letter.name[0] }
+    }
+
+    total = hops.values().sum(hop => if hop.is_drained { 0 } else { hop.weight })
+    var all_near = true
+    for (hop, count) in next.holdings() {
+      expect hops.get(hop.name) == hop and count == now.count(hop.name)
+      share = F64(bucket_count * hop.weight) / F64(total)
+      if not hop.is_drained and (F64(count) - share).abs() >= 1.0 { all_near = false }
+    }
+
+    expect next.is_balanced() == all_near
+    if action is :rebalance { expect all_near }
+    current = next
+  }
+}
