@@ -21,3 +21,17 @@ pub fn holder_of(created: Reply) -> TestClient {
 pub fn new_operator() -> TestClient { holder_of(create_key(admin(), "operator")) }
 
 pub fn new_router() -> TestClient { holder_of(create_key(admin(), "router")) }
+
+pub fn add_hop(operator: TestClient, name: Str, weight: Int = 1) -> Reply {
+  operator.post("/hops", json.object().put("name", name).put("weight", weight).finish())
+}
+
+// Writes the buckets of each hop in a reply, as in "a=4 b=8".
+pub fn holdings(reply: Reply) -> Text {
+  var parts = List<Text>()
+  for i in 0..reply.int_at("hops.size") {
+    parts.push("{reply.text_at("hops.{i}.name")}={reply.int_at("hops.{i}.buckets")}")
+  }
+
+  parts.join(" ")
+}

@@ -1,12 +1,82 @@
 // The routes that operators use.
+import error
 import json { Json }
-import server/http
+import server/http { Request, Response }
 import server/verbs { Verbs }
 import ./access { Operator }
+import ./hop_table { max_hops, Change, HopName, HopTable, Refusal, Weight }
 import ./state { database }
 
-pub fn add_routes(edit router: http.Router<Text>) { router.read("GET /hops", list) }
+pub fn add_routes(edit router: http.Router<Text>) {
+  router.read("GET /hops", list)
+  router.write("POST /hops", add)
+  router.write("DELETE /hops/:name", remove)
+  router.write("POST /hops/:name/drain", drain)
+  router.write("POST /hops/:name/resume", resume)
+  router.write("PUT /hops/:name/weight", set_weight)
+  router.write("POST /rebalance", rebalance)
+}
 
-data HopsReply is Json { bucket_count: Int }
+data HopReply { name: Text, weight: Int, is_drained: Bool, buckets: Int }
+data HopsReply is Json { bucket_count: Int, is_balanced: Bool, hops: List<HopReply> }
 
-fn list(_: Operator) -> HopsReply { HopsReply { bucket_count: database.state().bucket_count() } }
+fn hops_reply(current: HopTable) -> HopsReply {
+  hops = current.holdings().map(((hop, buckets)) => {
+    HopReply { name: hop.name, weight: hop.weight, is_drained: hop.is_drained, buckets }
+  })
+
+  HopsReply {
+    bucket_count: current.bucket_count(),
+    is_balanced: current.is_balanced(),
+    hops: hops.sorted_by(hop => hop.name[..]),
+  }
+}
+
+fn list(_: Operator, request: Request) -> HopsReply {
+  database.read(request, state => hops_reply(state.current_table()))
+}
+
+data NewHop is Json { name: HopName, weight: Weight = 1 }
+
+fn add(operator: Operator, request: Request, new: NewHop) -> Response {
+  apply(operator, request, :add(new.name, new.weight), status: 201)
+}
+
+fn remove(operator: Operator, request: Request, name: HopName) -> Response {
+  apply(operator, request, :remove(name))
+}
+
+fn drain(operator: Operator, request: Request, name: HopName) -> Response {
+  apply(operator, request, :drain(name))
+}
+
+fn resume(operator: Operator, request: Request, name: HopName) -> Response {
+  apply(operator, request, :resume(name))
+}
+
+data NewWeight is Json { weight: Weight }
+
+fn set_weight(operator: Operator, request: Request, name: HopName, new: NewWeight) -> Response {
+  apply(operator, request, :set_weight(name, new.weight))
+}
+
+fn rebalance(operator: Operator, request: Request) -> Response {
+  apply(operator, request, :rebalance)
+}
+
+// Saves a change, and responds with the hops as it left them.
+fn apply(operator: Operator, request: Request, change: Change, status: u16 = 200) -> Response {
+  database.write(request, operator.caller, (state, _) => {
+    state.apply(change) catch refusal { fail error_for(refusal) }
+    http.json_of(status, hops_reply(state.current_table()))
+  })
+}
+
+fn error_for(refusal: Refusal) -> error.Error {
+  match refusal {
+    :no_such_hop => error.not_found()
+    :name_taken => error.conflict("There's already a hop with that name.", code: "name_taken")
+    :too_many_hops => error.conflict("A table has at most {max_hops} hops.", code: "too_many_hops")
+    :no_active_hop => error.conflict("The buckets need an active hop.", code: "no_active_hop")
+  }
+}

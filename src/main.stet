@@ -13,7 +13,8 @@ import server/saved_state
 import ./access
 import ./admin_routes
 import ./hop_routes
-import ./state { database, max_buckets, BucketCount }
+import ./hop_table { max_buckets, BucketCount }
+import ./state { database }
 
 fn add_routes(edit router: http.Router<Text>) {
   admin_routes.add_routes(edit router)
@@ -25,14 +26,14 @@ fn sign_in(request: http.SignInRequest) -> auth.SignIn<Text> {
   members.identify_caller(request, database.members())
 }
 
-// Saves the layout on the first start. A later start can't ask for another number of buckets, since
-// that would move nearly every flow.
-fn set_up_layout(wanted: BucketCount?) {
+// Saves an empty table on the first start. A later start can't ask for another number of buckets,
+// since that would move nearly every flow.
+fn set_up_table(wanted: BucketCount?) {
   if not database.state().is_set_up() {
     database.change(rules.no_caller(), (state, _) => state.set_up(wanted else max_buckets))
   }
 
-  saved = database.state().bucket_count()
+  saved = database.state().current_table().bucket_count()
   if wanted is some(count) and count != saved {
     fail settings.invalid("BUCKETS", "the saved table has {saved} buckets, and can't be resized")
   }
@@ -43,12 +44,16 @@ fn main() {
   host = settings.host("HOST") else "127.0.0.1"
   port = settings.port("PORT") else 8080
   bucket_count = settings.int("BUCKETS", 1, max_buckets)
-  http_config = http.Config { max_body: 65_536, staff_role: access.admin_role }
+  http_config = http.Config {
+    max_body: 65_536,
+    staff_role: access.admin_role,
+    logged_params: ["id", "name"],  // so that the log shows which key or hop each write was about
+  }
 
   // Check the settings first, since opening the data may upgrade it, and that can't be undone.
   http_config.validate(host)
   with saved_state.Store = database.open() {
-    set_up_layout(bucket_count)
+    set_up_table(bucket_count)
     members.add_admin_from_env("ADMIN_NAME", "ADMIN_PASSWORD", database, access.admin_role)
     cores.each(config.core_count(port), _ => {
       http.serve(

@@ -2,7 +2,9 @@
 import server/scenarios {
   anonymous, as_user, checkpoint, count_writes_containing, kill, start, wait,
 }
-import ./clients { admin, admin_settings, create_key, holder_of, log_in, new_operator, new_router }
+import ./clients {
+  add_hop, holdings, admin, admin_settings, create_key, holder_of, log_in, new_operator, new_router,
+}
 
 with scenarios
 
@@ -34,7 +36,15 @@ fn expect_refused(client: scenarios.TestClient, requests: [(Str, Str, Str)], sta
   for (method, path, body) in requests { expect client.call(method, path, body).status() == status }
 }
 
-const operator_requests: List<(Str, Str, Str)> = [("GET", "/hops", "")]
+const operator_requests: List<(Str, Str, Str)> = [
+  ("GET", "/hops", ""),
+  ("POST", "/hops", `{"name":"a"}`),
+  ("DELETE", "/hops/a", ""),
+  ("POST", "/hops/a/drain", ""),
+  ("POST", "/hops/a/resume", ""),
+  ("PUT", "/hops/a/weight", `{"weight":2}`),
+  ("POST", "/rebalance", ""),
+]
 
 test "only an operator's key works on the operators' routes" {
   with_server(() => {
@@ -98,5 +108,65 @@ test "keys outlast a change of the admin's password" {
     expect admin().put("/password", body).status() == 200
     expect log_in().status() == 401 and log_in("another long password").status() == 200
     expect operator.get("/hops").status() == 200
+  })
+}
+
+test "an operator adds, reweighs, drains, resumes and removes hops" {
+  with_server(() => {
+    operator = new_operator()
+    expect operator.get("/hops").body == `{"bucket_count":12,"is_balanced":true,"hops":[]}`
+
+    first = operator.post("/hops", `{"name":"b"}`)
+    expect first.status() == 201
+    expect first.json_at("hops") == `[{"name":"b","weight":1,"is_drained":false,"buckets":12}]`
+    expect holdings(add_hop(operator, "a", 2)) == "a=8 b=4"
+    expect holdings(add_hop(operator, "fe80::1", 3)) == "a=4 b=2 fe80::1=6"
+    expect holdings(operator.put("/hops/fe80::1/weight", `{"weight":1}`)) == "a=6 b=3 fe80::1=3"
+
+    drained = operator.post("/hops/a/drain", "")
+    expect holdings(drained) == "a=0 b=6 fe80::1=6"
+    expect drained.json_at("hops.0") == `{"name":"a","weight":2,"is_drained":true,"buckets":0}`
+    expect holdings(operator.put("/hops/a/weight", `{"weight":4}`)) == "a=0 b=6 fe80::1=6"
+    expect holdings(operator.post("/hops/a/resume", "")) == "a=8 b=2 fe80::1=2"
+    expect holdings(operator.delete("/hops/a")) == "b=6 fe80::1=6"
+    expect holdings(operator.get("/hops")) == "b=6 fe80::1=6"
+  })
+}
+
+test "a change that's refused leaves the table alone" {
+  with_server(() => {
+    operator = new_operator()
+    before = add_hop(operator, "a").body
+    expect add_hop(operator, "a", 2).text_at("error") == "name_taken"
+    expect operator.post("/hops/a/drain", "").text_at("error") == "no_active_hop"
+    expect operator.delete("/hops/a").status() == 409
+    expect operator.delete("/hops/b").status() == 404
+    expect operator.post("/hops/a%20b/drain", "").status() == 404
+    expect add_hop(operator, "a/b").status() == 400
+    for weight in [-1, 0, 1_000_001] {
+      expect add_hop(operator, "b", weight).status() == 400
+      expect operator.put("/hops/a/weight", "\{\"weight\":{weight}}").status() == 400
+    }
+
+    expect operator.get("/hops").body == before
+  })
+}
+
+// This is the example in NOTES.md.
+test "a table that can't be balanced without moving bystanders says so, until it's rebalanced" {
+  scenarios.run(main, settings: admin_settings + ["BUCKETS=8"], () => {
+    operator = new_operator()
+    _ = add_hop(operator, "A", 8)
+    for i in 0..8 { _ = add_hop(operator, "s{i}") }
+    expect holdings(operator.get("/hops")) == "A=4 s0=0 s1=1 s2=1 s3=0 s4=1 s5=0 s6=0 s7=1"
+    for name in ["s0", "s3", "s5", "s6"] { expect operator.delete("/hops/{name}").status() == 200 }
+
+    unbalanced = operator.get("/hops")
+    expect holdings(unbalanced) == "A=4 s1=1 s2=1 s4=1 s7=1"
+    expect unbalanced.json_at("is_balanced") == "false"
+
+    rebalanced = operator.post("/rebalance", "")
+    expect holdings(rebalanced) == "A=5 s1=0 s2=1 s4=1 s7=1"
+    expect rebalanced.json_at("is_balanced") == "true"
   })
 }

@@ -2,33 +2,42 @@
 // is sent.
 import server/saved_state { Tx }
 import server/store
-
-pub const max_buckets = 65_536
-
-pub type BucketCount = Int where 1 <= it <= max_buckets
+import ./hop_table { BucketCount, Change, HopTable }
 
 // The service has one bucket table, so each of the store's tables has one row, under this key.
 const only_row = 0
 
-pub type State { layout: store.Table<Int, BucketCount> = store.Table() }
+pub type State { hop_table: store.Table<Int, HopTable> = store.Table() }
 pub State is store.Tables
 
 pub const database = saved_state.Database<State>.new()
 
-pub fn State.is_set_up(self) -> Bool { @layout.has(only_row) }
+pub fn State.is_set_up(self) -> Bool { @hop_table.has(only_row) }
 
-pub fn State.set_up(edit self, bucket_count: BucketCount) { @layout.insert(only_row, bucket_count) }
+pub fn State.set_up(edit self, bucket_count: BucketCount) {
+  @hop_table.insert(only_row, HopTable.new(bucket_count))
+}
 
-pub fn State.bucket_count(self) -> BucketCount {
-  @layout.get(only_row) else panic("main saves the layout before it serves")
+fn not_set_up() -> never { panic("main sets the state up before it serves") }
+
+// Returns a copy of the table.
+pub fn State.current_table(self) -> HopTable { @hop_table.get(only_row) else not_set_up() }
+
+// Fails with a Refusal if the change can't be made.
+pub fn State.apply(edit self, change: Change) {
+  @hop_table.put(only_row, @current_table().after(change))
 }
 
 pub State is saved_state.Stored {
   keeps_members = true
 
   fn rules(before: State, after: State, edit tx: Tx) {
-    State { layout } = after  // A new table won't compile until it's listed here.
+    State { hop_table } = after  // A new table won't compile until it's listed here.
 
-    tx.guard_rule("the layout never changes", layout.all_old_rows(before.layout, _ => false))
+    same_size = hop_table.all_changes(before.hop_table, (_, was, now) => {
+      was is none or was?.bucket_count() == now?.bucket_count()
+    })
+
+    tx.guard_rule("the number of buckets never changes", same_size)
   }
 }

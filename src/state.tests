@@ -7,14 +7,14 @@ fn is_allowed(before: State, after: State) -> Bool {
   tx.broken_rule is none
 }
 
-test "the layout is saved once, and never changes" {
+test "the table can't be resized or removed" {
   var before = State {}
   before.set_up(8)
   expect is_allowed(State {}, before)
 
   var after = copy before
-  after.layout.put(only_row, 9)
+  after.hop_table.put(only_row, HopTable.new(9))
   expect not is_allowed(before, after)
-  after.layout.remove(only_row)
+  after.hop_table.remove(only_row)
   expect not is_allowed(before, after)
 }
