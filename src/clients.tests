@@ -35,3 +35,16 @@ pub fn holdings(reply: Reply) -> Text {
 
   parts.join(" ")
 }
+
+// Looks up the flow that has this source port.
+pub fn look_up(router: TestClient, port: Int) -> Reply {
+  router.get("/lookup?src=10.0.0.1&src_port={port}&dst=192.0.2.7&dst_port=443")
+}
+
+// Returns the bucket and the hop of each of `count` flows, which are the same flows every time.
+pub fn paths(router: TestClient, count: Size = 40) -> List<(Int, Text)> {
+  List.filled_by(count, port => {
+    reply = look_up(router, port)
+    (reply.int_at("bucket"), reply.text_at("hop"))
+  })
+}

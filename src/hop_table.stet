@@ -1,6 +1,8 @@
 // The next hops, and which of them each bucket names.
+import json { Json }
 import server/store
 import ./buckets
+import ./flows { Flow, HashKey }
 import ./shares { Scope }
 
 pub const max_buckets = 65_536
@@ -49,6 +51,14 @@ pub fn HopTable.bucket_count(self) -> Size { @owners.size }
 
 // Returns none only if no hop has been added yet.
 pub fn HopTable.hop_of(self, bucket: Int) -> HopName? { @slots[@owners[bucket]]?.name }
+
+pub data Route is Json { bucket: Int, hop: Text }
+
+// Returns where a flow goes, or none if no hop has been added yet.
+pub fn HopTable.route(self, key: HashKey, flow: Flow) -> Route? {
+  bucket = key.bucket_of(flow, @bucket_count())
+  Route { bucket, hop: try @hop_of(bucket) }
+}
 
 // Returns each hop, with the number of buckets that it holds.
 pub fn HopTable.holdings(self) -> List<(Hop, Int)> {

@@ -12,13 +12,19 @@ import server/rules
 import server/saved_state
 import ./access
 import ./admin_routes
+import ./flows { HashKey }
 import ./hop_routes
 import ./hop_table { max_buckets, BucketCount }
+import ./lookup_routes
 import ./state { database }
 
 fn add_routes(edit router: http.Router<Text>) {
   admin_routes.add_routes(edit router)
-  router.with(access.by_key, group => hop_routes.add_routes(edit group))
+  router.with(access.by_key, group => {
+    hop_routes.add_routes(edit group)
+    lookup_routes.add_routes(edit group)
+  })
+
   router.health("/healthz", () => true)
 }
 
@@ -26,11 +32,12 @@ fn sign_in(request: http.SignInRequest) -> auth.SignIn<Text> {
   members.identify_caller(request, database.members())
 }
 
-// Saves an empty table on the first start. A later start can't ask for another number of buckets,
-// since that would move nearly every flow.
+// Saves an empty table and a new hash key on the first start. A later start can't ask for another
+// number of buckets, since that would move nearly every flow.
 fn set_up_table(wanted: BucketCount?) {
   if not database.state().is_set_up() {
-    database.change(rules.no_caller(), (state, _) => state.set_up(wanted else max_buckets))
+    key = HashKey.random()
+    database.change(rules.no_caller(), (state, _) => state.set_up(wanted else max_buckets, key))
   }
 
   saved = database.state().current_table().bucket_count()

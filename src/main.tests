@@ -3,7 +3,8 @@ import server/scenarios {
   anonymous, as_user, checkpoint, count_writes_containing, kill, start, wait,
 }
 import ./clients {
-  add_hop, holdings, admin, admin_settings, create_key, holder_of, log_in, new_operator, new_router,
+  look_up, paths, add_hop, holdings, admin, admin_settings, create_key, holder_of, log_in,
+  new_operator, new_router,
 }
 
 with scenarios
@@ -168,5 +169,58 @@ test "a table that can't be balanced without moving bystanders says so, until it
     rebalanced = operator.post("/rebalance", "")
     expect holdings(rebalanced) == "A=5 s1=0 s2=1 s4=1 s7=1"
     expect rebalanced.json_at("is_balanced") == "true"
+  })
+}
+
+test "a lookup needs a key, a whole flow and a hop" {
+  with_server(() => {
+    (operator, router) = (new_operator(), new_router())
+    expect look_up(router, 1).status() == 409
+    _ = add_hop(operator, "a")
+    expect look_up(router, 0).text_at("hop") == "a" and look_up(operator, 65_535).status() == 200
+    expect look_up(anonymous(), 1).status() == 401 and look_up(admin(), 1).status() == 401
+
+    expect look_up(router, -1).status() == 400 and look_up(router, 65_536).status() == 400
+    expect router.get("/lookup?src=10.0.0.1&src_port=1&dst=192.0.2.7").status() == 400
+    expect router.get("/lookup?src=10.0.1&src_port=1&dst=192.0.2.7&dst_port=2").status() == 400
+  })
+}
+
+test "each address and port counts toward the bucket, and nothing else does" {
+  scenarios.run(main, settings: admin_settings, () => {
+    (operator, router) = (new_operator(), new_router())
+    _ = add_hop(operator, "a")
+    query = "src=10.0.0.1&src_port=5000&dst=2001:db8::7&dst_port=443"
+    reply = router.get("/lookup?{query}").body
+    expect operator.get("/lookup?{query.replace("10.0.0.1", "::ffff:a00:1")}&ttl=9").body == reply
+
+    // One other flow could share the bucket by chance, so this tries two.
+    for part in ["10.0.0.1", "5000", "::7", "443"] {
+      expect ["0", "1"].any(digit => {
+        other = router.get("/lookup?{query.replace(part, "{part}{digit}")}")
+        expect other.status() == 200
+        other.body != reply
+      })
+    }
+  })
+}
+
+test "a flow changes its path only if its own hop leaves, or a new hop takes it" {
+  with_server(() => {
+    (operator, router) = (new_operator(), new_router())
+    for name in ["a", "b", "c"] { _ = add_hop(operator, name) }
+    first = paths(router)
+    expect paths(router) == first and first.any(path => path.1 == "b")
+
+    _ = operator.delete("/hops/b")
+    second = paths(router)
+    _ = add_hop(operator, "d")
+    third = paths(router)
+    expect third.any(path => path.1 == "d")
+    for i, (bucket, hop) in first {
+      expect second[i].0 == bucket and third[i].0 == bucket
+      expect if hop == "b" { second[i].1 != "b" } else { second[i].1 == hop }
+      expect third[i].1 == second[i].1 or third[i].1 == "d"
+    }
   })
 }

@@ -2,19 +2,25 @@
 // is sent.
 import server/saved_state { Tx }
 import server/store
-import ./hop_table { BucketCount, Change, HopTable }
+import ./flows { Flow, HashKey }
+import ./hop_table { BucketCount, Change, HopTable, Route }
 
 // The service has one bucket table, so each of the store's tables has one row, under this key.
 const only_row = 0
 
-pub type State { hop_table: store.Table<Int, HopTable> = store.Table() }
+pub type State {
+  hash_key: store.Table<Int, HashKey> = store.Table(),
+  hop_table: store.Table<Int, HopTable> = store.Table(),
+}
+
 pub State is store.Tables
 
 pub const database = saved_state.Database<State>.new()
 
 pub fn State.is_set_up(self) -> Bool { @hop_table.has(only_row) }
 
-pub fn State.set_up(edit self, bucket_count: BucketCount) {
+pub fn State.set_up(edit self, bucket_count: BucketCount, key: HashKey) {
+  @hash_key.insert(only_row, key)
   @hop_table.insert(only_row, HopTable.new(bucket_count))
 }
 
@@ -22,6 +28,12 @@ fn not_set_up() -> never { panic("main sets the state up before it serves") }
 
 // Returns a copy of the table.
 pub fn State.current_table(self) -> HopTable { @hop_table.get(only_row) else not_set_up() }
+
+// Returns where a flow goes, or none if no hop has been added yet. It doesn't copy the table.
+pub fn State.route(self, flow: Flow) -> Route? {
+  key = @hash_key.get(only_row) else not_set_up()
+  @hop_table.read(only_row, current => current.route(key, flow)) else not_set_up()
+}
 
 // Fails with a Refusal if the change can't be made.
 pub fn State.apply(edit self, change: Change) {
@@ -32,7 +44,9 @@ pub State is saved_state.Stored {
   keeps_members = true
 
   fn rules(before: State, after: State, edit tx: Tx) {
-    State { hop_table } = after  // A new table won't compile until it's listed here.
+    State { hash_key, hop_table } = after  // A new table won't compile until it's listed here.
+
+    tx.guard_rule("the hash key never changes", hash_key.all_old_rows(before.hash_key, _ => false))
 
     same_size = hop_table.all_changes(before.hop_table, (_, was, now) => {
       was is none or was?.bucket_count() == now?.bucket_count()

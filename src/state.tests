@@ -9,12 +9,23 @@ fn is_allowed(before: State, after: State) -> Bool {
 
 test "the table can't be resized or removed" {
   var before = State {}
-  before.set_up(8)
+  before.set_up(8, HashKey.random())
   expect is_allowed(State {}, before)
 
   var after = copy before
   after.hop_table.put(only_row, HopTable.new(9))
   expect not is_allowed(before, after)
   after.hop_table.remove(only_row)
+  expect not is_allowed(before, after)
+}
+
+test "the hash key can't be replaced or removed" {
+  var before = State {}
+  before.set_up(8, HashKey.random())
+
+  var after = copy before
+  after.hash_key.put(only_row, HashKey.random())
+  expect not is_allowed(before, after)
+  after.hash_key.remove(only_row)
   expect not is_allowed(before, after)
 }
