@@ -4,8 +4,9 @@ import json { Json }
 import server/http { Request, Response }
 import server/verbs { Verbs }
 import ./access { Operator }
-import ./hop_table { max_hops, Change, HopName, HopTable, Refusal, Weight }
-import ./state { database }
+import ./hop_table { max_hops, Change, HopName, Refusal, Weight }
+import ./moves { Move }
+import ./state { database, State }
 
 pub fn add_routes(edit router: http.Router<Text>) {
   router.read("GET /hops", list)
@@ -15,25 +16,34 @@ pub fn add_routes(edit router: http.Router<Text>) {
   router.write("POST /hops/:name/resume", resume)
   router.write("PUT /hops/:name/weight", set_weight)
   router.write("POST /rebalance", rebalance)
+  router.read("GET /last-change", show_last_change)
 }
 
 data HopReply { name: Text, weight: Int, is_drained: Bool, buckets: Int }
-data HopsReply is Json { bucket_count: Int, is_balanced: Bool, hops: List<HopReply> }
 
-fn hops_reply(current: HopTable) -> HopsReply {
+data HopsReply is Json {
+  bucket_count: Int,
+  last_change: Int,
+  is_balanced: Bool,
+  hops: List<HopReply>,
+}
+
+fn hops_reply(state: State) -> HopsReply {
+  current = state.current_table()
   hops = current.holdings().map(((hop, buckets)) => {
     HopReply { name: hop.name, weight: hop.weight, is_drained: hop.is_drained, buckets }
   })
 
   HopsReply {
     bucket_count: current.bucket_count(),
+    last_change: state.last_change_number(),
     is_balanced: current.is_balanced(),
     hops: hops.sorted_by(hop => hop.name[..]),
   }
 }
 
 fn list(_: Operator, request: Request) -> HopsReply {
-  database.read(request, state => hops_reply(state.current_table()))
+  database.read(request, state => hops_reply(state))
 }
 
 data NewHop is Json { name: HopName, weight: Weight = 1 }
@@ -66,9 +76,9 @@ fn rebalance(operator: Operator, request: Request) -> Response {
 
 // Saves a change, and responds with the hops as it left them.
 fn apply(operator: Operator, request: Request, change: Change, status: u16 = 200) -> Response {
-  database.write(request, operator.caller, (state, _) => {
-    state.apply(change) catch refusal { fail error_for(refusal) }
-    http.json_of(status, hops_reply(state.current_table()))
+  database.write(request, operator.caller, (state, tx) => {
+    state.apply(change, tx.now) catch refusal { fail error_for(refusal) }
+    http.json_of(status, hops_reply(state))
   })
 }
 
@@ -78,5 +88,38 @@ fn error_for(refusal: Refusal) -> error.Error {
     :name_taken => error.conflict("There's already a hop with that name.", code: "name_taken")
     :too_many_hops => error.conflict("A table has at most {max_hops} hops.", code: "too_many_hops")
     :no_active_hop => error.conflict("The buckets need an active hop.", code: "no_active_hop")
+  }
+}
+
+data ChangeReply is Json {
+  number: Int,
+  made_at: Moment,
+  action: Text,
+  hop: Text?,
+  buckets_moved: Int,
+  moves: List<Move>,
+}
+
+fn show_last_change(_: Operator, request: Request) -> ChangeReply {
+  record = error.found(database.read(request, state => state.last_change()))
+  (action, hop) = action_and_hop(record.change)
+  ChangeReply {
+    number: record.number,
+    made_at: record.made_at,
+    action,
+    hop,
+    buckets_moved: record.moves.sum(move => move.buckets.size),
+    moves: record.moves,
+  }
+}
+
+fn action_and_hop(change: Change) -> (Text, Text?) {
+  match change {
+    :add(name, _) => ("add", name)
+    :remove(name) => ("remove", name)
+    :drain(name) => ("drain", name)
+    :resume(name) => ("resume", name)
+    :set_weight(name, _) => ("set_weight", name)
+    :rebalance => ("rebalance", none)
   }
 }

@@ -45,6 +45,7 @@ const operator_requests: List<(Str, Str, Str)> = [
   ("POST", "/hops/a/resume", ""),
   ("PUT", "/hops/a/weight", `{"weight":2}`),
   ("POST", "/rebalance", ""),
+  ("GET", "/last-change", ""),
 ]
 
 test "only an operator's key works on the operators' routes" {
@@ -115,7 +116,8 @@ test "keys outlast a change of the admin's password" {
 test "an operator adds, reweighs, drains, resumes and removes hops" {
   with_server(() => {
     operator = new_operator()
-    expect operator.get("/hops").body == `{"bucket_count":12,"is_balanced":true,"hops":[]}`
+    expect operator.get("/hops").body
+      == `{"bucket_count":12,"last_change":0,"is_balanced":true,"hops":[]}`
 
     first = operator.post("/hops", `{"name":"b"}`)
     expect first.status() == 201
@@ -222,5 +224,36 @@ test "a flow changes its path only if its own hop leaves, or a new hop takes it"
       expect if hop == "b" { second[i].1 != "b" } else { second[i].1 == hop }
       expect third[i].1 == second[i].1 or third[i].1 == "d"
     }
+  })
+}
+
+test "the last change lists the buckets that moved" {
+  with_server(() => {
+    operator = new_operator()
+    expect operator.get("/last-change").status() == 404
+    _ = add_hop(operator, "a")
+    expect operator.get("/last-change").json_at("moves")
+      == `[{"from":null,"to":"a","buckets":[0,1,2,3,4,5,6,7,8,9,10,11]}]`
+
+    _ = add_hop(operator, "b")
+    _ = add_hop(operator, "c")
+    expect operator.post("/hops/b/drain", "").int_at("last_change") == 4
+    drained = operator.get("/last-change")
+    expect drained.int_at("number") == 4 and drained.int_at("buckets_moved") == 4
+    expect drained.text_at("action") == "drain" and drained.text_at("hop") == "b"
+    expect drained.json_at("moves")
+      == `[{"from":"b","to":"a","buckets":[2,3]},{"from":"b","to":"c","buckets":[4,5]}]`
+
+    // A request that's refused, or alters nothing, isn't a change.
+    expect add_hop(operator, "a").status() == 409
+    expect operator.post("/hops/b/drain", "").status() == 200
+    expect operator.post("/hops/a/resume", "").status() == 200
+    expect operator.put("/hops/a/weight", `{"weight":1}`).status() == 200
+    expect operator.post("/rebalance", "").status() == 200
+    expect operator.get("/last-change").body == drained.body
+
+    _ = operator.delete("/hops/b")
+    removed = operator.get("/last-change")
+    expect removed.text_at("action") == "remove" and removed.json_at("moves") == "[]"
   })
 }

@@ -4,13 +4,18 @@ import server/saved_state { Tx }
 import server/store
 import ./flows { Flow, HashKey }
 import ./hop_table { BucketCount, Change, HopTable, Route }
+import ./moves { Move }
 
 // The service has one bucket table, so each of the store's tables has one row, under this key.
 const only_row = 0
 
+// Changes are numbered from 1, so a reader can tell whether they've missed one.
+pub data ChangeRecord { number: Int, made_at: Moment, change: Change, moves: List<Move> }
+
 pub type State {
   hash_key: store.Table<Int, HashKey> = store.Table(),
   hop_table: store.Table<Int, HopTable> = store.Table(),
+  change_record: store.Table<Int, ChangeRecord> = store.Table(),
 }
 
 pub State is store.Tables
@@ -35,16 +40,37 @@ pub fn State.route(self, flow: Flow) -> Route? {
   @hop_table.read(only_row, current => current.route(key, flow)) else not_set_up()
 }
 
-// Fails with a Refusal if the change can't be made.
-pub fn State.apply(edit self, change: Change) {
-  @hop_table.put(only_row, @current_table().after(change))
+pub fn State.last_change(self) -> ChangeRecord? { @change_record.get(only_row) }
+
+// Returns 0 if there has been no change yet.
+pub fn State.last_change_number(self) -> Int {
+  @change_record.read(only_row, record => record.number) else 0
+}
+
+// Fails with a Refusal if the change can't be made. One that alters nothing isn't recorded, so a
+// repeated request doesn't hide the moves of the first.
+pub fn State.apply(edit self, change: Change, now: Moment) {
+  before = @current_table()
+  after = before.after(change)
+  if after == before { return }
+
+  record = ChangeRecord {
+    number: @last_change_number() + 1,
+    made_at: now,
+    change,
+    moves: moves.between(before, after),
+  }
+
+  @change_record.put(only_row, record)
+  @hop_table.put(only_row, after)
 }
 
 pub State is saved_state.Stored {
   keeps_members = true
 
   fn rules(before: State, after: State, edit tx: Tx) {
-    State { hash_key, hop_table } = after  // A new table won't compile until it's listed here.
+    // A new table won't compile until it's listed here.
+    State { hash_key, hop_table, change_record: _ } = after
 
     tx.guard_rule("the hash key never changes", hash_key.all_old_rows(before.hash_key, _ => false))
 
@@ -53,5 +79,11 @@ pub State is saved_state.Stored {
     })
 
     tx.guard_rule("the number of buckets never changes", same_size)
+
+    is_recorded = hop_table.all_old_rows(before.hop_table, _ => {
+      after.last_change_number() == before.last_change_number() + 1
+    })
+
+    tx.guard_rule("each change to the table is recorded", is_recorded)
   }
 }

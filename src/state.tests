@@ -13,6 +13,8 @@ test "the table can't be resized or removed" {
   expect is_allowed(State {}, before)
 
   var after = copy before
+  after.apply(:add("a", 1), Moment.epoch())
+  expect is_allowed(before, after)
   after.hop_table.put(only_row, HopTable.new(9))
   expect not is_allowed(before, after)
   after.hop_table.remove(only_row)
@@ -27,5 +29,14 @@ test "the hash key can't be replaced or removed" {
   after.hash_key.put(only_row, HashKey.random())
   expect not is_allowed(before, after)
   after.hash_key.remove(only_row)
+  expect not is_allowed(before, after)
+}
+
+test "the table can't change without a record" {
+  var before = State {}
+  before.set_up(8, HashKey.random())
+
+  var after = copy before
+  after.hop_table.put(only_row, before.current_table().after(:add("a", 1)))
   expect not is_allowed(before, after)
 }
