@@ -1,4 +1,6 @@
 // These tests run the real server on a simulated network, disk and clock.
+import server/access_test { Customer }
+import server/request_search
 import server/scenarios {
   anonymous, as_user, checkpoint, count_writes_containing, kill, start, wait,
 }
@@ -256,4 +258,17 @@ test "the last change lists the buckets that moved" {
     removed = operator.get("/last-change")
     expect removed.text_at("action") == "remove" and removed.json_at("moves") == "[]"
   })
+}
+
+fn set_up_network(name: Str) -> Customer {
+  (operator, router) = (new_operator(), new_router())
+  for hop in ["{name}-1", "{name}-2"] { _ = add_hop(operator, hop) }
+  _ = look_up(router, 1)
+  Customer { people: [operator, router, admin()] }
+}
+
+// This sends thousands of generated requests, and fails if one breaks a rule in state.stet, causes
+// a panic or gets a 500.
+test "no sequence of requests breaks a rule" (seed: request_search.Seed) {
+  request_search.run(with_server, seed, set_up_network)
 }

@@ -1,0 +1,94 @@
+// What the server keeps through restarts and failures, and when callers act at the same time.
+import tasks
+import server/scenarios { Reply, TestClient, kill, power_loss, send_sigterm, start, stored_rows }
+import ./clients { add_hop, admin_settings, holdings, look_up, new_operator, new_router, paths }
+import ./main
+
+with scenarios
+
+// Runs a server whose 12 buckets are shared by the hops a and b.
+fn with_two_hops(scene: fn(TestClient, TestClient)) {
+  scenarios.run(main.main, settings: admin_settings + ["BUCKETS=12"], () => {
+    operator = new_operator()
+    for name in ["a", "b"] { _ = add_hop(operator, name) }
+    scene(operator, new_router())
+  })
+}
+
+test "the table and every flow's path outlast a restart" {
+  with_two_hops((operator, router) => {
+    _ = add_hop(operator, "c", 3)
+    _ = add_hop(operator, "d", 2)
+    _ = operator.post("/hops/b/drain", "")
+    _ = operator.delete("/hops/a")
+    (hops, change) = (operator.get("/hops").body, operator.get("/last-change").body)
+    (rows, before) = (stored_rows("hop_table"), paths(router))
+
+    match each(0..3) {
+      0 => _ = send_sigterm()
+      1 => kill()
+      else => power_loss()
+    }
+
+    start([])
+    expect stored_rows("hop_table") == rows and paths(router) == before
+    expect operator.get("/hops").body == hops and operator.get("/last-change").body == change
+    expect holdings(operator.post("/hops/b/resume", "")) == "b=2 c=6 d=4"
+  })
+}
+
+fn add_c(operator: TestClient) -> Reply {
+  add_hop(operator.with_header("idempotency-key", "k"), "c")
+}
+
+// This runs many times, with a crash, a power loss or a disk fault at each write and sync in turn.
+test "whatever fails, a change is saved whole or not at all, and an acknowledged one is kept" {
+  with_two_hops((operator, router) => {
+    before = paths(router, 6)
+    reply = simulate(() => add_c(operator))
+
+    hops = operator.get("/hops")
+    is_saved = holdings(hops) == "a=4 b=4 c=4"
+    expect is_saved or (holdings(hops) == "a=6 b=6" and reply.end is not :status(201))
+    expect hops.int_at("last_change") == if is_saved { 3 } else { 2 }
+
+    expect add_c(operator).status() == 201
+    change = operator.get("/last-change")
+    expect change.int_at("number") == 3 and change.int_at("buckets_moved") == 4
+    for i, path in paths(router, 6) { expect path == before[i] or path == (before[i].0, "c") }
+  })
+}
+
+test "when two operators each drain one of the last two hops, only one succeeds" {
+  with_two_hops((operator, _) => {
+    statuses = simulate(only: [], () => {
+      tasks.map(["a", "b"], name => operator.post("/hops/{name}/drain", "").status())
+    })
+
+    expect statuses.has(200) and statuses.has(409)
+    expect holdings(operator.get("/hops"))
+      == if statuses[0] == 200 { "a=0 b=12" } else { "a=12 b=0" }
+  })
+}
+
+test "hops that join at the same time all get their share" {
+  with_two_hops((operator, _) => {
+    replies = simulate(only: [], () => tasks.map(["c", "d"], name => add_hop(operator, name)))
+    expect replies.map(reply => reply.int_at("last_change")).sorted() == [3, 4]
+    expect holdings(operator.get("/hops")) == "a=3 b=3 c=3 d=3"
+  })
+}
+
+test "a lookup during a change gets the old path or the new one" {
+  with_two_hops((operator, router) => {
+    before = look_up(router, 1)
+    leaver = before.text_at("hop")
+    (_, during) = simulate(only: [], () => {
+      tasks.all(() => operator.delete("/hops/{leaver}"), () => look_up(router, 1))
+    })
+
+    after = look_up(router, 1)
+    expect after.text_at("hop") != leaver and after.int_at("bucket") == before.int_at("bucket")
+    expect during.body == before.body or during.body == after.body
+  })
+}
