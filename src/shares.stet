@@ -1,8 +1,54 @@
 // Decides how many buckets each hop should hold. A hop is a position in a list here, and one that
 // takes no traffic has a weight of 0.
+part proofs/shares
 
 // Which moves a change may make. A hop that leaves only gives, and one that joins only takes.
 pub type Scope = only_from(Int) | only_to(Int) | anywhere
+
+// Each hop's count less its exact share, in units of which a bucket has `weights.sum()`.
+pub spec fn surpluses(counts: [Int], weights: [Int]) -> [Int] {
+  require counts.size == weights.size
+  claim result.size == counts.size
+
+  range_list(0, counts.size).map(hop => counts[hop] * weights.sum() - counts.sum() * weights[hop])
+}
+
+// Every hop is less than one bucket away from its exact share.
+pub spec fn within_one(counts: [Int], weights: [Int]) -> Bool {
+  counts.size == weights.size
+    and every surplus in surpluses(counts, weights) { -weights.sum() < surplus < weights.sum() }
+}
+
+// How many buckets the hops give up, in going from one set of counts to another.
+pub spec fn given_up(before: [Int], after: [Int]) -> Int {
+  require before.size == after.size
+
+  range_list(0, before.size).sum(hop => max(before[hop] - after[hop], 0))
+}
+
+pub spec fn Scope.allows(self, before: [Int], after: [Int]) -> Bool {
+  before.size == after.size and every hop in 0..before.size {
+    (after[hop] >= before[hop] or @lets_give(hop))
+      and (after[hop] <= before[hop] or @lets_take(hop))
+  }
+}
+
+pub spec fn Scope.lets_give(self, hop: Int) -> Bool {
+  not (self is :only_from(other) and other != hop)
+}
+
+pub spec fn Scope.lets_take(self, hop: Int) -> Bool {
+  not (self is :only_to(other) and other != hop)
+}
+
+// A hop that leaves has no weight any more.
+pub spec fn Scope.suits(self, weights: [Int]) -> Bool {
+  match self {
+    :only_from(hop) => 0 <= hop < weights.size and weights[hop] == 0
+    :only_to(hop) => 0 <= hop < weights.size
+    :anywhere => true
+  }
+}
 
 // Returns whether a hop that holds `count` is less than one bucket away from its exact share.
 fn is_near_share(count: Int, weight: Int, bucket_count: Int, total_weight: Int) -> Bool {
@@ -11,10 +57,12 @@ fn is_near_share(count: Int, weight: Int, bucket_count: Int, total_weight: Int) 
 
 pub fn is_balanced(counts: [Int], weights: [Int]) -> Bool {
   require counts.size == weights.size
+  claim result == within_one(counts, weights)
 
   bucket_count = counts.sum()
   total_weight = weights.sum()
   for hop, count in counts {
+    prove surpluses(counts, weights)[hop] == count * total_weight - bucket_count * weights[hop]
     if not is_near_share(count, weights[hop], bucket_count, total_weight) { return false }
   }
 
@@ -27,6 +75,16 @@ pub fn is_balanced(counts: [Int], weights: [Int]) -> Bool {
 // furthest under, and stops as soon as neither of them needs that.
 pub fn target_counts(held: [Int], weights: [Int], scope: Scope) -> List<Int> {
   require held.size == weights.size, weights.sum() > 0
+  proved require scope.suits(weights), every n in held { n >= 0 }, every n in weights { n >= 0 }
+  claim terminates
+  claim result.size == held.size and result.sum() == held.sum()
+  claim every count in result { count >= 0 }
+  claim scope.allows(held, result)
+  claim every hop, weight in weights {
+    if weight == 0 { result[hop] <= held[hop] }
+  }
+
+  claim is_on_course(held, result, weights, scope) and is_settled(result, weights, scope)
 
   // A hop's surplus is its count less its exact share, in units that make it a whole number.
   bucket_count = held.sum()
@@ -34,24 +92,40 @@ pub fn target_counts(held: [Int], weights: [Int], scope: Scope) -> List<Int> {
   var surplus =
     List.filled_by(held.size, hop => held[hop] * one_bucket - bucket_count * weights[hop])
   var counts = copy held
+  proof starts_on_course(held, weights, scope)
   loop {
+    invariant is_on_course(held, counts, weights, scope)
+    invariant surplus == surpluses(counts, weights)
+    decreases moves_left(surplus, one_bucket, scope)
+
     giver = if scope is :only_from(hop) { hop } else { position_of_max(surplus) }
     taker = if scope is :only_to(hop) { hop } else { position_of_min(surplus) }
     can_move = surplus[giver] > 0 and surplus[taker] < 0
     must_move = surplus[giver] >= one_bucket or surplus[taker] <= -one_bucket
-    if not (can_move and must_move) { return counts }
+    if not (can_move and must_move) {
+      proof stops_when_settled(counts, weights, scope, giver, taker)
+      return counts
+    }
 
+    proof move_stays_on_course(held, counts, weights, scope, giver, taker)
+    spec (next_counts, next_surplus) =
+      (passed(counts, giver, taker, 1), passed(surplus, giver, taker, one_bucket))
     counts[giver] -= 1
     surplus[giver] -= one_bucket
     counts[taker] += 1
     surplus[taker] += one_bucket
+    prove counts == next_counts and surplus == next_surplus
   }
 }
 
 fn position_of_max(numbers: [Int]) -> Int {
+  claim 0 <= result < numbers.size and every number in numbers { number <= numbers[result] }
+
   numbers.find_max_by(number => number) else panic("there's at least one hop")
 }
 
 fn position_of_min(numbers: [Int]) -> Int {
+  claim 0 <= result < numbers.size and every number in numbers { number >= numbers[result] }
+
   numbers.find_min_by(number => number) else panic("there's at least one hop")
 }
