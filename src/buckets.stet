@@ -1,29 +1,132 @@
 // Decides which buckets move. `owners` has the hop of each bucket, as a position in `weights`.
-import ./shares { Scope }
+part proofs/buckets
+
+import ./shares { given_up, within_one, Scope }
+
+pub spec fn are_hops(owners: [Int], hop_count: Int) -> Bool {
+  every owner in owners { 0 <= owner < hop_count }
+}
+
+pub spec fn counts_of(owners: [Int], hop_count: Size) -> [Int] {
+  claim result.size == hop_count
+
+  range_list(0, hop_count).map(hop => owners.count_of(hop))
+}
+
+// Every hop holds its exact share of the buckets, rounded down or up.
+pub spec fn is_fair(owners: [Int], weights: [Int]) -> Bool {
+  are_hops(owners, weights.size) and every hop, weight in weights {
+    (owners.count_of(hop) * weights.sum() - owners.size * weight).abs() < weights.sum()
+  }
+}
+
+pub spec fn count_moved(before: [Int], after: [Int]) -> Int {
+  range_list(0, min(before.size, after.size)).count(bucket => before[bucket] != after[bucket])
+}
+
+pub spec fn moves_within(scope: Scope, before: [Int], after: [Int]) -> Bool {
+  before.size == after.size and every bucket in 0..before.size {
+    before[bucket] == after[bucket]
+      or (scope.lets_give(before[bucket]) and scope.lets_take(after[bucket]))
+  }
+}
+
+// No fair table is fewer moves away, and if the scope can reach a fair one, `after` is fair too.
+pub spec fn is_best(before: [Int], after: [Int], weights: [Int], scope: Scope) -> Bool {
+  every other: List<Int> {
+    if other.size == before.size and is_fair(other, weights) {
+      count_moved(before, after) <= count_moved(before, other)
+        and (is_fair(after, weights) or not moves_within(scope, before, other))
+    }
+  }
+}
 
 // Returns how many buckets each hop holds.
 pub fn count_by_hop(owners: [Int], hop_count: Size) -> List<Int> {
+  claim result == counts_of(owners, hop_count)
+
   var counts = List.filled(hop_count, 0)
-  for owner in owners { counts[owner] += 1 }
+  for bucket, owner in owners {
+    invariant counts.size == hop_count
+    invariant every hop, count in counts { count == owners[..bucket].count_of(hop) }
+
+    counts[owner] += 1
+  }
+
   counts
 }
 
 // Returns the owners after the fewest moves that balance the hops, as far as `scope` allows.
 pub fn reassigned(owners: [Int], weights: [Int], scope: Scope) -> List<Int> {
+  proved require are_hops(owners, weights.size), scope.suits(weights)
+  proved require weights.sum() > 0, every weight in weights { weight >= 0 }
+
+  // Only a hop that's leaving holds buckets without a weight.
+  proved require every owner in owners { weights[owner] > 0 or scope == :only_from(owner) }
+  claim moves_within(scope, owners, result) and is_best(owners, result, weights, scope)
+  claim are_hops(result, weights.size) and every owner in result { weights[owner] > 0 }
+  claim if scope is :anywhere { is_fair(result, weights) }
+
   held = count_by_hop(owners, weights.size)
-  moved_to_match(owners, held, shares.target_counts(held, weights, scope))
+  proof counts_add_up(owners, weights.size)
+  target = shares.target_counts(held, weights, scope)
+  moved = moved_to_match(owners, held, target)
+  proof fair_means_within_one(moved, weights)
+  prove every owner in moved { target[owner] > 0 and weights[owner] > 0 }
+  prove is_best(owners, moved, weights, scope) by {
+    matching_is_best(owners, moved, weights, scope)
+  }
+
+  moved
 }
 
 // Hands buckets from the hops that hold more than their target to those that hold fewer.
 fn moved_to_match(owners: [Int], held: [Int], target: [Int]) -> List<Int> {
+  proved require are_hops(owners, held.size), held == counts_of(owners, held.size)
+  proved require target.size == held.size, target.sum() == held.sum(), every n in target { n >= 0 }
+  claim result.size == owners.size and are_hops(result, held.size)
+  claim counts_of(result, held.size) == target
+  claim count_moved(owners, result) == given_up(held, target)
+  claim every bucket, giver in owners {
+    taker = result[bucket]
+    taker == giver or (held[giver] > target[giver] and held[taker] < target[taker])
+  }
+
   var moved = copy owners, counts = copy held, taker = 0
   for bucket, giver in owners {
+    invariant moved.size == owners.size and counts.size == held.size and are_hops(moved, held.size)
+    invariant counts.sum() == target.sum()
+    invariant every hop, count in counts { count == moved.count_of(hop) }
+    invariant every later in bucket..owners.size { moved[later] == owners[later] }
+    invariant every hop, count in counts {
+      min(held[hop], target[hop]) <= count <= max(held[hop], target[hop])
+    }
+
+    invariant every hop, count in counts {
+      count - target[hop] <= owners.count_of(hop) - owners[..bucket].count_of(hop)
+    }
+
+    invariant 0 <= taker <= held.size and every hop in 0..taker { counts[hop] >= target[hop] }
+    invariant count_moved(owners, moved) + given_up(counts, target) == given_up(held, target)
+    invariant every at in 0..owners.size {
+      moved[at] == owners[at]
+        or (held[owners[at]] > target[owners[at]] and held[moved[at]] < target[moved[at]])
+    }
+
     if counts[giver] <= target[giver] { continue }
-    while counts[taker] >= target[taker] { taker += 1 }
+    while counts[taker] >= target[taker] {
+      invariant 0 <= taker <= held.size and every hop in 0..taker { counts[hop] >= target[hop] }
+
+      taker += 1
+    }
+
+    proof one_more_moved(owners, moved, bucket, taker)
+    proof one_less_to_give(counts, target, giver, taker)
     moved[bucket] = taker
     counts[giver] -= 1
     counts[taker] += 1
   }
 
+  proof none_over_means_equal(counts, target)
   moved
 }

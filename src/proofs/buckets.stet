@@ -1,0 +1,147 @@
+// Carries what's proved about counts over to the buckets themselves.
+part of buckets
+
+proof fn counts_add_up(owners: [Int], hop_count: Size) {
+  require are_hops(owners, hop_count)
+  claim counts_of(owners, hop_count).sum() == owners.size
+
+  last = owners.last() else return
+  rest = owners[..owners.size - 1]
+  counts_add_up(rest, hop_count)
+  sum_differs_at(
+    range_list(0, hop_count),
+    last,
+    hop => owners.count_of(hop),
+    hop => rest.count_of(hop),
+  )
+}
+
+proof fn fair_means_within_one(owners: [Int], weights: [Int]) {
+  require weights.size <= 1 << 48, are_hops(owners, weights.size)
+  claim is_fair(owners, weights) == within_one(counts_of(owners, weights.size), weights)
+
+  counts_add_up(owners, weights.size)
+  prove every hop, weight in weights {
+    shares.surpluses(counts_of(owners, weights.size), weights)[hop]
+      == owners.count_of(hop) * weights.sum() - owners.size * weight
+  }
+}
+
+proof fn one_more_moved(owners: [Int], moved: [Int], bucket: Int, taker: Int) {
+  require owners.size == moved.size, 0 <= bucket < owners.size
+  require moved[bucket] == owners[bucket], taker != owners[bucket]
+  claim count_moved(owners, moved.with_item_at(bucket, taker)) == count_moved(owners, moved) + 1
+}
+
+proof fn one_less_to_give(counts: [Int], target: [Int], giver: Int, taker: Int) {
+  require counts.size == target.size, 0 <= giver < counts.size, 0 <= taker < counts.size
+  require counts[giver] > target[giver], counts[taker] < target[taker]
+  claim given_up(
+    counts.with_item_at(giver, counts[giver] - 1).with_item_at(taker, counts[taker] + 1),
+    target,
+  ) == given_up(counts, target) - 1
+}
+
+proof fn none_over_means_equal(counts: [Int], target: [Int]) {
+  require counts.size == target.size, every hop, count in counts { count <= target[hop] }
+  claim counts.sum() <= target.sum()
+  claim if counts.sum() == target.sum() { counts == target }
+  claim given_up(counts, target) == 0
+
+  if counts.size > 0 {
+    none_over_means_equal(counts[..counts.size - 1], target[..counts.size - 1])
+  }
+}
+
+// Each bucket that a hop gives up is one that moved.
+proof fn losses_are_moves(before: [Int], after: [Int], hop_count: Size) {
+  require before.size == after.size, are_hops(before, hop_count)
+  claim given_up(counts_of(before, hop_count), counts_of(after, hop_count))
+    <= count_moved(before, after)
+
+  last = before.last() else return
+  (rest_before, rest_after) = (before[..before.size - 1], after[..before.size - 1])
+  losses_are_moves(rest_before, rest_after, hop_count)
+  step = Int(last != after[before.size - 1])
+  prove count_moved(before, after) == count_moved(rest_before, rest_after) + step
+  hops = range_list(0, hop_count)
+  sum_differs_at(
+    hops,
+    last,
+    hop => max(rest_before.count_of(hop) - rest_after.count_of(hop), 0)
+      + if hop == last { step } else { 0 },
+    hop => max(rest_before.count_of(hop) - rest_after.count_of(hop), 0),
+  )
+  sum_le(
+    hops,
+    hop => max(before.count_of(hop) - after.count_of(hop), 0),
+    hop => max(rest_before.count_of(hop) - rest_after.count_of(hop), 0)
+      + if hop == last { step } else { 0 },
+  )
+}
+
+proof fn scope_limits_count(scope: Scope, before: [Int], after: [Int], hop: Int) {
+  require moves_within(scope, before, after)
+  claim after.count_of(hop) >= before.count_of(hop) or scope.lets_give(hop)
+  claim after.count_of(hop) <= before.count_of(hop) or scope.lets_take(hop)
+
+  if before.size > 0 {
+    scope_limits_count(scope, before[..before.size - 1], after[..before.size - 1], hop)
+  }
+}
+
+// What `reassigned` knows about its result.
+spec fn matches_target(owners: [Int], moved: [Int], weights: [Int], scope: Scope) -> Bool {
+  if weights.size > 1 << 48 { return false }
+  (held, target) = (counts_of(owners, weights.size), counts_of(moved, weights.size))
+  weights.sum() > 0
+    and are_hops(owners, weights.size)
+    and are_hops(moved, weights.size)
+    and shares.is_on_course(held, target, weights, scope)
+    and shares.is_settled(target, weights, scope)
+    and count_moved(owners, moved) == given_up(held, target)
+}
+
+proof fn other_is_no_better(
+  owners: [Int],
+  moved: [Int],
+  other: [Int],
+  weights: [Int],
+  scope: Scope,
+) {
+  require matches_target(owners, moved, weights, scope),
+    other.size == owners.size,
+    is_fair(other, weights)
+  claim count_moved(owners, moved) <= count_moved(owners, other)
+  claim if moves_within(scope, owners, other) { is_fair(moved, weights) }
+
+  (held, others) = (counts_of(owners, weights.size), counts_of(other, weights.size))
+  counts_add_up(owners, weights.size)
+  counts_add_up(other, weights.size)
+  fair_means_within_one(other, weights)
+  fair_means_within_one(moved, weights)
+  shares.none_is_better(held, counts_of(moved, weights.size), others, weights, scope)
+  losses_are_moves(owners, other, weights.size)
+  if moves_within(scope, owners, other) {
+    prove every hop in 0..weights.size {
+      (others[hop] >= held[hop] or scope.lets_give(hop))
+        and (others[hop] <= held[hop] or scope.lets_take(hop))
+    } by {
+      scope_limits_count(scope, owners, other, hop)
+    }
+  }
+}
+
+proof fn matching_is_best(owners: [Int], moved: [Int], weights: [Int], scope: Scope) {
+  require matches_target(owners, moved, weights, scope)
+  claim is_best(owners, moved, weights, scope)
+
+  prove every other: List<Int> {
+    if other.size == owners.size and is_fair(other, weights) {
+      count_moved(owners, moved) <= count_moved(owners, other)
+        and (is_fair(moved, weights) or not moves_within(scope, owners, other))
+    }
+  } by {
+    other_is_no_better(owners, moved, other, weights, scope)
+  }
+}
