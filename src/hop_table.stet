@@ -1,7 +1,9 @@
 // The next hops, and which of them each bucket names.
+part hop_table_terms
+
 import json { Json }
 import server/store
-import ./buckets
+import ./buckets { are_hops, is_best, is_fair }
 import ./flows { Flow, HashKey }
 import ./shares { Scope }
 
@@ -39,11 +41,19 @@ pub type Refusal = name_taken | too_many_hops | no_such_hop | no_active_hop
 // Each bucket holds the position of a slot. A removed hop leaves its slot empty for the next one
 // that's added, so no other hop's position changes.
 pub type HopTable { pub readonly slots: List<Hop?>, pub readonly owners: List<Int> }
+  claim 1 <= @owners.size <= max_buckets and 1 <= @slots.size <= max_hops
+  claim are_hops(@owners, @slots.size)
+  // Once there's a hop, every bucket names one that's neither drained nor removed.
+  claim @slots == [none] or every owner in @owners { share_weight(@slots[owner]) > 0 }
+  // allow(slow-guard): there are at most `max_hops` slots.
+  claim has_unique_names(@slots)
 
 pub HopTable is store.Row
 
 // Until the first hop is added, every bucket points to the empty slot that it will take.
 pub fn HopTable.new(bucket_count: BucketCount) -> HopTable {
+  claim result.bucket_count() == bucket_count and result.slots == [none]
+
   HopTable { slots: [none], owners: List.filled(bucket_count, 0) }
 }
 
@@ -56,6 +66,15 @@ pub data Route is Json { bucket: Int, hop: Text }
 
 // Returns where a flow goes, or none if no hop has been added yet.
 pub fn HopTable.route(self, key: HashKey, flow: Flow) -> Route? {
+  claim (result is none) == (@slots == [none])
+  claim if result is some(route) {
+    route.bucket == key.bucket_of(flow, @bucket_count())
+      and @hop_of(route.bucket) == some(route.hop)
+      and every slot in @slots {
+        if is_named(slot, route.hop) { slot?.is_drained == some(false) }
+      }
+  }
+
   bucket = key.bucket_of(flow, @bucket_count())
   Route { bucket, hop: try @hop_of(bucket) }
 }
@@ -73,12 +92,51 @@ pub fn HopTable.holdings(self) -> List<(Hop, Int)> {
 
 // Returns whether every hop is within one bucket of its share, as is true if there are none.
 pub fn HopTable.is_balanced(self) -> Bool {
+  claim result == (@slots == [none] or is_fair(@owners, share_weights(@slots)))
+
+  proof buckets.fair_means_within_one(@owners, share_weights(@slots))
   @slots == [none]
     or shares.is_balanced(buckets.count_by_hop(@owners, @slots.size), active_weights(@slots))
 }
 
 // Returns the table after a change, or fails with a Refusal.
 pub fn HopTable.after(self, change: Change) -> HopTable {
+  // A change is refused only if it makes no sense, or would leave no active hop.
+  claim succeeds
+    == (can_edit(@slots, change)
+      and (change is :add(_, _) or any slot in @slots { share_weight(changed(slot, change)) > 0 }))
+  claim if succeeds {
+    is_edited(@slots, result.slots, change) and result.bucket_count() == @bucket_count()
+  }
+
+  // When a hop leaves, all of its buckets move, and no others.
+  claim if succeeds and change is :remove(name) | :drain(name) {
+    every bucket in 0..@bucket_count() {
+      result.hop_of(bucket) != some(name)
+        and (result.hop_of(bucket) == @hop_of(bucket) or @hop_of(bucket) == some(name))
+    }
+  }
+
+  // When a hop joins, buckets move only to it.
+  claim if succeeds and change is :add(name, _) | :resume(name) {
+    every bucket in 0..@bucket_count() {
+      result.hop_of(bucket) == @hop_of(bucket) or result.hop_of(bucket) == some(name)
+    }
+  }
+
+  // The table is balanced if the change's scope allows that, and no fewer moves would balance it.
+  claim if succeeds and (result.slots != @slots or change is :rebalance) {
+    any scope: Scope {
+      is_scope_of(scope, change, @slots, result.slots)
+        and is_best(@owners, result.owners, share_weights(result.slots), scope)
+        and (scope is not :anywhere or is_fair(result.owners, share_weights(result.slots)))
+    }
+  }
+
+  claim if succeeds and result.slots == @slots and change is not :rebalance {
+    result.owners == @owners
+  }
+
   var slots = copy @slots
   scope = edit_slots(edit slots, change) else return self
   weights = active_weights(slots)
@@ -91,6 +149,19 @@ pub fn HopTable.after(self, change: Change) -> HopTable {
 // Makes the change to the hops, and returns which buckets may move as a result. Returns none if the
 // hop is already as the change would leave it, so that repeating a request moves nothing.
 fn edit_slots(edit slots: List<Hop?>, change: Change) -> Scope? {
+  proved require has_unique_names(slots), slots.size <= max_hops
+  claim succeeds == can_edit(old slots, change)
+  claim if succeeds {
+    is_edited(old slots, slots, change) and has_unique_names(slots) and slots.size <= max_hops
+  }
+
+  claim if succeeds {
+    (result is none) == (slots == old slots and change is not :rebalance)
+  }
+
+  claim if succeeds and result is some(scope) { is_scope_of(scope, change, old slots, slots) }
+  claim if succeeds and old slots == [none] { slots.size == 1 }
+
   match change {
     :add(name, weight) => {
       if find_slot(slots, name) is not none { fail Refusal.name_taken }
@@ -144,8 +215,8 @@ fn empty_slot(edit slots: List<Hop?>) -> Int {
   slots.size - 1
 }
 
-fn active_weights(slots: [Hop?]) -> List<Int> { slots.map(slot => active_weight(slot)) }
+fn active_weights(slots: [Hop?]) -> List<Int> {
+  claim result == share_weights(slots)
 
-fn active_weight(slot: Hop?) -> Int {
-  if slot is some(hop) and not hop.is_drained { hop.weight } else { 0 }
+  slots.map(slot => if slot is some(hop) and not hop.is_drained { Int(hop.weight) } else { 0 })
 }

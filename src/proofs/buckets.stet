@@ -16,7 +16,7 @@ proof fn counts_add_up(owners: [Int], hop_count: Size) {
   )
 }
 
-proof fn fair_means_within_one(owners: [Int], weights: [Int]) {
+pub proof fn fair_means_within_one(owners: [Int], weights: [Int]) {
   require weights.size <= 1 << 48, are_hops(owners, weights.size)
   claim is_fair(owners, weights) == within_one(counts_of(owners, weights.size), weights)
 
