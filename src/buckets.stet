@@ -20,6 +20,13 @@ pub spec fn is_fair(owners: [Int], weights: [Int]) -> Bool {
   }
 }
 
+// Each hop that has a weight is due at least the square root of the number of buckets.
+pub spec fn has_large_shares(weights: [Int], bucket_count: Int) -> Bool {
+  every weight in weights {
+    weight == 0 or (weight > 0 and bucket_count * weight * weight >= weights.sum() * weights.sum())
+  }
+}
+
 pub spec fn count_moved(before: [Int], after: [Int]) -> Int {
   range_list(0, min(before.size, after.size)).count(bucket => before[bucket] != after[bucket])
 }
@@ -65,13 +72,21 @@ pub fn reassigned(owners: [Int], weights: [Int], scope: Scope) -> List<Int> {
   proved require every owner in owners { weights[owner] > 0 or scope == :only_from(owner) }
   claim moves_within(scope, owners, result) and is_best(owners, result, weights, scope)
   claim are_hops(result, weights.size) and every owner in result { weights[owner] > 0 }
-  claim if scope is :anywhere { is_fair(result, weights) }
+  claim if scope is :anywhere
+      or is_fair(owners, weights)
+      or shares.has_room(counts_of(owners, weights.size), weights, scope) {
+    is_fair(result, weights)
+  }
 
   held = count_by_hop(owners, weights.size)
   proof counts_add_up(owners, weights.size)
   target = shares.target_counts(held, weights, scope)
   moved = moved_to_match(owners, held, target)
   proof fair_means_within_one(moved, weights)
+  prove if shares.has_room(held, weights, scope) { within_one(target, weights) } by {
+    shares.room_is_enough(held, target, weights, scope)
+  }
+
   prove every owner in moved { target[owner] > 0 and weights[owner] > 0 }
   prove is_best(owners, moved, weights, scope) by {
     matching_is_best(owners, moved, weights, scope)

@@ -1,9 +1,9 @@
 // The next hops, and which of them each bucket names.
-part hop_table_terms
+part hop_table_terms, proofs/hop_table
 
 import json { Json }
 import server/store
-import ./buckets { are_hops, is_best, is_fair }
+import ./buckets { are_hops, has_large_shares, is_best, is_fair }
 import ./flows { Flow, HashKey }
 import ./shares { Scope }
 
@@ -133,6 +133,15 @@ pub fn HopTable.after(self, change: Change) -> HopTable {
     }
   }
 
+  // With large shares, the scope always allows it.
+  claim if succeeds
+      and (@slots == [none] or is_fair(@owners, share_weights(@slots)))
+      and has_large_shares(share_weights(@slots), @bucket_count())
+      and has_large_shares(share_weights(result.slots), @bucket_count()) {
+    is_fair(result.owners, share_weights(result.slots))
+  }
+
+  // A request that alters no hop moves nothing.
   claim if succeeds and result.slots == @slots and change is not :rebalance {
     result.owners == @owners
   }
@@ -143,6 +152,13 @@ pub fn HopTable.after(self, change: Change) -> HopTable {
 
   // Every bucket has to name a hop, so the last active one can't leave.
   if weights.sum() == 0 { fail Refusal.no_active_hop }
+  proof if slots != @slots
+      and (@slots == [none] or is_fair(@owners, share_weights(@slots)))
+      and has_large_shares(share_weights(@slots), @owners.size)
+      and has_large_shares(weights, @owners.size) {
+    large_shares_have_room(@owners, @slots, slots, change, scope)
+  }
+
   HopTable { slots, owners: buckets.reassigned(@owners, weights, scope) }
 }
 

@@ -145,3 +145,93 @@ proof fn matching_is_best(owners: [Int], moved: [Int], weights: [Int], scope: Sc
     other_is_no_better(owners, moved, other, weights, scope)
   }
 }
+
+proof fn product_is_large(n: Int, a: Int, b: Int, total: Int) {
+  require n >= 0, a > 0, b > 0, n * a * a >= total * total, n * b * b >= total * total
+  claim n * a * b >= total * total
+
+  if a <= b { prove n * a * b >= n * a * a } else { prove n * a * b >= n * b * b }
+}
+
+// When a hop of weight `other` leaves or joins, this hop's share changes by at least a bucket,
+// which is more than its rounding. `total` includes that hop.
+proof fn share_outruns_rounding(count: Int, n: Int, weight: Int, other: Int, total: Int) {
+  require 0 < other < total, n * weight * other >= total * total
+  claim if count * total - n * weight < total { count * (total - other) <= n * weight }
+  claim if count * (total - other) - n * weight > other - total { count * total >= n * weight }
+
+  rest = total - other
+  if count * total - n * weight < total {
+    prove count * total * rest <= (n * weight + total) * rest
+    prove count * rest * total <= n * weight * total
+  }
+
+  if count * rest - n * weight > -rest {
+    prove count * rest * total >= (n * weight - rest) * total
+    prove count * total * rest >= n * weight * rest
+  }
+}
+
+// `after` differs from `before` only in one hop's weight, and that hop may be new.
+pub spec fn differ_only_at(before: [Int], after: [Int], changed: Int) -> Bool {
+  0 <= changed < after.size
+    and before.size <= after.size
+    and every hop, weight in after { hop == changed or weight == (before.get(hop) else 0) }
+}
+
+proof fn total_after(before: [Int], after: [Int], changed: Int) {
+  require differ_only_at(before, after, changed)
+  claim after.sum() == before.sum() - (before.get(changed) else 0) + after[changed]
+
+  padded = before + range_list(before.size, after.size).map(_ => 0)
+  prove padded.sum() == before.sum()
+  prove after == padded.with_item_at(changed, after[changed])
+}
+
+proof fn weightless_holds_none(owners: [Int], weights: [Int], hop: Int) {
+  require is_fair(owners, weights), (weights.get(hop) else 0) == 0
+  claim owners.count_of(hop) == 0
+}
+
+pub proof fn large_leave_has_room(owners: [Int], before: [Int], after: [Int], leaver: Int) {
+  require after.size <= 1 << 48, before.size == after.size, differ_only_at(before, after, leaver)
+  require before[leaver] > 0, after[leaver] == 0, after.sum() > 0
+  require is_fair(owners, before), has_large_shares(before, owners.size)
+  claim shares.has_room(counts_of(owners, after.size), after, :only_from(leaver))
+
+  total_after(before, after, leaver)
+  counts_add_up(owners, after.size)
+  prove every hop, weight in after {
+    hop == leaver or owners.count_of(hop) * after.sum() <= owners.size * weight
+  } by {
+    if hop != leaver and weight == 0 { weightless_holds_none(owners, before, hop) }
+    if hop != leaver and weight != 0 {
+      product_is_large(owners.size, weight, before[leaver], before.sum())
+      share_outruns_rounding(
+        owners.count_of(hop),
+        owners.size,
+        weight,
+        before[leaver],
+        before.sum(),
+      )
+    }
+  }
+}
+
+pub proof fn large_join_has_room(owners: [Int], before: [Int], after: [Int], joiner: Int) {
+  require after.size <= 1 << 48, differ_only_at(before, after, joiner)
+  require (before.get(joiner) else 0) == 0, after[joiner] > 0, before.sum() > 0
+  require is_fair(owners, before), has_large_shares(after, owners.size)
+  claim shares.has_room(counts_of(owners, after.size), after, :only_to(joiner))
+
+  total_after(before, after, joiner)
+  counts_add_up(owners, after.size)
+  prove every hop, weight in after {
+    hop == joiner or owners.count_of(hop) * after.sum() >= owners.size * weight
+  } by {
+    if hop != joiner and weight != 0 {
+      product_is_large(owners.size, weight, after[joiner], after.sum())
+      share_outruns_rounding(owners.count_of(hop), owners.size, weight, after[joiner], after.sum())
+    }
+  }
+}

@@ -367,3 +367,65 @@ pub proof fn none_is_better(
     :anywhere => {}
   }
 }
+
+// No bystander needs a move that the scope forbids: after a leave none is over its share, and after
+// a join none is under.
+pub spec fn has_room(held: [Int], weights: [Int], scope: Scope) -> Bool {
+  held.size == weights.size and every hop, surplus in surpluses(held, weights) {
+    (surplus <= 0 or scope.lets_give(hop)) and (surplus >= 0 or scope.lets_take(hop))
+  }
+}
+
+proof fn totals_round_down(surplus: [Int], one_bucket: Int) {
+  require one_bucket > 0
+  claim total_over(surplus, one_bucket) * one_bucket <= surplus.sum(each => max(each, 0))
+  claim total_under(surplus, one_bucket) * one_bucket <= surplus.sum(each => max(-each, 0))
+  claim surplus.sum(each => max(each, 0)) - surplus.sum(each => max(-each, 0)) == surplus.sum()
+
+  if surplus.size > 0 { totals_round_down(surplus[..surplus.size - 1], one_bucket) }
+}
+
+proof fn only_term(numbers: [Int], at: Int, f: fn(Int) -> Int) {
+  require 0 <= at < numbers.size, every i, number in numbers { i == at or f(number) == 0 }
+  claim numbers.sum(f) == f(numbers[at])
+
+  sum_differs_at(numbers, at, f, _ => 0)
+}
+
+pub proof fn room_is_enough(held: [Int], counts: [Int], weights: [Int], scope: Scope) {
+  require weights.sum() > 0, has_room(held, weights, scope)
+  require is_on_course(held, counts, weights, scope), is_settled(counts, weights, scope)
+  claim within_one(counts, weights)
+
+  (first, now, one_bucket) = (surpluses(held, weights), surpluses(counts, weights), weights.sum())
+  surpluses_cancel(held, weights)
+  totals_round_down(first, one_bucket)
+  totals_are_zero(now, one_bucket)
+  match scope {
+    :only_from(leaver) => {
+      only_term(first, leaver, each => max(each, 0))
+      one_hop_gives(held, counts, leaver)
+      prove first[leaver] == held[leaver] * one_bucket and now[leaver] == 0
+      prove total_under(first, one_bucket) * one_bucket <= given_up(held, counts) * one_bucket
+      prove total_under(now, one_bucket) == 0
+      prove every hop in 0..counts.size { now[hop] < one_bucket } by {
+        surplus_follows_count(counts, held, weights, hop)
+      }
+    }
+    :only_to(joiner) => {
+      only_term(first, joiner, each => max(-each, 0))
+      one_hop_gives(counts, held, joiner)
+      gains_equal_losses(held, counts)
+      prove now[joiner] - first[joiner] == (counts[joiner] - held[joiner]) * one_bucket
+      if now[joiner] >= 0 {
+        prove total_over(first, one_bucket) * one_bucket <= given_up(held, counts) * one_bucket
+        prove total_over(now, one_bucket) == 0
+      }
+
+      prove every hop in 0..counts.size { now[hop] > -one_bucket } by {
+        surplus_follows_count(held, counts, weights, hop)
+      }
+    }
+    :anywhere => {}
+  }
+}

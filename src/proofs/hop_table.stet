@@ -1,0 +1,42 @@
+// Why a table whose shares are all large stays balanced.
+part of hop_table
+
+proof fn large_shares_have_room(
+  owners: List<Int>,
+  before: [Hop?],
+  after: [Hop?],
+  change: Change,
+  scope: Scope,
+) {
+  require 1 <= before.size,
+    after.size <= max_hops,
+    has_unique_names(before),
+    has_unique_names(after)
+  require is_edited(before, after, change),
+    is_scope_of(scope, change, before, after),
+    after != before
+  require share_weights(after).sum() > 0, are_hops(owners, before.size), can_edit(before, change)
+  require (before == [none] and after.size == 1) or is_fair(owners, share_weights(before))
+  require has_large_shares(share_weights(before), owners.size)
+  require has_large_shares(share_weights(after), owners.size)
+  claim share_weights(after) == share_weights(before)
+    or shares.has_room(buckets.counts_of(owners, after.size), share_weights(after), scope)
+
+  (was, now) = (share_weights(before), share_weights(after))
+  match scope {
+    :only_from(leaver) => {
+      prove buckets.differ_only_at(was, now, leaver) and now[leaver] == 0
+      if was[leaver] > 0 {
+        buckets.large_leave_has_room(owners, was, now, leaver)
+      } else {
+        prove now == was
+      }
+    }
+    :only_to(joiner) => if before != [none] {
+      prove buckets.differ_only_at(was, now, joiner)
+      prove (was.get(joiner) else 0) == 0 and now[joiner] > 0
+      buckets.large_join_has_room(owners, was, now, joiner)
+    }
+    :anywhere => {}
+  }
+}
