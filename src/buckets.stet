@@ -53,13 +53,7 @@ pub fn count_by_hop(owners: [Int], hop_count: Size) -> List<Int> {
   claim result == counts_of(owners, hop_count)
 
   var counts = List.filled(hop_count, 0)
-  for bucket, owner in owners {
-    invariant counts.size == hop_count
-    invariant every hop, count in counts { count == owners[..bucket].count_of(hop) }
-
-    counts[owner] += 1
-  }
-
+  for owner in owners { counts[owner] += 1 }
   counts
 }
 
@@ -79,7 +73,6 @@ pub fn reassigned(owners: [Int], weights: [Int], scope: Scope) -> List<Int> {
   }
 
   held = count_by_hop(owners, weights.size)
-  proof counts_add_up(owners, weights.size)
   target = shares.target_counts(held, weights, scope)
   moved = moved_to_match(owners, held, target)
   proof fair_means_within_one(moved, weights)
@@ -87,7 +80,6 @@ pub fn reassigned(owners: [Int], weights: [Int], scope: Scope) -> List<Int> {
     shares.room_is_enough(held, target, weights, scope)
   }
 
-  prove every owner in moved { target[owner] > 0 and weights[owner] > 0 }
   prove is_best(owners, moved, weights, scope) by {
     matching_is_best(owners, moved, weights, scope)
   }
@@ -109,31 +101,21 @@ fn moved_to_match(owners: [Int], held: [Int], target: [Int]) -> List<Int> {
 
   var moved = copy owners, counts = copy held, taker = 0
   for bucket, giver in owners {
-    invariant moved.size == owners.size and counts.size == held.size and are_hops(moved, held.size)
     invariant counts.sum() == target.sum()
     invariant every hop, count in counts { count == moved.count_of(hop) }
-    invariant every later in bucket..owners.size { moved[later] == owners[later] }
     invariant every hop, count in counts {
       min(held[hop], target[hop]) <= count <= max(held[hop], target[hop])
     }
 
+    // A hop that's over its target still has enough buckets ahead to get down to it.
     invariant every hop, count in counts {
       count - target[hop] <= owners.count_of(hop) - owners[..bucket].count_of(hop)
     }
 
-    invariant 0 <= taker <= held.size and every hop in 0..taker { counts[hop] >= target[hop] }
     invariant count_moved(owners, moved) + given_up(counts, target) == given_up(held, target)
-    invariant every at in 0..owners.size {
-      moved[at] == owners[at]
-        or (held[owners[at]] > target[owners[at]] and held[moved[at]] < target[moved[at]])
-    }
 
     if counts[giver] <= target[giver] { continue }
-    while counts[taker] >= target[taker] {
-      invariant 0 <= taker <= held.size and every hop in 0..taker { counts[hop] >= target[hop] }
-
-      taker += 1
-    }
+    while counts[taker] >= target[taker] { taker += 1 }
 
     proof one_more_moved(owners, moved, bucket, taker)
     proof one_less_to_give(counts, target, giver, taker)

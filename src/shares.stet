@@ -108,13 +108,10 @@ pub fn target_counts(held: [Int], weights: [Int], scope: Scope) -> List<Int> {
     }
 
     proof move_stays_on_course(held, counts, weights, scope, giver, taker)
-    spec (next_counts, next_surplus) =
-      (passed(counts, giver, taker, 1), passed(surplus, giver, taker, one_bucket))
     counts[giver] -= 1
     surplus[giver] -= one_bucket
     counts[taker] += 1
     surplus[taker] += one_bucket
-    prove counts == next_counts and surplus == next_surplus
   }
 }
 

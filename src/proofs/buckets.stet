@@ -117,9 +117,7 @@ proof fn other_is_no_better(
 
   (held, others) = (counts_of(owners, weights.size), counts_of(other, weights.size))
   counts_add_up(owners, weights.size)
-  counts_add_up(other, weights.size)
   fair_means_within_one(other, weights)
-  fair_means_within_one(moved, weights)
   shares.none_is_better(held, counts_of(moved, weights.size), others, weights, scope)
   losses_are_moves(owners, other, weights.size)
   if moves_within(scope, owners, other) {
@@ -149,8 +147,6 @@ proof fn matching_is_best(owners: [Int], moved: [Int], weights: [Int], scope: Sc
 proof fn product_is_large(n: Int, a: Int, b: Int, total: Int) {
   require n >= 0, a > 0, b > 0, n * a * a >= total * total, n * b * b >= total * total
   claim n * a * b >= total * total
-
-  if a <= b { prove n * a * b >= n * a * a } else { prove n * a * b >= n * b * b }
 }
 
 // When a hop of weight `other` leaves or joins, this hop's share changes by at least a bucket,
@@ -161,14 +157,10 @@ proof fn share_outruns_rounding(count: Int, n: Int, weight: Int, other: Int, tot
   claim if count * (total - other) - n * weight > other - total { count * total >= n * weight }
 
   rest = total - other
+
+  // Multiplied through by both totals, the two shares can be compared without dividing.
   if count * total - n * weight < total {
     prove count * total * rest <= (n * weight + total) * rest
-    prove count * rest * total <= n * weight * total
-  }
-
-  if count * rest - n * weight > -rest {
-    prove count * rest * total >= (n * weight - rest) * total
-    prove count * total * rest >= n * weight * rest
   }
 }
 
@@ -182,10 +174,6 @@ pub spec fn differ_only_at(before: [Int], after: [Int], changed: Int) -> Bool {
 proof fn total_after(before: [Int], after: [Int], changed: Int) {
   require differ_only_at(before, after, changed)
   claim after.sum() == before.sum() - (before.get(changed) else 0) + after[changed]
-
-  padded = before + range_list(before.size, after.size).map(_ => 0)
-  prove padded.sum() == before.sum()
-  prove after == padded.with_item_at(changed, after[changed])
 }
 
 proof fn weightless_holds_none(owners: [Int], weights: [Int], hop: Int) {
@@ -230,7 +218,6 @@ pub proof fn large_join_has_room(owners: [Int], before: [Int], after: [Int], joi
     hop == joiner or owners.count_of(hop) * after.sum() >= owners.size * weight
   } by {
     if hop != joiner and weight != 0 {
-      product_is_large(owners.size, weight, after[joiner], after.sum())
       share_outruns_rounding(owners.count_of(hop), owners.size, weight, after[joiner], after.sum())
     }
   }

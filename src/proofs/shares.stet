@@ -90,19 +90,9 @@ spec fn passed(numbers: [Int], giver: Int, taker: Int, amount: Int) -> [Int] {
   numbers.with_item_at(giver, numbers[giver] - amount).with_item_at(taker, numbers[taker] + amount)
 }
 
-proof fn linear_sum(counts: [Int], weights: [Int], a: Int, b: Int, n: Int) {
-  require counts.size == weights.size, 0 <= n <= counts.size
-  claim range_list(0, n).sum(hop => counts[hop] * a - b * weights[hop])
-    == counts[..n].sum() * a - b * weights[..n].sum()
-
-  if n > 0 { linear_sum(counts, weights, a, b, n - 1) }
-}
-
 proof fn surpluses_cancel(counts: [Int], weights: [Int]) {
   require counts.size == weights.size
   claim surpluses(counts, weights).sum() == 0
-
-  linear_sum(counts, weights, weights.sum(), counts.sum(), counts.size)
 }
 
 proof fn signs_are_mixed(numbers: [Int]) {
@@ -136,7 +126,6 @@ proof fn move_helps(surplus: [Int], one_bucket: Int, giver: Int, taker: Int) {
     == total_under(surplus, one_bucket) - Int(surplus[taker] <= -one_bucket)
 
   one_bucket_less(surplus[giver], one_bucket)
-  one_bucket_less(-surplus[taker], one_bucket)
 }
 
 proof fn move_gives_up_one(held: [Int], counts: [Int], giver: Int, taker: Int) {
@@ -171,8 +160,6 @@ proof fn starts_on_course(held: [Int], weights: [Int], scope: Scope) {
   require held.size == weights.size, scope.suits(weights), every count in held { count >= 0 }
   claim is_on_course(held, held, weights, scope)
 
-  prove given_up(held, held) == 0
-
   if scope is :only_from(hop) | :only_to(hop) {
     terms_are_within_totals(surpluses(held, weights), weights.sum(), hop)
   }
@@ -191,8 +178,6 @@ proof fn stops_when_settled(counts: [Int], weights: [Int], scope: Scope, giver: 
 
   surpluses_cancel(counts, weights)
   signs_are_mixed(surpluses(counts, weights))
-  prove surpluses(counts, weights)[giver]
-    == counts[giver] * weights.sum() - counts.sum() * weights[giver]
 }
 
 proof fn move_shifts_surplus(counts: [Int], weights: [Int], giver: Int, taker: Int) {
@@ -203,8 +188,6 @@ proof fn move_shifts_surplus(counts: [Int], weights: [Int], giver: Int, taker: I
   claim passed(counts, giver, taker, 1).sum() == counts.sum()
   claim surpluses(passed(counts, giver, taker, 1), weights)
     == passed(surpluses(counts, weights), giver, taker, weights.sum())
-
-  prove passed(counts, giver, taker, 1).sum() == counts.sum()
 }
 
 proof fn move_lowers_bound(surplus: [Int], one_bucket: Int, scope: Scope, giver: Int, taker: Int) {
@@ -222,8 +205,6 @@ proof fn move_lowers_bound(surplus: [Int], one_bucket: Int, scope: Scope, giver:
 
   move_helps(surplus, one_bucket, giver, taker)
   totals_are_zero(surplus, one_bucket)
-  one_bucket_less(surplus[giver], one_bucket)
-  one_bucket_less(-surplus[taker], one_bucket)
 }
 
 proof fn move_stays_on_course(
@@ -252,18 +233,10 @@ proof fn move_stays_on_course(
   ) < moves_left(surpluses(counts, weights), weights.sum(), scope)
 
   surplus = surpluses(counts, weights)
-  next = passed(counts, giver, taker, 1)
-  prove counts.sum() >= 0
-  prove surplus[giver] == counts[giver] * weights.sum() - counts.sum() * weights[giver]
-  prove surplus[taker] == counts[taker] * weights.sum() - counts.sum() * weights[taker]
   prove counts[giver] > 0 and weights[taker] > 0
-  prove weights[giver] > 0 or surplus[giver] >= weights.sum()
   move_shifts_surplus(counts, weights, giver, taker)
   move_lowers_bound(surplus, weights.sum(), scope, giver, taker)
   move_gives_up_one(held, counts, giver, taker)
-  prove scope.allows(held, next)
-  prove never_overshoots(held, next, weights)
-  prove wastes_no_move(held, next, weights, scope)
 }
 
 // A hop that ends up near its share has to lose its whole surplus, or gain all that it lacked.
@@ -273,20 +246,9 @@ proof fn one_hop_must_move(before: Int, after: Int, due: Int, one_bucket: Int) {
   claim whole_buckets(due - before * one_bucket, one_bucket) <= max(after - before, 0)
 }
 
-proof fn losses_less_gains(before: [Int], after: [Int], n: Int) {
-  require before.size == after.size, 0 <= n <= before.size
-  claim range_list(0, n).sum(hop => max(before[hop] - after[hop], 0))
-      - range_list(0, n).sum(hop => max(after[hop] - before[hop], 0))
-    == before[..n].sum() - after[..n].sum()
-
-  if n > 0 { losses_less_gains(before, after, n - 1) }
-}
-
 proof fn gains_equal_losses(before: [Int], after: [Int]) {
   require before.size == after.size, before.sum() == after.sum()
   claim given_up(before, after) == given_up(after, before)
-
-  losses_less_gains(before, after, before.size)
 }
 
 proof fn bound_holds(held: [Int], other: [Int], weights: [Int]) {
@@ -298,12 +260,10 @@ proof fn bound_holds(held: [Int], other: [Int], weights: [Int]) {
     whole_buckets(surplus[hop], weights.sum()) <= max(held[hop] - other[hop], 0)
       and whole_buckets(-surplus[hop], weights.sum()) <= max(other[hop] - held[hop], 0)
   } by {
-    prove surpluses(other, weights)[hop] == other[hop] * weights.sum() - held.sum() * weights[hop]
     one_hop_must_move(held[hop], other[hop], held.sum() * weights[hop], weights.sum())
   }
 
   prove total_over(surplus, weights.sum()) <= given_up(held, other)
-  prove total_under(surplus, weights.sum()) <= given_up(other, held)
   gains_equal_losses(held, other)
 }
 
@@ -343,12 +303,10 @@ pub proof fn none_is_better(
   bound_holds(held, other, weights)
   if not scope.allows(held, other) { return }
   surplus = surpluses(counts, weights)
-  totals_are_zero(surplus, weights.sum())
   match scope {
     :only_from(leaver) => {
       one_hop_gives(held, counts, leaver)
       one_hop_gives(held, other, leaver)
-      prove total_under(surplus, weights.sum()) == 0
       prove every hop in 0..counts.size { surplus[hop] < weights.sum() } by {
         surplus_follows_count(counts, other, weights, hop)
       }
@@ -359,7 +317,6 @@ pub proof fn none_is_better(
       gains_equal_losses(held, counts)
       gains_equal_losses(held, other)
       surplus_follows_count(other, counts, weights, joiner)
-      prove if surplus[joiner] >= 0 { total_over(surplus, weights.sum()) == 0 }
       prove every hop in 0..counts.size { surplus[hop] > -weights.sum() } by {
         surplus_follows_count(other, counts, weights, hop)
       }
@@ -388,8 +345,6 @@ proof fn totals_round_down(surplus: [Int], one_bucket: Int) {
 proof fn only_term(numbers: [Int], at: Int, f: fn(Int) -> Int) {
   require 0 <= at < numbers.size, every i, number in numbers { i == at or f(number) == 0 }
   claim numbers.sum(f) == f(numbers[at])
-
-  sum_differs_at(numbers, at, f, _ => 0)
 }
 
 pub proof fn room_is_enough(held: [Int], counts: [Int], weights: [Int], scope: Scope) {
@@ -406,25 +361,15 @@ pub proof fn room_is_enough(held: [Int], counts: [Int], weights: [Int], scope: S
       only_term(first, leaver, each => max(each, 0))
       one_hop_gives(held, counts, leaver)
       prove first[leaver] == held[leaver] * one_bucket and now[leaver] == 0
-      prove total_under(first, one_bucket) * one_bucket <= given_up(held, counts) * one_bucket
       prove total_under(now, one_bucket) == 0
-      prove every hop in 0..counts.size { now[hop] < one_bucket } by {
-        surplus_follows_count(counts, held, weights, hop)
-      }
     }
     :only_to(joiner) => {
       only_term(first, joiner, each => max(-each, 0))
       one_hop_gives(counts, held, joiner)
       gains_equal_losses(held, counts)
       prove now[joiner] - first[joiner] == (counts[joiner] - held[joiner]) * one_bucket
-      if now[joiner] >= 0 {
-        prove total_over(first, one_bucket) * one_bucket <= given_up(held, counts) * one_bucket
-        prove total_over(now, one_bucket) == 0
-      }
 
-      prove every hop in 0..counts.size { now[hop] > -one_bucket } by {
-        surplus_follows_count(held, counts, weights, hop)
-      }
+      prove every hop in 0..counts.size { now[hop] > -one_bucket }
     }
     :anywhere => {}
   }
