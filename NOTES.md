@@ -24,3 +24,19 @@ choices are to move a few bystanders' buckets at once, or to refuse hops with ve
 
 ## Other rules
 - "Within one" means less than one: a hop holds its exact share, rounded down or up.
+- Draining takes effect at once. It doesn't wait for flows to end, since a lookup may not change
+  between changes. A resumed hop gets its share back, but maybe not the same buckets.
+- The last active hop can't be drained or removed (409 `no_active_hop`), since each bucket has to
+  name a hop. Until the first hop is added, a lookup gets that error too, and `GET /last-change`
+  gets 404.
+- A request that alters nothing, such as draining a drained hop, succeeds and isn't recorded as a
+  change. Changes are numbered from 1, and only the last is kept.
+- A new weight for an active hop may move a bucket between two other hops, if their shares need it.
+  A new weight for a drained hop moves nothing.
+- A hop's name is 1 to 64 letters, digits, `.`, `:`, `-` or `_`, and doesn't start with `.`. Names
+  are compared exactly, even if they're addresses.
+- A flow has a direction, so its replies may take another hop. An IPv4 address and its IPv6-mapped
+  form are the same address.
+- A start whose `BUCKETS` differs from the saved table's is refused.
+- The admin's session manages keys and nothing else. A key works until it's revoked, and there can
+  be 10,000 of each kind.
