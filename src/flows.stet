@@ -1,7 +1,6 @@
 // Hashes a flow to a bucket. Any edit that changes a hash would move nearly every flow of a table
 // that's already saved.
 import addr { Addr }
-import arrays
 import siphash
 import server/store
 
@@ -15,7 +14,9 @@ pub HashKey is store.Row
 
 pub fn HashKey.random() -> HashKey {
   drawn = Random.bytes(16)
-  HashKey { bytes: arrays.filled_by(i => drawn[i]) }
+  var bytes: [u8; 16] = [0; 16]
+  for i, byte in drawn { bytes[i] = byte }
+  HashKey { bytes }
 }
 
 pub fn HashKey.bucket_of(self, flow: Flow, bucket_count: Size) -> Int {
