@@ -1,4 +1,4 @@
-const sample_key = HashKey { bytes: [0, 1, 2, 3, 4, 5, 6, 7, 8, 9, 10, 11, 12, 13, 14, 15] }
+pub const sample_key = HashKey { bytes: [0, 1, 2, 3, 4, 5, 6, 7, 8, 9, 10, 11, 12, 13, 14, 15] }
 
 fn flow(source: Str, destination: Str, source_port: u16 = 40_000) -> Flow {
   Flow {
