@@ -20,6 +20,12 @@ pub spec fn is_fair(owners: [Int], weights: [Int]) -> Bool {
   }
 }
 
+// This hop is less than `limit` buckets away from its exact share.
+pub spec fn is_within(limit: Int, owners: [Int], weights: [Int], hop: Int) -> Bool {
+  weights.get(hop) is some(weight)
+    and (owners.count_of(hop) * weights.sum() - owners.size * weight).abs() < limit * weights.sum()
+}
+
 // Each hop that has a weight is due at least the square root of the number of buckets.
 pub spec fn has_large_shares(weights: [Int], bucket_count: Int) -> Bool {
   every weight in weights {
@@ -48,6 +54,17 @@ pub spec fn is_best(before: [Int], after: [Int], weights: [Int], scope: Scope) -
   }
 }
 
+// The hops end up as near to their shares as the scope allows, even if it can't reach a fair table.
+pub spec fn is_nearest(before: [Int], after: [Int], weights: [Int], scope: Scope) -> Bool {
+  weights.size <= 1 << 48
+    and shares.is_nearest(
+      counts_of(before, weights.size),
+      counts_of(after, weights.size),
+      weights,
+      scope,
+    )
+}
+
 // Returns how many buckets each hop holds.
 pub fn count_by_hop(owners: [Int], hop_count: Size) -> List<Int> {
   claim result == counts_of(owners, hop_count)
@@ -65,7 +82,12 @@ pub fn reassigned(owners: [Int], weights: [Int], scope: Scope) -> List<Int> {
   // Only a hop that's leaving holds buckets without a weight.
   proved require every owner in owners { weights[owner] > 0 or scope == :only_from(owner) }
   claim moves_within(scope, owners, result) and is_best(owners, result, weights, scope)
+  claim is_nearest(owners, result, weights, scope)
   claim are_hops(result, weights.size) and every owner in result { weights[owner] > 0 }
+  claim if scope is :only_to(joiner) and owners.count_of(joiner) == 0 {
+    is_within(1, result, weights, joiner)
+  }
+
   claim if scope is :anywhere
       or is_fair(owners, weights)
       or shares.has_room(counts_of(owners, weights.size), weights, scope) {
@@ -84,6 +106,7 @@ pub fn reassigned(owners: [Int], weights: [Int], scope: Scope) -> List<Int> {
     matching_is_best(owners, moved, weights, scope)
   }
 
+  proof counts_add_up(moved, weights.size)
   moved
 }
 

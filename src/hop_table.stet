@@ -3,7 +3,9 @@ part hop_table_terms, proofs/hop_table
 
 import json { Json }
 import server/store
-import ./buckets { are_hops, has_large_shares, is_best, is_fair }
+import ./buckets {
+  are_hops, has_large_shares, is_best, is_fair, is_nearest, is_within, moves_within,
+}
 import ./flows { Flow, HashKey }
 import ./shares { Scope }
 
@@ -124,11 +126,23 @@ pub fn HopTable.after(self, change: Change) -> HopTable {
     }
   }
 
+  // A hop that joins gets its share, even if the table can't be balanced.
+  claim if succeeds and change is :add(name, _) | :resume(name) and result.slots != @slots {
+    every position, slot in result.slots {
+      if is_named(slot, name) {
+        is_within(1, result.owners, share_weights(result.slots), position)
+      }
+    }
+  }
+
   // The table is balanced if the change's scope allows that, and no fewer moves would balance it.
+  // Otherwise, it's as near to balanced as the scope allows.
   claim if succeeds and (result.slots != @slots or change is :rebalance) {
     any scope: Scope {
       is_scope_of(scope, change, @slots, result.slots)
+        and moves_within(scope, @owners, result.owners)
         and is_best(@owners, result.owners, share_weights(result.slots), scope)
+        and is_nearest(@owners, result.owners, share_weights(result.slots), scope)
         and (scope is not :anywhere or is_fair(result.owners, share_weights(result.slots)))
     }
   }
@@ -139,6 +153,13 @@ pub fn HopTable.after(self, change: Change) -> HopTable {
       and has_large_shares(share_weights(@slots), @bucket_count())
       and has_large_shares(share_weights(result.slots), @bucket_count()) {
     is_fair(result.owners, share_weights(result.slots))
+  }
+
+  // A new weight for a drained hop moves nothing.
+  claim if succeeds
+      and change is :set_weight(name, _)
+      and any slot in @slots { is_named(slot, name) and share_weight(slot) == 0 } {
+    result.owners == @owners
   }
 
   // A request that alters no hop moves nothing.

@@ -1,3 +1,5 @@
+import random
+
 fn table_after(bucket_count: BucketCount, changes: [Change]) -> HopTable {
   var made = HopTable.new(bucket_count)
   for change in changes { made = made.after(change) }
@@ -50,6 +52,31 @@ test "only a new weight or a rebalance moves a bystander's buckets" {
   expect made.after(:resume("big")).picture() == before
   expect made.after(:set_weight("big", 9)).is_balanced()
   expect made.after(:rebalance).is_balanced()
+}
+
+// Returns how many buckets each hop holds beyond its exact share, which is negative if it's short.
+fn HopTable.excesses(self) -> Map<Text, F64> {
+  active = @holdings().filter(((hop, _)) => not hop.is_drained)
+  total = active.sum(((hop, _)) => Int(hop.weight))
+  Map.of(active, ((hop, count)) => {
+    (Text(hop.name), F64(count) - F64(@bucket_count() * hop.weight) / F64(total))
+  })
+}
+
+test "among very uneven hops, one that resumes gets its share even if others can't" {
+  weights: [Weight; 3] = [1, 10, 100]
+  var made = table_after(512, List.filled_by(32, i => Change.add("{i}", weights[i % 3])))
+  var rng = random.new(1), unbalanced_joins = 0
+  for _ in 0..2_000 {
+    (hop, _) = made.holdings()[rng.below(32)]
+    made = made.after(if hop.is_drained { :resume(hop.name) } else { :drain(hop.name) })
+    if hop.is_drained {
+      expect made.excesses()[hop.name].abs() < 1.0
+      if not made.is_balanced() { unbalanced_joins += 1 }
+    }
+  }
+
+  expect unbalanced_joins > 0
 }
 
 // With few names, generated steps often meet the same hop.

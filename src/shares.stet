@@ -50,6 +50,51 @@ pub spec fn Scope.suits(self, weights: [Int]) -> Bool {
   }
 }
 
+// No hop has been pushed a whole bucket past its share.
+pub spec fn never_overshoots(held: [Int], counts: [Int], weights: [Int]) -> Bool {
+  held.size == weights.size and counts.size == weights.size and every hop in 0..counts.size {
+    surplus = surpluses(counts, weights)[hop]
+    (counts[hop] <= held[hop] or surplus < weights.sum())
+      and (counts[hop] >= held[hop] or surplus > -weights.sum())
+  }
+}
+
+// A leaver's buckets went to the hops that were furthest under their shares, and a joiner's came
+// from those that were furthest over.
+pub spec fn is_even(held: [Int], counts: [Int], weights: [Int], scope: Scope) -> Bool {
+  if held.size != weights.size or counts.size != weights.size { return false }
+  (surplus, one_bucket) = (surpluses(counts, weights), weights.sum())
+  every hop in 0..counts.size {
+    every other in 0..counts.size {
+      (scope is not :only_from(_)
+          or counts[hop] <= held[hop]
+          or surplus[hop] - one_bucket <= surplus[other])
+        and (scope is not :only_to(_)
+          or counts[hop] >= held[hop]
+          or surplus[hop] + one_bucket >= surplus[other])
+    }
+  }
+}
+
+// What's true once no move in the scope would help.
+pub spec fn is_settled(counts: [Int], weights: [Int], scope: Scope) -> Bool {
+  if counts.size != weights.size or not scope.suits(weights) { return false }
+  surplus = surpluses(counts, weights)
+  match scope {
+    :only_from(hop) => counts[hop] == 0
+    :only_to(hop) => surplus[hop] >= 0
+      or (surplus[hop] > -weights.sum() and every each in surplus { each < weights.sum() })
+    :anywhere => within_one(counts, weights)
+  }
+}
+
+// The counts are as near to the shares as the scope allows, whether or not that's within one.
+pub spec fn is_nearest(held: [Int], counts: [Int], weights: [Int], scope: Scope) -> Bool {
+  never_overshoots(held, counts, weights)
+    and is_even(held, counts, weights, scope)
+    and is_settled(counts, weights, scope)
+}
+
 // Returns whether a hop that holds `count` is less than one bucket away from its exact share.
 fn is_near_share(count: Int, weight: Int, bucket_count: Int, total_weight: Int) -> Bool {
   -total_weight < count * total_weight - bucket_count * weight < total_weight
@@ -84,7 +129,7 @@ pub fn target_counts(held: [Int], weights: [Int], scope: Scope) -> List<Int> {
     if weight == 0 { result[hop] <= held[hop] }
   }
 
-  claim is_on_course(held, result, weights, scope) and is_settled(result, weights, scope)
+  claim is_on_course(held, result, weights, scope) and is_nearest(held, result, weights, scope)
 
   // A hop's surplus is its count less its exact share, in units that make it a whole number.
   bucket_count = held.sum()
@@ -95,6 +140,7 @@ pub fn target_counts(held: [Int], weights: [Int], scope: Scope) -> List<Int> {
   proof starts_on_course(held, weights, scope)
   loop {
     invariant is_on_course(held, counts, weights, scope)
+    invariant is_even(held, counts, weights, scope)
     invariant surplus == surpluses(counts, weights)
     decreases moves_left(surplus, one_bucket, scope)
 
@@ -108,6 +154,7 @@ pub fn target_counts(held: [Int], weights: [Int], scope: Scope) -> List<Int> {
     }
 
     proof move_stays_on_course(held, counts, weights, scope, giver, taker)
+    proof move_stays_even(held, counts, weights, scope, giver, taker)
     counts[giver] -= 1
     surplus[giver] -= one_bucket
     counts[taker] += 1

@@ -68,3 +68,33 @@ test "in a small table, no other deal is more balanced or moves less" {
     }
   }
 }
+
+// Returns how far a hop is from its share, in units of which a bucket has `weights.sum()`.
+fn distance(deal: [Int], weights: [Int], hop: Int) -> Int {
+  (deal[hop] * weights.sum() - deal.sum() * weights[hop]).abs()
+}
+
+fn worst_distance(deal: [Int], weights: [Int]) -> Int {
+  List.filled_by(deal.size, hop => distance(deal, weights, hop)).max() else 0
+}
+
+test "if a leave or a join can't balance a small table, no allowed deal comes nearer" {
+  deals = all_deals(6, 4)
+  var unbalanced = 0
+  for weights in all_deals(7, 4) {
+    for held in deals {
+      if weights[1] > 0 and held[1] > 0 { continue }
+      scope: Scope = if weights[1] == 0 { :only_from(1) } else { :only_to(1) }
+      counts = target_counts(held, weights, scope)
+      if is_rounded_share(counts, weights) { continue }
+
+      // The hop that leaves or joins has to end up with its own share.
+      unbalanced += 1
+      allowed = deals.filter(deal => stays_in(scope, held, deal) and distance(deal, weights, 1) < 7)
+      expect allowed.has(counts)
+      expect allowed.all(deal => worst_distance(counts, weights) <= worst_distance(deal, weights))
+    }
+  }
+
+  expect unbalanced > 1_000
+}

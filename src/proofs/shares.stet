@@ -40,15 +40,6 @@ pub spec fn moves_left(surplus: [Int], one_bucket: Int, scope: Scope) -> Int {
   }
 }
 
-// No hop has been pushed a whole bucket past its share.
-pub spec fn never_overshoots(held: [Int], counts: [Int], weights: [Int]) -> Bool {
-  held.size == weights.size and counts.size == weights.size and every hop in 0..counts.size {
-    surplus = surpluses(counts, weights)[hop]
-    (counts[hop] <= held[hop] or surplus < weights.sum())
-      and (counts[hop] >= held[hop] or surplus > -weights.sum())
-  }
-}
-
 // Each bucket that was given up mended as much as one move can.
 pub spec fn wastes_no_move(held: [Int], counts: [Int], weights: [Int], scope: Scope) -> Bool {
   if held.size != weights.size or counts.size != weights.size { return false }
@@ -70,18 +61,6 @@ pub spec fn is_on_course(held: [Int], counts: [Int], weights: [Int], scope: Scop
     and never_overshoots(held, counts, weights)
     and wastes_no_move(held, counts, weights, scope)
     and every hop, weight in weights { weight > 0 or counts[hop] <= held[hop] }
-}
-
-// What's true once no move in the scope would help.
-pub spec fn is_settled(counts: [Int], weights: [Int], scope: Scope) -> Bool {
-  if counts.size != weights.size or not scope.suits(weights) { return false }
-  surplus = surpluses(counts, weights)
-  match scope {
-    :only_from(hop) => counts[hop] == 0
-    :only_to(hop) => surplus[hop] >= 0
-      or (surplus[hop] > -weights.sum() and every each in surplus { each < weights.sum() })
-    :anywhere => within_one(counts, weights)
-  }
 }
 
 spec fn passed(numbers: [Int], giver: Int, taker: Int, amount: Int) -> [Int] {
@@ -237,6 +216,28 @@ proof fn move_stays_on_course(
   move_shifts_surplus(counts, weights, giver, taker)
   move_lowers_bound(surplus, weights.sum(), scope, giver, taker)
   move_gives_up_one(held, counts, giver, taker)
+}
+
+proof fn move_stays_even(
+  held: [Int],
+  counts: [Int],
+  weights: [Int],
+  scope: Scope,
+  giver: Int,
+  taker: Int,
+) {
+  require weights.sum() > 0, is_even(held, counts, weights, scope), scope.allows(held, counts)
+  require never_overshoots(held, counts, weights)
+  require are_extremes(surpluses(counts, weights), scope, giver, taker)
+  require is_worth_moving(
+    surpluses(counts, weights)[giver],
+    surpluses(counts, weights)[taker],
+    weights.sum(),
+  )
+  require scope.suits(weights)
+  claim is_even(held, passed(counts, giver, taker, 1), weights, scope)
+
+  move_shifts_surplus(counts, weights, giver, taker)
 }
 
 // A hop that ends up near its share has to lose its whole surplus, or gain all that it lacked.
