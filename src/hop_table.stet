@@ -155,6 +155,13 @@ pub fn HopTable.after(self, change: Change) -> HopTable {
     is_fair(result.owners, share_weights(result.slots))
   }
 
+  // With any shares, one change takes no hop of a balanced table two buckets from its share.
+  claim if succeeds and (@slots == [none] or is_fair(@owners, share_weights(@slots))) {
+    every position in 0..result.slots.size {
+      is_within(2, result.owners, share_weights(result.slots), position)
+    }
+  }
+
   // A new weight for a drained hop moves nothing.
   claim if succeeds
       and change is :set_weight(name, _)
@@ -180,7 +187,12 @@ pub fn HopTable.after(self, change: Change) -> HopTable {
     large_shares_have_room(@owners, @slots, slots, change, scope)
   }
 
-  HopTable { slots, owners: buckets.reassigned(@owners, weights, scope) }
+  owners = buckets.reassigned(@owners, weights, scope)
+  proof if slots != @slots and is_fair(@owners, share_weights(@slots)) {
+    stays_within_two(@owners, @slots, owners, slots, change, scope)
+  }
+
+  HopTable { slots, owners }
 }
 
 // Makes the change to the hops, and returns which buckets may move as a result. Returns none if the

@@ -63,13 +63,18 @@ fn HopTable.excesses(self) -> Map<Text, F64> {
   })
 }
 
-test "among very uneven hops, one that resumes gets its share even if others can't" {
+test "among very uneven hops, a joiner gets its share and the others stay near theirs" {
   weights: [Weight; 3] = [1, 10, 100]
   var made = table_after(512, List.filled_by(32, i => Change.add("{i}", weights[i % 3])))
   var rng = random.new(1), unbalanced_joins = 0
   for _ in 0..2_000 {
     (hop, _) = made.holdings()[rng.below(32)]
+    was_balanced = made.is_balanced()
     made = made.after(if hop.is_drained { :resume(hop.name) } else { :drain(hop.name) })
+    if was_balanced {
+      expect made.excesses().all((_, excess) => excess.abs() < 2.0)
+    }
+
     if hop.is_drained {
       expect made.excesses()[hop.name].abs() < 1.0
       if not made.is_balanced() { unbalanced_joins += 1 }

@@ -1,6 +1,6 @@
 // Decides how many buckets each hop should hold. A hop is a position in a list here, and one that
 // takes no traffic has a weight of 0.
-part proofs/shares
+part proofs/shares, proofs/drift
 
 // Which moves a change may make. A hop that leaves only gives, and one that joins only takes.
 pub type Scope = only_from(Int) | only_to(Int) | anywhere

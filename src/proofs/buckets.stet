@@ -222,3 +222,40 @@ pub proof fn large_join_has_room(owners: [Int], before: [Int], after: [Int], joi
     }
   }
 }
+
+pub proof fn stays_within_two(
+  owners: [Int],
+  before: [Int],
+  moved: [Int],
+  after: [Int],
+  scope: Scope,
+  mover: Int,
+) {
+  require differ_only_at(before, after, mover), every weight in after { weight >= 0 }
+  require (scope == :only_from(mover) and (before.get(mover) else 0) > 0 and after[mover] == 0)
+    or (scope == :only_to(mover) and (before.get(mover) else 0) == 0 and after[mover] > 0)
+  require before.sum() > 0, after.sum() > 0, is_fair(owners, before), are_hops(moved, after.size)
+  require moves_within(scope, owners, moved), is_nearest(owners, moved, after, scope)
+  claim every hop in 0..after.size { is_within(2, moved, after, hop) }
+
+  // A new hop had a weight of 0 before it had a slot.
+  padded = after.with_item_at(mover, before.get(mover) else 0)
+  total_after(before, after, mover)
+  prove padded.sum() == before.sum()
+  prove is_fair(owners, padded)
+  fair_means_within_one(owners, padded)
+  counts_add_up(owners, after.size)
+  counts_add_up(moved, after.size)
+  (held, counts) = (counts_of(owners, after.size), counts_of(moved, after.size))
+  prove every hop in 0..after.size {
+    (counts[hop] >= held[hop] or scope.lets_give(hop))
+      and (counts[hop] <= held[hop] or scope.lets_take(hop))
+  } by {
+    scope_limits_count(scope, owners, moved, hop)
+  }
+
+  shares.stays_within_two(held, padded, counts, after, scope)
+  prove every hop, weight in after {
+    shares.surpluses(counts, after)[hop] == moved.count_of(hop) * after.sum() - moved.size * weight
+  }
+}

@@ -1,4 +1,4 @@
-// Why a table whose shares are all large stays balanced.
+// Why a table whose shares are all large stays balanced, and any other balanced table nearly does.
 part of hop_table
 
 proof fn large_shares_have_room(
@@ -38,5 +38,33 @@ proof fn large_shares_have_room(
       buckets.large_join_has_room(owners, was, now, joiner)
     }
     :anywhere => {}
+  }
+}
+
+proof fn stays_within_two(
+  owners: List<Int>,
+  before: [Hop?],
+  moved: List<Int>,
+  after: [Hop?],
+  change: Change,
+  scope: Scope,
+) {
+  require 1 <= before.size, after.size <= max_hops, after != before
+  require has_unique_names(before), has_unique_names(after), can_edit(before, change)
+  require is_edited(before, after, change), is_scope_of(scope, change, before, after)
+  require share_weights(after).sum() > 0, is_fair(owners, share_weights(before))
+  require owners.size > 0, are_hops(moved, after.size), moves_within(scope, owners, moved)
+  require is_nearest(owners, moved, share_weights(after), scope)
+  require is_fair(moved, share_weights(after))
+    or (scope is not :anywhere and share_weights(after) != share_weights(before))
+  claim every position in 0..after.size { is_within(2, moved, share_weights(after), position) }
+
+  (was, now) = (share_weights(before), share_weights(after))
+  if is_fair(moved, now) { return }
+  if scope is :only_from(mover) | :only_to(mover) {
+    prove buckets.differ_only_at(was, now, mover)
+    prove if scope is :only_from(_) { now[mover] == 0 and was[mover] > 0 }
+    prove if scope is :only_to(_) { (was.get(mover) else 0) == 0 and now[mover] > 0 }
+    buckets.stays_within_two(owners, was, moved, now, scope, mover)
   }
 }
