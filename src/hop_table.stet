@@ -62,7 +62,11 @@ pub fn HopTable.new(bucket_count: BucketCount) -> HopTable {
 pub fn HopTable.bucket_count(self) -> Size { @owners.size }
 
 // Returns none only if no hop has been added yet.
-pub fn HopTable.hop_of(self, bucket: Int) -> HopName? { @slots[@owners[bucket]]?.name }
+pub fn HopTable.hop_of(self, bucket: Int) -> HopName? {
+  claim result == @name_at(bucket)
+
+  @slots[@owners[bucket]]?.name
+}
 
 pub data Route is Json { bucket: Int, hop: Text }
 

@@ -18,6 +18,12 @@ pub spec fn has_unique_names(slots: [Hop?]) -> Bool {
   }
 }
 
+// The hop that a bucket's flows go to.
+pub spec fn HopTable.name_at(self, bucket: Int) -> HopName? {
+  slot = @slots.get(@owners.get(bucket) else -1) else return none
+  slot?.name
+}
+
 spec fn is_named(slot: Hop?, name: Str) -> Bool { slot is some(hop) and hop.name == name }
 
 spec fn has_name(slots: [Hop?], name: Str) -> Bool {
