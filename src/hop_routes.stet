@@ -5,8 +5,8 @@ import server/http { Request, Response }
 import server/verbs { Verbs }
 import ./access { Operator }
 import ./hop_table { max_hops, Change, HopName, Refusal, Weight }
-import ./moves { Move }
-import ./state { database, State }
+import ./replies { ChangeReply, HopsReply }
+import ./state { database }
 
 pub fn add_routes(edit router: http.Router<Text>) {
   router.read("GET /hops", list)
@@ -19,31 +19,8 @@ pub fn add_routes(edit router: http.Router<Text>) {
   router.read("GET /last-change", show_last_change)
 }
 
-data HopReply { name: Text, weight: Int, is_drained: Bool, buckets: Int }
-
-data HopsReply is Json {
-  bucket_count: Int,
-  last_change: Int,
-  is_balanced: Bool,
-  hops: List<HopReply>,
-}
-
-fn hops_reply(state: State) -> HopsReply {
-  current = state.current_table()
-  hops = current.holdings().map(((hop, buckets)) => {
-    HopReply { name: hop.name, weight: hop.weight, is_drained: hop.is_drained, buckets }
-  })
-
-  HopsReply {
-    bucket_count: current.bucket_count(),
-    last_change: state.last_change_number(),
-    is_balanced: current.is_balanced(),
-    hops: hops.sorted_by(hop => hop.name[..]),
-  }
-}
-
 fn list(_: Operator, request: Request) -> HopsReply {
-  database.read(request, state => hops_reply(state))
+  database.read(request, state => replies.hops(state))
 }
 
 data NewHop is Json { name: HopName, weight: Weight = 1 }
@@ -78,7 +55,7 @@ fn rebalance(operator: Operator, request: Request) -> Response {
 fn apply(operator: Operator, request: Request, change: Change, status: u16 = 200) -> Response {
   database.write(request, operator.caller, (state, tx) => {
     state.apply(change, tx.now) catch refusal { fail error_for(refusal) }
-    http.json_of(status, hops_reply(state))
+    http.json_of(status, replies.hops(state))
   })
 }
 
@@ -91,35 +68,6 @@ fn error_for(refusal: Refusal) -> error.Error {
   }
 }
 
-data ChangeReply is Json {
-  number: Int,
-  made_at: Moment,
-  action: Text,
-  hop: Text?,
-  buckets_moved: Int,
-  moves: List<Move>,
-}
-
 fn show_last_change(_: Operator, request: Request) -> ChangeReply {
-  record = error.found(database.read(request, state => state.last_change()))
-  (action, hop) = action_and_hop(record.change)
-  ChangeReply {
-    number: record.number,
-    made_at: record.made_at,
-    action,
-    hop,
-    buckets_moved: record.moves.sum(move => move.buckets.size),
-    moves: record.moves,
-  }
-}
-
-fn action_and_hop(change: Change) -> (Text, Text?) {
-  match change {
-    :add(name, _) => ("add", name)
-    :remove(name) => ("remove", name)
-    :drain(name) => ("drain", name)
-    :resume(name) => ("resume", name)
-    :set_weight(name, _) => ("set_weight", name)
-    :rebalance => ("rebalance", none)
-  }
+  error.found(database.read(request, state => replies.last_change(state)))
 }

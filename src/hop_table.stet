@@ -87,10 +87,30 @@ pub fn HopTable.route(self, key: HashKey, flow: Flow) -> Route? {
 
 // Returns each hop, with the number of buckets that it holds.
 pub fn HopTable.holdings(self) -> List<(Hop, Int)> {
+  claim result.size == @slots.count(slot => slot is not none)
+  claim every slot in @slots {
+    slot is none or any holding in result { some(holding.0) == slot }
+  }
+
+  claim every holding in result {
+    @slots.has(some(holding.0)) and holding.1 == @count_named(holding.0.name)
+  }
+
   counts = buckets.count_by_hop(@owners, @slots.size)
   var holdings = List<(Hop, Int)>()
   for position, slot in @slots {
-    if slot is some(hop) { holdings.push((hop, counts[position])) }
+    invariant holdings.size == @slots[..position].count(done => done is not none)
+    invariant every done in @slots[..position] {
+      done is none or any holding in holdings { some(holding.0) == done }
+    }
+
+    invariant every holding in holdings {
+      @slots.has(some(holding.0)) and holding.1 == @count_named(holding.0.name)
+    }
+
+    hop = slot else continue
+    proof slot_counts_its_name(self, position, hop, @owners.size)
+    holdings.push((hop, counts[position]))
   }
 
   holdings

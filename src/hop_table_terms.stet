@@ -24,6 +24,11 @@ pub spec fn HopTable.name_at(self, bucket: Int) -> HopName? {
   slot?.name
 }
 
+// How many buckets send their flows to the hop with this name.
+pub spec fn HopTable.count_named(self, name: Str) -> Int {
+  range_list(0, @owners.size).count(bucket => @name_at(bucket) is some(hop) and hop == name)
+}
+
 spec fn is_named(slot: Hop?, name: Str) -> Bool { slot is some(hop) and hop.name == name }
 
 spec fn has_name(slots: [Hop?], name: Str) -> Bool {

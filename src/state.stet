@@ -22,6 +22,11 @@ pub State is store.Tables
 
 pub const database = saved_state.Database<State>.new()
 
+// The saved rows, for claims.
+pub spec fn State.saved_table(self) -> HopTable? { @hop_table.row(only_row) }
+
+pub spec fn State.saved_record(self) -> ChangeRecord? { @change_record.row(only_row) }
+
 pub fn State.is_set_up(self) -> Bool { @hop_table.has(only_row) }
 
 pub fn State.set_up(edit self, bucket_count: BucketCount, key: HashKey) {

@@ -1,6 +1,7 @@
-// Why a table whose shares are all large stays balanced, and any other balanced table nearly does.
+// The lemmas behind hop_table's claims.
 part of hop_table
 
+// Why a table whose shares are all large stays balanced.
 proof fn large_shares_have_room(
   owners: List<Int>,
   before: [Hop?],
@@ -41,6 +42,7 @@ proof fn large_shares_have_room(
   }
 }
 
+// Why any other balanced table nearly does.
 proof fn stays_within_two(
   owners: List<Int>,
   before: [Hop?],
@@ -67,4 +69,13 @@ proof fn stays_within_two(
     prove if scope is :only_to(_) { (was.get(mover) else 0) == 0 and now[mover] > 0 }
     buckets.stays_within_two(owners, was, moved, now, scope, mover)
   }
+}
+
+// Names are unique, so the buckets that hold a hop's position are those that go to its name.
+proof fn slot_counts_its_name(hops: HopTable, position: Int, hop: Hop, end: Int) {
+  require hops.slots.get(position) == some(some(hop)), 0 <= end <= hops.owners.size
+  claim hops.owners[..end].count_of(position)
+    == range_list(0, end).count(bucket => hops.name_at(bucket) is some(name) and name == hop.name)
+
+  if end > 0 { slot_counts_its_name(hops, position, hop, end - 1) }
 }
