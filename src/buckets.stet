@@ -78,9 +78,11 @@ pub fn count_by_hop(owners: [Int], hop_count: Size) -> List<Int> {
 pub fn reassigned(owners: [Int], weights: [Int], scope: Scope) -> List<Int> {
   proved require are_hops(owners, weights.size), scope.suits(weights)
   proved require weights.sum() > 0, every weight in weights { weight >= 0 }
+  proved require shares.are_small(owners.size, weights.sum())
 
   // Only a hop that's leaving holds buckets without a weight.
   proved require every owner in owners { weights[owner] > 0 or scope == :only_from(owner) }
+  claim never panics
   claim moves_within(scope, owners, result) and is_best(owners, result, weights, scope)
   claim is_nearest(owners, result, weights, scope)
   claim are_hops(result, weights.size) and every owner in result { weights[owner] > 0 }
@@ -95,6 +97,7 @@ pub fn reassigned(owners: [Int], weights: [Int], scope: Scope) -> List<Int> {
   }
 
   held = count_by_hop(owners, weights.size)
+  proof counts_add_up(owners, weights.size)
   target = shares.target_counts(held, weights, scope)
   moved = moved_to_match(owners, held, target)
   proof fair_means_within_one(moved, weights)
@@ -114,6 +117,7 @@ pub fn reassigned(owners: [Int], weights: [Int], scope: Scope) -> List<Int> {
 fn moved_to_match(owners: [Int], held: [Int], target: [Int]) -> List<Int> {
   proved require are_hops(owners, held.size), held == counts_of(owners, held.size)
   proved require target.size == held.size, target.sum() == held.sum(), every n in target { n >= 0 }
+  claim never panics
   claim result.size == owners.size and are_hops(result, held.size)
   claim counts_of(result, held.size) == target
   claim count_moved(owners, result) == given_up(held, target)
@@ -135,10 +139,17 @@ fn moved_to_match(owners: [Int], held: [Int], target: [Int]) -> List<Int> {
       count - target[hop] <= owners.count_of(hop) - owners[..bucket].count_of(hop)
     }
 
+    // The hops that the search for a taker has passed need no more.
+    invariant 0 <= taker <= counts.size and every hop in 0..taker { counts[hop] >= target[hop] }
     invariant count_moved(owners, moved) + given_up(counts, target) == given_up(held, target)
 
     if counts[giver] <= target[giver] { continue }
-    while counts[taker] >= target[taker] { taker += 1 }
+    proof another_is_under(counts, target, giver)
+    while counts[taker] >= target[taker] {
+      invariant 0 <= taker < counts.size and every hop in 0..taker { counts[hop] >= target[hop] }
+
+      taker += 1
+    }
 
     proof one_more_moved(owners, moved, bucket, taker)
     proof one_less_to_give(counts, target, giver, taker)

@@ -72,6 +72,7 @@ pub data Route is Json { bucket: Int, hop: Text }
 
 // Returns where a flow goes, or none if no hop has been added yet.
 pub fn HopTable.route(self, key: HashKey, flow: Flow) -> Route? {
+  claim never panics
   claim (result is none) == (@slots == [none])
   claim if result is some(route) {
     route.bucket == key.bucket_of(flow, @bucket_count())
@@ -87,6 +88,7 @@ pub fn HopTable.route(self, key: HashKey, flow: Flow) -> Route? {
 
 // Returns each hop, with the number of buckets that it holds.
 pub fn HopTable.holdings(self) -> List<(Hop, Int)> {
+  claim never panics
   claim result.size == @slots.count(slot => slot is not none)
   claim every slot in @slots {
     slot is none or any holding in result { some(holding.0) == slot }
@@ -118,8 +120,10 @@ pub fn HopTable.holdings(self) -> List<(Hop, Int)> {
 
 // Returns whether every hop is within one bucket of its share, as is true if there are none.
 pub fn HopTable.is_balanced(self) -> Bool {
+  claim never panics
   claim result == (@slots == [none] or is_fair(@owners, share_weights(@slots)))
 
+  proof buckets.counts_add_up(@owners, @slots.size)
   proof buckets.fair_means_within_one(@owners, share_weights(@slots))
   @slots == [none]
     or shares.is_balanced(buckets.count_by_hop(@owners, @slots.size), active_weights(@slots))
@@ -127,6 +131,9 @@ pub fn HopTable.is_balanced(self) -> Bool {
 
 // Returns the table after a change, or fails with a Refusal.
 pub fn HopTable.after(self, change: Change) -> HopTable {
+  claim never panics
+  claim terminates
+
   // A change is refused only if it makes no sense, or would leave no active hop.
   claim succeeds
     == (can_edit(@slots, change)

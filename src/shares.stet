@@ -95,6 +95,11 @@ pub spec fn is_nearest(held: [Int], counts: [Int], weights: [Int], scope: Scope)
     and is_settled(counts, weights, scope)
 }
 
+// With no more buckets and weight than this, a surplus fits in an Int.
+pub spec fn are_small(bucket_count: Int, total_weight: Int) -> Bool {
+  bucket_count <= 1 << 24 and total_weight <= 1 << 32
+}
+
 // Returns whether a hop that holds `count` is less than one bucket away from its exact share.
 fn is_near_share(count: Int, weight: Int, bucket_count: Int, total_weight: Int) -> Bool {
   -total_weight < count * total_weight - bucket_count * weight < total_weight
@@ -102,8 +107,13 @@ fn is_near_share(count: Int, weight: Int, bucket_count: Int, total_weight: Int) 
 
 pub fn is_balanced(counts: [Int], weights: [Int]) -> Bool {
   require counts.size == weights.size
+  proved require every n in counts { n >= 0 }, every n in weights { n >= 0 }
+  proved require are_small(counts.sum(), weights.sum())
+  claim never panics
   claim result == within_one(counts, weights)
 
+  proof parts_are_within_sum(counts)
+  proof parts_are_within_sum(weights)
   bucket_count = counts.sum()
   total_weight = weights.sum()
   for hop, count in counts {
@@ -121,6 +131,8 @@ pub fn is_balanced(counts: [Int], weights: [Int]) -> Bool {
 pub fn target_counts(held: [Int], weights: [Int], scope: Scope) -> List<Int> {
   require held.size == weights.size, weights.sum() > 0
   proved require scope.suits(weights), every n in held { n >= 0 }, every n in weights { n >= 0 }
+  proved require are_small(held.sum(), weights.sum())
+  claim never panics
   claim terminates
   claim result.size == held.size and result.sum() == held.sum()
   claim every count in result { count >= 0 }
@@ -130,6 +142,9 @@ pub fn target_counts(held: [Int], weights: [Int], scope: Scope) -> List<Int> {
   }
 
   claim is_on_course(held, result, weights, scope) and is_nearest(held, result, weights, scope)
+
+  proof parts_are_within_sum(held)
+  proof parts_are_within_sum(weights)
 
   // A hop's surplus is its count less its exact share, in units that make it a whole number.
   bucket_count = held.sum()
@@ -155,6 +170,7 @@ pub fn target_counts(held: [Int], weights: [Int], scope: Scope) -> List<Int> {
 
     proof move_stays_on_course(held, counts, weights, scope, giver, taker)
     proof move_stays_even(held, counts, weights, scope, giver, taker)
+    proof parts_are_within_sum(counts)
     counts[giver] -= 1
     surplus[giver] -= one_bucket
     counts[taker] += 1

@@ -1,7 +1,7 @@
 // Carries what's proved about counts over to the buckets themselves.
 part of buckets
 
-proof fn counts_add_up(owners: [Int], hop_count: Size) {
+pub proof fn counts_add_up(owners: [Int], hop_count: Size) {
   require are_hops(owners, hop_count)
   claim counts_of(owners, hop_count).sum() == owners.size
 
@@ -51,6 +51,14 @@ proof fn none_over_means_equal(counts: [Int], target: [Int]) {
   if counts.size > 0 {
     none_over_means_equal(counts[..counts.size - 1], target[..counts.size - 1])
   }
+}
+
+proof fn another_is_under(counts: [Int], target: [Int], giver: Int) {
+  require counts.size == target.size, counts.sum() == target.sum()
+  require 0 <= giver < counts.size, counts[giver] > target[giver]
+  claim any hop in 0..counts.size { counts[hop] < target[hop] }
+
+  if every hop, count in counts { count >= target[hop] } { none_over_means_equal(target, counts) }
 }
 
 // Each bucket that a hop gives up is one that moved.

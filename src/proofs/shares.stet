@@ -74,6 +74,11 @@ proof fn surpluses_cancel(counts: [Int], weights: [Int]) {
   claim surpluses(counts, weights).sum() == 0
 }
 
+proof fn parts_are_within_sum(numbers: [Int]) {
+  require every n in numbers { n >= 0 }
+  claim every n in numbers { n <= numbers.sum() }
+}
+
 proof fn signs_are_mixed(numbers: [Int]) {
   claim if numbers.sum() >= 0 and (every n in numbers { n <= 0 }) {
     every n in numbers { n == 0 }
