@@ -1,5 +1,7 @@
 // The stored data, and the rules that it follows. Each change is synced to disk before its response
 // is sent.
+part saves
+
 import server/saved_state { Tx }
 import server/store
 import ./flows { Flow, HashKey }
@@ -23,6 +25,8 @@ pub State is store.Tables
 pub const database = saved_state.Database<State>.new()
 
 // The saved rows, for claims.
+pub spec fn State.saved_key(self) -> HashKey? { @hash_key.row(only_row) }
+
 pub spec fn State.saved_table(self) -> HopTable? { @hop_table.row(only_row) }
 
 pub spec fn State.saved_record(self) -> ChangeRecord? { @change_record.row(only_row) }
@@ -41,6 +45,10 @@ pub fn State.current_table(self) -> HopTable { @hop_table.get(only_row) else not
 
 // Returns where a flow goes, or none if no hop has been added yet. It doesn't copy the table.
 pub fn State.route(self, flow: Flow) -> Route? {
+  claim @saved_key() is some(secret)
+    and @saved_table() is some(saved)
+    and result == saved.route(secret, flow)
+
   key = @hash_key.get(only_row) else not_set_up()
   @hop_table.read(only_row, current => current.route(key, flow)) else not_set_up()
 }
@@ -55,6 +63,13 @@ pub fn State.last_change_number(self) -> Int {
 // Fails with a Refusal if the change can't be made. One that alters nothing isn't recorded, so a
 // repeated request doesn't hide the moves of the first.
 pub fn State.apply(edit self, change: Change, now: Moment) {
+  claim (old self).saved_table() is some(was)
+    and if was.after(change) returns expected {
+      succeeds and @saved_table() == some(expected)
+    } else {
+      fails
+    }
+
   before = @current_table()
   after = before.after(change)
   if after == before { return }
@@ -77,18 +92,28 @@ pub State is saved_state.Stored {
     // A new table won't compile until it's listed here.
     State { hash_key, hop_table, change_record: _ } = after
 
-    tx.guard_rule("the hash key never changes", hash_key.all_old_rows(before.hash_key, _ => false))
+    same_key = hash_key.all_old_rows(before.hash_key, _ => false)
+    kept_same_key = tx.keeps_rule("the hash key never changes", same_key)
+    proved require kept_same_key
 
     same_size = hop_table.all_changes(before.hop_table, (_, was, now) => {
       was is none or was?.bucket_count() == now?.bucket_count()
     })
 
-    tx.guard_rule("the number of buckets never changes", same_size)
+    kept_same_size = tx.keeps_rule("the number of buckets never changes", same_size)
+    proved require kept_same_size
 
     is_recorded = hop_table.all_old_rows(before.hop_table, _ => {
       after.last_change_number() == before.last_change_number() + 1
     })
 
-    tx.guard_rule("each change to the table is recorded", is_recorded)
+    kept_is_recorded = tx.keeps_rule("each change to the table is recorded", is_recorded)
+    proved require kept_is_recorded
+
+    // These are proved and never run, since they would repeat the work of each change.
+    if not tx.skips_proof {
+      proved require after.follows(before)
+      proved require after.keeps_paths(before)
+    }
   }
 }

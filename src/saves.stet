@@ -1,0 +1,42 @@
+// What a save may do. `State.rules` has this proved of every save, whichever route makes it.
+part of state
+
+// The first save has an empty table. After that, the table is only ever replaced by what
+// `HopTable.after` makes of it, so that function's claims hold of every change that's saved. The
+// record is replaced at the same time, and says truly what happened.
+spec fn State.follows(self, before: State) -> Bool {
+  same_record = identical(@saved_record(), before.saved_record())
+  was = before.saved_table()
+    else return same_record and (@saved_table() is none or @saved_table()?.slots == some([none]))
+
+  now = @saved_table() else return false
+  if now == was { return same_record }
+  record = @saved_record() else return false
+  was.after(record.change) returns expected
+    and now == expected
+    and record.number == (before.saved_record()?.number else 0) + 1
+    and moves.are_exact(record.moves, was, now)
+}
+
+// The harm that must never happen: a save takes a bucket's flows off their path, and the change
+// that it records gives no reason for that. It's worded without `HopTable.after`, so it stays if
+// that changes.
+spec fn State.keeps_paths(self, before: State) -> Bool {
+  was = before.saved_table() else return true
+  now = @saved_table() else return false
+  every bucket in 0..was.owners.size {
+    if was.name_at(bucket) is some(from) {
+      now.name_at(bucket) is some(to)
+        and (to == from
+          or (@saved_record() is some(record) and is_reason_to_move(record.change, from, to)))
+    }
+  }
+}
+
+spec fn is_reason_to_move(change: Change, from: Str, to: Str) -> Bool {
+  match change {
+    :remove(name) | :drain(name) => from == name
+    :add(name, _) | :resume(name) => to == name
+    :set_weight(_, _) | :rebalance => true
+  }
+}
