@@ -12,7 +12,7 @@ pub type HashKey { bytes: [u8; 16] }
 
 pub HashKey is store.Row
 
-pub fn HashKey.random() -> HashKey {
+pub fn HashKey.random() -> HashKey uses Random {
   drawn = Random.bytes(16)
   var bytes: [u8; 16] = [0; 16]
   for i, byte in drawn { bytes[i] = byte }

@@ -1,0 +1,163 @@
+// Tests that cover every route. A new route fails them until it has a line in `samples`.
+import clock { FakeRandom }
+import codec
+import json { Json }
+import server/scenarios {
+  Reply, TestClient, anonymous, checkpoint, kill, served_routes, start, stored_rows,
+}
+import ./clients { add_hop, admin, admin_settings, create_key, look_up, new_operator, new_router }
+import ./flows { HashKey, sample_key }
+import ./hop_table { BucketCount }
+import ./known_key { with_key }
+import ./main
+
+with scenarios
+
+type Caller = stranger | router | operator | admin
+
+// A request that works for its `callers`, if the samples are sent in order. Its `:name` is the hop
+// "b", and its `:id` is a spare key's.
+data Sample { method: Str, route: Str, callers: List<Caller>, body: Str = "", query: Str = "" }
+
+const samples: List<Sample> = [
+  Sample { method: "GET", route: "/healthz", callers: Caller.all },
+  Sample {
+    method: "POST",
+    route: "/login",
+    callers: Caller.all,
+    body: `{"name":"admin","password":"a long password"}`,
+  },
+  Sample { method: "POST", route: "/hops", callers: [:operator], body: `{"name":"b"}` },
+  Sample { method: "PUT", route: "/hops/:name/weight", callers: [:operator], body: `{"weight":2}` },
+  Sample { method: "POST", route: "/hops/:name/drain", callers: [:operator] },
+  Sample { method: "POST", route: "/hops/:name/resume", callers: [:operator] },
+  Sample { method: "POST", route: "/rebalance", callers: [:operator] },
+  Sample { method: "GET", route: "/hops", callers: [:operator] },
+  Sample { method: "GET", route: "/last-change", callers: [:operator] },
+  Sample {
+    method: "GET",
+    route: "/lookup",
+    callers: [:router, :operator],
+    query: "?src=10.0.0.1&src_port=1&dst=192.0.2.7&dst_port=443",
+  },
+  Sample { method: "DELETE", route: "/hops/:name", callers: [:operator] },
+  Sample {
+    method: "POST",
+    route: "/keys",
+    callers: [:admin],
+    body: `{"kind":"router","label":"x"}`,
+  },
+  Sample { method: "GET", route: "/keys", callers: [:admin] },
+  Sample { method: "DELETE", route: "/keys/:id", callers: [:admin] },
+  Sample { method: "POST", route: "/logout", callers: [:admin] },
+  Sample {
+    method: "PUT",
+    route: "/password",
+    callers: [:admin],
+    body: `{"password":"a long password","new_password":"another long password"}`,
+  },
+]
+
+data Exchange { sample: Sample, caller: Caller, reply: Reply }
+
+// Sends each sample as each kind of caller.
+fn send_samples() -> List<Exchange> {
+  (router, operator) = (new_router(), new_operator())
+  spare_id = create_key(admin(), "router").text_at("id")
+  _ = add_hop(operator, "a")
+  var exchanges = List<Exchange>()
+  for sample in samples {
+    path = sample.route.replace(":name", "b").replace(":id", spare_id) + sample.query
+    clients = [anonymous(), router, operator, admin()]
+    for caller in Caller.all {
+      reply = clients[Int(caller)].call(sample.method, path, sample.body)
+      exchanges.push(Exchange { sample, caller, reply })
+    }
+  }
+
+  exchanges
+}
+
+test "the samples cover every route" {
+  with_key(sample_key, 1, () => {
+    expect served_routes().map(((method, route)) => "{method} {route}").sorted()
+      == samples.map(sample => "{sample.method} {sample.route}").sorted()
+  })
+}
+
+// Returns the replies to the samples, and to requests that are refused since there's no hop yet.
+// It ends with a start that's refused and one that isn't, for the sake of what they log.
+fn use_everything() -> List<Reply> {
+  early = new_operator()
+  var replies: List<Reply> = [look_up(early, 1), early.get("/last-change")]
+  replies.append(send_samples().map(exchange => exchange.reply))
+  kill()
+  since = checkpoint()
+  start(["BUCKETS=99"])
+  expect since.exit_codes() == [2]
+  start(["BUCKETS="])
+  replies
+}
+
+// The simulated disk isn't equally fast in each run, so times differ, and so do ids, which hold
+// one.
+fn without_times(reply: Reply) -> Text {
+  var body = copy reply.body
+  for field in [`"made_at":"`, `"created_at":"`, `"id":"`] {
+    parts = body.split_text(field).list()
+    body = parts[0] + parts[1..].map(part => Text(part.cut('"').1 else "")).join("")
+  }
+
+  headers = reply.header_text.lines().filter(line => not line.starts_with("date: "))
+  "{headers.join("\n")}\n{body}"
+}
+
+// The server's other random numbers, such as those in API keys, are the same each time.
+fn replies_under(key: HashKey, bucket_count: BucketCount) -> List<Text> {
+  var replies = List<Text>()
+  with Random = FakeRandom.new() {
+    with_key(key, bucket_count, () => replies = use_everything().map(reply => without_times(reply)))
+  }
+
+  replies
+}
+
+fn is_lookup(reply: Str) -> Bool { reply.contains(`{"bucket":`) }
+
+test "no reply depends on the hash key, but for a flow's bucket and hop" {
+  other_key = HashKey.random()
+
+  // With one bucket, even a lookup has to be the same.
+  expect replies_under(sample_key, 1) == replies_under(other_key, 1)
+
+  (one, other) = (replies_under(sample_key, 1_000), replies_under(other_key, 1_000))
+  expect one != other
+  expect one.filter(reply => not is_lookup(reply)) == other.filter(reply => not is_lookup(reply))
+}
+
+data SavedKey is Json { bytes: List<Int> }
+
+test "the hash key that a first start makes isn't spelled out in a reply or the log" {
+  scenarios.run(main.main, autostart: false, settings: admin_settings, () => {
+    since = checkpoint()
+    start([])
+    said = use_everything().map(reply => reply.header_text + reply.body)
+      + since.log_lines()
+      + [since.output()]
+
+    // Six bytes are too many to turn up by chance, and are whole letters in base64.
+    numbers = json.decode<SavedKey>(stored_rows("hash_key")[0].value).bytes[..6]
+    bytes = numbers.map(number => u8(number))
+    decimals = numbers.map(number => "{number}")
+    hex = codec.hex(bytes)
+    for spelling in [
+      hex,
+      hex.upper_ascii(),
+      codec.base64(bytes),
+      decimals.join(","),
+      decimals.join(", "),
+    ] {
+      expect not said.any(text => text.contains(spelling))
+    }
+  })
+}
