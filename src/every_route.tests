@@ -85,6 +85,20 @@ test "the samples cover every route" {
   })
 }
 
+test "each route works for its own callers, and refuses all others" {
+  with_key(sample_key, 12, () => {
+    for Exchange { sample, caller, reply } in send_samples() {
+      if sample.callers.has(caller) {
+        expect 200 <= reply.status() < 300
+      } else {
+        // A key is only recognized on the routes that take keys, and a session only on the others.
+        is_known = caller == :router and sample.callers.has(:operator)
+        expect reply.status() == if is_known { 403 } else { 401 }
+      }
+    }
+  })
+}
+
 // Returns the replies to the samples, and to requests that are refused since there's no hop yet.
 // It ends with a start that's refused and one that isn't, for the sake of what they log.
 fn use_everything() -> List<Reply> {

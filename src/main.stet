@@ -18,6 +18,9 @@ import ./hop_table { max_buckets, BucketCount }
 import ./lookup_routes
 import ./state { database }
 
+// The hops are only ever changed in a request whose caller was found to have an operator's key.
+claim before state.State.apply(_, _, _) inside http.run_route { access.Operator.admit returned _ }
+
 fn add_routes(edit router: http.Router<Text>) {
   admin_routes.add_routes(edit router)
   router.with(access.by_key, group => {
