@@ -1,0 +1,115 @@
+// Compares what operators are told with what routers really get. The claims stop at the functions
+// that the routes call, so this covers the way there and back.
+import json { Json }
+import time
+import server/scenarios { Reply, TestClient, kill, start, wait }
+import ./clients { add_hop, look_up, new_operator, new_router }
+import ./flows { sample_key }
+import ./known_key { with_key }
+
+with scenarios
+
+const bucket_count = 7
+
+type Letter = a | b | c | d
+type SmallWeight = Int where 1 <= it <= 9
+type Action = add | remove | drain | resume | set_weight | rebalance
+data Step { action: Action, hop: Letter, weight: SmallWeight, then_crash: Bool }
+type Steps = List<Step> where it.size <= 10
+
+data ListedMove is Json { from: Text?, to: Text, buckets: List<Int> }
+data ListedHop is Json { name: Text, weight: Int, is_drained: Bool, buckets: Int }
+
+fn Step.send(self, operator: TestClient) -> Reply {
+  path = "/hops/{@hop.name}"
+  match @action {
+    :add => add_hop(operator, @hop.name, @weight)
+    :remove => operator.delete(path)
+    :drain => operator.post("{path}/drain", "")
+    :resume => operator.post("{path}/resume", "")
+    :set_weight => operator.put("{path}/weight", json.object().put("weight", Int(@weight)).finish())
+    :rebalance => operator.post("/rebalance", "")
+  }
+}
+
+// Returns, for each bucket, the source port of a flow that's hashed to it.
+fn port_of_each_bucket(router: TestClient) -> List<Int> {
+  var ports = Map<Int, Int>(), port = 0
+  while ports.size < bucket_count {
+    ports[look_up(router, port).int_at("bucket")] = port
+    port += 1
+  }
+
+  List.filled_by(bucket_count, bucket => ports[bucket])
+}
+
+fn check_counts(listing: Reply, owners: [Text]) {
+  hops = json.decode<List<ListedHop>>(listing.json_at("hops"))
+  total = hops.sum(hop => if hop.is_drained { 0 } else { hop.weight })
+  expect hops.sum(hop => hop.buckets) == bucket_count
+  expect hops.all(hop => hop.buckets == owners.count(owner => owner == hop.name))
+  expect hops.all(hop => not hop.is_drained or hop.buckets == 0)
+  is_balanced = hops.all(
+    hop => hop.is_drained or (hop.buckets * total - bucket_count * hop.weight).abs() < total
+  )
+  expect listing.json_at("is_balanced") == "{is_balanced}"
+}
+
+fn check_moves(change: Reply, step: Step, before: [Text], after: [Text]) {
+  expect change.text_at("action") == step.action.name
+  if step.action is not :rebalance { expect change.text_at("hop") == step.hop.name }
+
+  var followed = copy before, count = 0
+  for move in json.decode<List<ListedMove>>(change.json_at("moves")) {
+    if step.action is :remove | :drain { expect move.from == step.hop.name }
+    if step.action is :add | :resume { expect move.to == step.hop.name }
+    for bucket in move.buckets {
+      expect move.from == followed[bucket] and move.from != move.to
+      followed[bucket] = move.to
+      count += 1
+    }
+  }
+
+  expect followed == after and change.int_at("buckets_moved") == count
+}
+
+fn check_steps(steps: [Step]) {
+  with_key(sample_key, bucket_count, () => {
+    (operator, router) = (new_operator(), new_router())
+    for name in ["a", "b"] { _ = add_hop(operator, name) }
+    ports = port_of_each_bucket(router)
+    var owners = ports.map(port => look_up(router, port).text_at("hop")), number = 2
+    for step in steps {
+      wait(1m)
+      earlier = operator.get("/last-change").body
+      sent_at = Moment.from_ms(Clock.now().ms())  // A change's time is in whole milliseconds.
+      reply = step.send(operator)
+      expect reply.status() is 200 | 201 | 404 | 409
+      if step.then_crash {
+        kill()
+        start([])
+      }
+
+      now = ports.map(port => look_up(router, port).text_at("hop"))
+      (listing, change) = (operator.get("/hops"), operator.get("/last-change"))
+      check_counts(listing, now)
+      if reply.status() < 400 { expect reply.body == listing.body }
+      if change.body == earlier {
+        expect now == owners
+      } else {
+        number += 1
+        expect reply.status() < 400
+        expect time.parse(change.text_at("made_at")) is some(at) and sent_at <= at < sent_at + 1s
+        check_moves(change, step, owners, now)
+      }
+
+      expect change.int_at("number") == number and listing.int_at("last_change") == number
+      owners = now
+    }
+  })
+}
+
+test "the counts and moves that operators read match the routers' lookups" (steps: Steps) {
+  set_time_limit(120s)
+  check_steps(steps)
+}
