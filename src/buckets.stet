@@ -145,11 +145,7 @@ fn moved_to_match(owners: [Int], held: [Int], target: [Int]) -> List<Int> {
 
     if counts[giver] <= target[giver] { continue }
     proof another_is_under(counts, target, giver)
-    while counts[taker] >= target[taker] {
-      invariant 0 <= taker < counts.size and every hop in 0..taker { counts[hop] >= target[hop] }
-
-      taker += 1
-    }
+    while counts[taker] >= target[taker] { taker += 1 }
 
     proof one_more_moved(owners, moved, bucket, taker)
     proof one_less_to_give(counts, target, giver, taker)

@@ -101,15 +101,6 @@ pub fn HopTable.holdings(self) -> List<(Hop, Int)> {
   counts = buckets.count_by_hop(@owners, @slots.size)
   var holdings = List<(Hop, Int)>()
   for position, slot in @slots {
-    invariant holdings.size == @slots[..position].count(done => done is not none)
-    invariant every done in @slots[..position] {
-      done is none or any holding in holdings { some(holding.0) == done }
-    }
-
-    invariant every holding in holdings {
-      @slots.has(some(holding.0)) and holding.1 == @count_named(holding.0.name)
-    }
-
     hop = slot else continue
     proof slot_counts_its_name(self, position, hop, @owners.size)
     holdings.push((hop, counts[position]))

@@ -57,8 +57,6 @@ proof fn another_is_under(counts: [Int], target: [Int], giver: Int) {
   require counts.size == target.size, counts.sum() == target.sum()
   require 0 <= giver < counts.size, counts[giver] > target[giver]
   claim any hop in 0..counts.size { counts[hop] < target[hop] }
-
-  if every hop, count in counts { count >= target[hop] } { none_over_means_equal(target, counts) }
 }
 
 // Each bucket that a hop gives up is one that moved.
@@ -249,11 +247,8 @@ pub proof fn stays_within_two(
   // A new hop had a weight of 0 before it had a slot.
   padded = after.with_item_at(mover, before.get(mover) else 0)
   total_after(before, after, mover)
-  prove padded.sum() == before.sum()
-  prove is_fair(owners, padded)
   fair_means_within_one(owners, padded)
   counts_add_up(owners, after.size)
-  counts_add_up(moved, after.size)
   (held, counts) = (counts_of(owners, after.size), counts_of(moved, after.size))
   prove every hop in 0..after.size {
     (counts[hop] >= held[hop] or scope.lets_give(hop))
@@ -263,7 +258,4 @@ pub proof fn stays_within_two(
   }
 
   shares.stays_within_two(held, padded, counts, after, scope)
-  prove every hop, weight in after {
-    shares.surpluses(counts, after)[hop] == moved.count_of(hop) * after.sum() - moved.size * weight
-  }
 }

@@ -39,10 +39,6 @@ proof fn two_terms(numbers: [Int], one: Int, other: Int) {
   require 0 <= one < numbers.size, 0 <= other < numbers.size, one != other
   require every i, number in numbers { i == one or i == other or number >= 0 }
   claim numbers.sum() >= numbers[one] + numbers[other]
-
-  rest = numbers.with_item_at(one, 0).with_item_at(other, 0)
-  prove every number in rest { number >= 0 }
-  prove rest.sum() >= 0
 }
 
 // Compares two surpluses that are in different units, by way of a whole number of buckets.
@@ -96,7 +92,6 @@ proof fn no_hop_is_far(
   (was, was_one) = (surpluses(full, weights), weights.sum())
   (now, now_one) = (surpluses(rest, rest_weights), rest_weights.sum())
   prove rest_weights == weights.with_item_at(mover, 0)
-  prove now_one <= was_one
   drift = drifts(was, was_one, now, now_one)
   surpluses_cancel(full, weights)
   surpluses_cancel(rest, rest_weights)
@@ -148,7 +143,6 @@ pub proof fn stays_within_two(
         }
 
         if hop != mover and counts[hop] == held[hop] {
-          prove before == after.with_item_at(mover, 0)
           share_grows(held[hop], held.sum() * before[hop], after.sum(), before.sum())
         }
       }

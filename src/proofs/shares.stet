@@ -266,6 +266,7 @@ proof fn bound_holds(held: [Int], other: [Int], weights: [Int]) {
     whole_buckets(surplus[hop], weights.sum()) <= max(held[hop] - other[hop], 0)
       and whole_buckets(-surplus[hop], weights.sum()) <= max(other[hop] - held[hop], 0)
   } by {
+    // The bound holds for each hop alone, and so for their totals.
     one_hop_must_move(held[hop], other[hop], held.sum() * weights[hop], weights.sum())
   }
 
@@ -367,7 +368,6 @@ pub proof fn room_is_enough(held: [Int], counts: [Int], weights: [Int], scope: S
       only_term(first, leaver, each => max(each, 0))
       one_hop_gives(held, counts, leaver)
       prove first[leaver] == held[leaver] * one_bucket and now[leaver] == 0
-      prove total_under(now, one_bucket) == 0
     }
     :only_to(joiner) => {
       only_term(first, joiner, each => max(-each, 0))
