@@ -20,6 +20,7 @@ import ./state { database }
 
 // The hops are only ever changed in a request whose caller was found to have an operator's key.
 claim before state.State.apply(_, _, _) inside http.run_route { access.Operator.admit returned _ }
+claim never uses hop_table.HopTable.after except [state.State.apply]
 
 fn add_routes(edit router: http.Router<Text>) {
   admin_routes.add_routes(edit router)

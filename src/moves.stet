@@ -34,8 +34,8 @@ pub spec fn are_exact(moves: [Move], before: HopTable, after: HopTable) -> Bool 
 
 // This compares the two tables, so it reports what really moved, and not what was planned.
 pub fn between(before: HopTable, after: HopTable) -> List<Move> {
-  require before.bucket_count() == after.bucket_count()
-  require before.slots == [none] or after.slots != [none]
+  proved require before.bucket_count() == after.bucket_count()
+  proved require before.slots == [none] or after.slots != [none]
   claim never panics
   claim are_exact(result, before, after)
 
