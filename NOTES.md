@@ -8,19 +8,22 @@ always do both. Take 8 buckets, one hop of weight 8 and eight hops of weight 1. 
 large hop's share is now 5⅓. A join can meet the same conflict.
 
 We keep the paths, since a moved flow is the harm that SPEC.md names. The table then reports
-`"is_balanced": false` until a later change mends it, or an operator asks for a rebalance. The other
-choices are to move a few bystanders' buckets at once, or to refuse hops with very small shares.
+`"is_balanced": false` until a later change mends it, or an operator asks for a rebalance. Until
+then, further leaves and joins can take a hop further from its share. The other choices are to move a
+few bystanders' buckets at once, or to refuse hops with very small shares.
 
 ## Rules that must always hold
 1. When a hop leaves or is drained, only its buckets move. When one joins, buckets move only to it.
 2. After a change, each hop is within one bucket of its weighted share, unless that would break
-   rule 1.
+   rule 1. Even then, a hop that joins is, and one change takes no hop of a balanced table two
+   buckets from its share.
 3. A change moves no more buckets than it has to.
 4. No flow is sent to a hop that was drained or removed.
 5. A flow's bucket depends only on its addresses, its ports and the secret key, which never changes
    and is never shown.
 6. A restart changes nothing, and a change that was acknowledged is never lost.
 7. Only an operator's key can change hops, and nobody can look up a flow without a key.
+8. The counts and moves that operators read are those of the saved table.
 
 ## Other rules
 - "Within one" means less than one: a hop holds its exact share, rounded down or up.

@@ -64,25 +64,61 @@ means at least 1/256 of the total weight.
 
 ## What's proved
 
-These are proved of the table itself, for any hops, weights and series of changes:
+**Of every save, whichever route makes it:**
+- The table starts empty. After that it's only ever replaced by the result of one change, so all
+  that's proved of a change below holds of what's saved.
+- That change is recorded in the same save, under the next number, with every bucket that changed
+  its hop, listed once, and no other. The record is never altered otherwise.
+- The hash key and the number of buckets never change. These two rules, and that the number goes up
+  with each change, are also checked at each save as the server runs.
+
+**Of a change, for any hops and weights:**
 - When a hop is drained or removed, all of its buckets move and no others do. When one is added or
-  resumed, buckets move only to it.
+  resumed, buckets move only to it. A new weight for a drained hop moves nothing.
 - After any of those, every hop is less than one bucket from its share, if that can be done with just
   those moves. It always can if the table was balanced and the shares are as large as described
   above, both before and after.
+- Even when it can't:
+  - A hop that joins is less than one bucket from its share.
+  - A hop that gains buckets ends up less than one over its share, and one that loses some ends up
+    less than one under.
+  - A leaver's buckets go to the hops that are furthest under their shares. A joiner's come from
+    those that are furthest over, and while any is a whole bucket over, the joiner's share is
+    rounded up.
+  - If the table was balanced before, every hop is less than two buckets from its share. No limit
+    is proved for a series of changes that each leave it unbalanced.
 - After a rebalance, or a new weight for an active hop, every hop is less than one bucket from its
-  share. `is_balanced` is true just when that's so, or there are no hops yet.
+  share.
 - No change moves more buckets than it would take to reach the nearest balanced table.
-- A lookup never names a drained or removed hop, and always has an answer once there's a hop.
 - A change does what it says to the hop that it names, and leaves the others' weights and states
   alone. It's refused only for a name that's unknown or in use, for a full list of hops, or because
   no hop would be active.
+- Working out the new table, its counts and its moves never overflows or panics.
 
-## What's checked as it runs, or only tested
+**Of the answers:**
+- A lookup hashes the flow with the saved key, and names that bucket's hop in the saved table. It
+  never names a drained or removed hop, and always has an answer once there's a hop.
+- The list of hops has each hop once, with its weight, its state and the number of buckets that name
+  it. `is_balanced` is true just when every hop is less than one bucket from its share, or there are
+  no hops yet.
+- The last change has the record's number and moves, and `buckets_moved` is their total.
+- With another hash key, the list of hops, the last change, and what a change saves or why it's
+  refused would all be the same. So would a lookup, if the flow's bucket were.
+- A change is only made in a request that has passed the check for an operator's key.
 
-Every save is checked for a changed hash key, a resized table, or a change without a record.
+The proofs stop at the functions that the routes call, in src/state.stet and src/replies.stet. They
+take the store's word for its rows, and say nothing of time or memory.
 
-The rest is only tested: the hash and that it depends only on the flow and the key, the counts and
-moves that are reported, the routes that pass requests to the table, who may call them, callers who
-overlap, and what survives a restart, a power loss or a disk fault. So is that a change never
-overflows or panics, which a script tries on the built server with the most buckets and hops.
+## What's only tested
+
+- That each route passes on the flow or the change that was asked for, and sends the answer that it
+  gets. Generated changes compare the operators' counts and moves with the routers' lookups.
+- The hash, and that it depends only on the flow and the key. `GET /lookup` has to give fixed buckets
+  for a known key, so that a release can't move the flows of a saved table.
+- The last change's `action`, `hop` and `made_at`, how its moves are grouped, and the order of hops.
+- That the hash key stays out of whole replies, which are compared under two keys for every route
+  and kind of caller. The log is only searched for the key in hex, base64 and decimal.
+- Who may call each route, including that the check for an operator's key is right.
+- Callers who overlap, and what survives a restart, a power loss or a disk fault.
+- That the heaviest changes fit the server's limits, which a script tries on the built server with
+  the most buckets and hops.
