@@ -93,6 +93,15 @@ test "a key is shown once, and works until it's revoked" {
   })
 }
 
+test "a key that's sent in place of its id isn't logged" {
+  with_server(() => {
+    key = create_key(admin(), "operator").text_at("key")
+    since = checkpoint()
+    expect admin().delete("/keys/{key}").status() == 404
+    expect not since.was_logged(key)
+  })
+}
+
 test "an old session needs the password to create a key" {
   with_server(() => {
     session = admin()
