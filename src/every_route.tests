@@ -3,9 +3,11 @@ import clock { FakeRandom }
 import codec
 import json { Json }
 import server/scenarios {
-  Reply, TestClient, anonymous, checkpoint, kill, served_routes, start, stored_rows,
+  Reply, TestClient, anonymous, checkpoint, kill, served_routes, start, stored_rows, wait,
 }
-import ./clients { add_hop, admin, admin_settings, create_key, look_up, new_operator, new_router }
+import ./clients {
+  add_hop, admin, admin_settings, create_key, holder_of, log_in, look_up, new_operator, new_router,
+}
 import ./flows { HashKey, sample_key }
 import ./hop_table { BucketCount }
 import ./known_key { with_key }
@@ -173,5 +175,42 @@ test "the hash key that a first start makes isn't spelled out in a reply or the 
     ] {
       expect not said.any(text => text.contains(spelling))
     }
+  })
+}
+
+// Sends `secret` to every route as each kind of caller, in each place where it doesn't belong.
+fn send_misplaced(secret: Str, router: TestClient, operator: TestClient) {
+  in_url = secret.percent_encode()
+  for sample in samples {
+    path = sample.route.replace(":name", in_url).replace(":id", in_url)
+    for (target, body) in [
+      (path + sample.query, copy sample.body),
+      ("{path}/{in_url}", ""),
+      ("{path}?src={in_url}&{in_url}=1", json.object().put(secret, secret).finish()),
+    ] {
+      if not target.contains(in_url) { continue }
+      for client in [anonymous(), router, operator, admin()] {
+        _ = client.call(sample.method, target, body)
+      }
+    }
+  }
+}
+
+test "a key, a session or a password isn't logged, even if it's sent in the wrong place" {
+  with_key(sample_key, 12, () => {
+    since = checkpoint()
+    (router, operator) = (create_key(admin(), "router"), create_key(admin(), "operator"))
+    _ = add_hop(holder_of(operator), "a")
+    secret: Text = match each(0..4) {
+      0 => router.text_at("key")
+      1 => operator.text_at("key")
+      2 => log_in().text_at("token")
+      else => "a long password"
+    }
+
+    send_misplaced(secret, holder_of(router), holder_of(operator))
+    wait(1m)  // Refusals are logged in batches.
+    expect since.log_lines().filter(line => line.contains(secret)) == []
+    expect not since.was_logged(secret.percent_encode())
   })
 }
