@@ -24,6 +24,7 @@ few bystanders' buckets at once, or to refuse hops with very small shares.
 6. A restart changes nothing, and a change that was acknowledged is never lost.
 7. Only an operator's key can change hops, and nobody can look up a flow without a key.
 8. The counts and moves that operators read are those of the saved table.
+9. A key, a session or a password isn't logged, even if it's pasted into a path by mistake.
 
 ## Other rules
 - "Within one" means less than one: a hop holds its exact share, rounded down or up.
@@ -41,5 +42,6 @@ few bystanders' buckets at once, or to refuse hops with very small shares.
 - A flow has a direction, so its replies may take another hop. An IPv4 address and its IPv6-mapped
   form are the same address.
 - A start whose `BUCKETS` differs from the saved table's is refused.
+- The log names the hop or the key of each change or revocation that succeeds, and who asked for it.
 - The admin's session manages keys and nothing else. A key works until it's revoked, and there can
   be 10,000 of each kind.

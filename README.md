@@ -118,6 +118,7 @@ take the store's word for its rows, and say nothing of time or memory.
 - The last change's `action`, `hop` and `made_at`, how its moves are grouped, and the order of hops.
 - That the hash key stays out of whole replies, which are compared under two keys for every route
   and kind of caller. The log is only searched for the key in hex, base64 and decimal.
+- That keys, sessions and passwords stay out of the log, even if they're sent in the wrong place.
 - Who may call each route, including that the check for an operator's key is right.
 - Callers who overlap, and what survives a restart, a power loss or a disk fault.
 - That the heaviest changes fit the server's limits, which a script tries on the built server with

@@ -81,6 +81,7 @@ fn revoke_key(admin: Staff<Text>, request: Request, id: Str) -> Response {
   database.write(request, admin, (_, tx) => {
     kind = error.found(all_keys(tx.members).first_where(key => key.id == id)?.kind)
     api_keys.revoke(edit tx, :team(kind.team), id)
+    tx.log_after_commit("keys: revoke {id} by {tx.caller_id}")
     http.empty(204)
   })
 }

@@ -55,6 +55,8 @@ fn rebalance(operator: Operator, request: Request) -> Response {
 fn apply(operator: Operator, request: Request, change: Change, status: u16 = 200) -> Response {
   database.write(request, operator.caller, (state, tx) => {
     state.apply(change, tx.now) catch refusal { fail error_for(refusal) }
+    (action, hop) = replies.action_and_hop(change)
+    tx.log_after_commit("hops: {action} {hop else "-"} by {tx.caller_id}")
     http.json_of(status, replies.hops(state))
   })
 }

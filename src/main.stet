@@ -55,11 +55,10 @@ fn main() {
   host = settings.host("HOST") else "127.0.0.1"
   port = settings.port("PORT") else 8080
   bucket_count = settings.int("BUCKETS", 1, max_buckets)
-  http_config = http.Config {
-    max_body: 65_536,
-    staff_role: access.admin_role,
-    logged_params: ["id", "name"],  // so that the log shows which key or hop each write was about
-  }
+
+  // There are no `logged_params`, since a caller can paste a secret into a path. Each write logs
+  // its own key or hop, once it has found that there is one.
+  http_config = http.Config { max_body: 65_536, staff_role: access.admin_role }
 
   // Check the settings first, since opening the data may upgrade it, and that can't be undone.
   http_config.validate(host)

@@ -102,6 +102,21 @@ test "a key that's sent in place of its id isn't logged" {
   })
 }
 
+test "the log says which hop or key each write was about, and who made it" {
+  with_server(() => {
+    created = create_key(admin(), "operator")
+    (operator, id) = (holder_of(created), created.text_at("id"))
+    since = checkpoint()
+    for name in ["a", "b"] { _ = add_hop(operator, name) }
+    _ = operator.post("/hops/a/drain", "")
+    _ = operator.post("/hops/b/drain", "")  // This is refused.
+    _ = admin().delete("/keys/{id}")
+    expect since.was_logged("hops: add b by key:{id}")
+    expect since.was_logged("hops: drain a by key:{id}") and not since.was_logged("drain b")
+    expect since.was_logged("keys: revoke {id} by {log_in().text_at("id")}")
+  })
+}
+
 test "an old session needs the password to create a key" {
   with_server(() => {
     session = admin()

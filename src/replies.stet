@@ -79,7 +79,7 @@ pub fn last_change(state: State) -> ChangeReply? {
   }
 }
 
-fn action_and_hop(change: Change) -> (Text, Text?) {
+pub fn action_and_hop(change: Change) -> (Text, Text?) {
   match change {
     :add(name, _) => ("add", name)
     :remove(name) => ("remove", name)
