@@ -59,6 +59,19 @@ test "whatever fails, a change is saved whole or not at all, and an acknowledged
   })
 }
 
+test "requests that alter nothing don't each store a copy of the list of hops" {
+  with_two_hops((operator, _) => {
+    for i in 0..100 { _ = add_hop(operator, i.zero_pad(64)) }
+    before = stored_rows().sum(row => row.value.size)
+    for i in 0..10 {
+      sender = operator.with_header("idempotency-key", "k{i}")
+      expect sender.put("/hops/a/weight", `{"weight":1}`).status() == 200
+    }
+
+    expect stored_rows().sum(row => row.value.size) - before < operator.get("/hops").body.size
+  })
+}
+
 test "when two operators each drain one of the last two hops, only one succeeds" {
   with_two_hops((operator, _) => {
     statuses = simulate(only: [], () => {
