@@ -214,3 +214,32 @@ test "a key, a session or a password isn't logged, even if it's sent in the wron
     expect not since.was_logged(secret.percent_encode())
   })
 }
+
+// Leaves out the table and its last change, which are replaced and don't pile up.
+fn bytes_kept() -> Int {
+  stored_rows()
+    .sum(row => if row.table is "hop_table" | "change_record" { 0 } else { row.value.size })
+}
+
+test "however many hops there are, a request leaves little behind, and a change can be retried" {
+  with_key(sample_key, 12, () => {
+    operator = new_operator()
+    spare_id = create_key(admin(), "router").text_at("id")
+    for i in 0..each(1, 200) { _ = add_hop(operator, i.zero_pad(64)) }
+    for i, sample in samples {
+      is_for_operator = sample.callers.has(:operator)
+      client = (if is_for_operator { copy operator } else { admin() }).with_header(
+        "idempotency-key",
+        "k{i}",
+      )
+      path = sample.route.replace(":name", "b").replace(":id", spare_id) + sample.query
+      before = bytes_kept()
+      first = client.call(sample.method, path, sample.body)
+      expect first.status() < 300 and bytes_kept() - before < 5_000
+      if sample.callers == [:operator] {
+        again = client.call(sample.method, path, sample.body)
+        expect again.status() == first.status() and again.body == first.body
+      }
+    }
+  })
+}
