@@ -52,7 +52,9 @@ Add two hops, look a flow up, and then drain a hop and see what moved:
 | `GET /healthz` | anyone | Says whether the server is ready |
 
 A change to the hops responds as `GET /hops` does, once it's on disk. Send an `idempotency-key`
-header to make it safe to retry. A table has up to 1,024 hops, with weights from 1 to 1,000,000.
+header to make it safe to retry for a day. A retry changes nothing, and gets the first reply, or the
+hops as they are now if that reply was over 4 KB. A table has up to 1,024 hops, with weights from 1
+to 1,000,000.
 
 ## Paths and shares
 
@@ -120,6 +122,7 @@ take the store's word for its rows, and say nothing of time or memory.
   and kind of caller. The log is only searched for the key in hex, base64 and decimal.
 - That keys, sessions and passwords stay out of the log, even if they're sent in the wrong place.
 - Who may call each route, including that the check for an operator's key is right.
+- That a retry isn't done twice, and that what's kept for it doesn't grow with the table.
 - Callers who overlap, and what survives a restart, a power loss or a disk fault.
 - That the heaviest changes fit the server's limits, which a script tries on the built server with
   the most buckets and hops.

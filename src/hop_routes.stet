@@ -58,7 +58,10 @@ fn apply(operator: Operator, request: Request, change: Change, status: u16 = 200
     (action, hop) = replies.action_and_hop(change)
     tx.log_after_commit("hops: {action} {hop else "-"} by {tx.caller_id}")
     http.json_of(status, replies.hops(state))
-  })
+  }) catch error.Error { cause: :already_done, .. } {
+    // This is a retry, and the first response was too large to keep.
+    http.json_of(status, list(operator, request))
+  }
 }
 
 fn error_for(refusal: Refusal) -> error.Error {

@@ -58,7 +58,11 @@ fn main() {
 
   // There are no `logged_params`, since a caller can paste a secret into a path. Each write logs
   // its own key or hop, once it has found that there is one.
-  http_config = http.Config { max_body: 65_536, staff_role: access.admin_role }
+  http_config = http.Config {
+    max_body: 65_536,
+    staff_role: access.admin_role,
+    max_kept_response: 4_096,  // Each is kept for a day, and a list of hops can be 30 times this.
+  }
 
   // Check the settings first, since opening the data may upgrade it, and that can't be undone.
   http_config.validate(host)

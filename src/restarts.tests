@@ -72,6 +72,22 @@ test "requests that alter nothing don't each store a copy of the list of hops" {
   })
 }
 
+test "a late retry isn't done again, even if its first reply was too large to keep" {
+  with_two_hops((operator, _) => {
+    for i in 0..100 { _ = add_hop(operator, i.zero_pad(64)) }
+    sender = operator.with_header("idempotency-key", "k")
+    expect sender.post("/hops/a/drain", "").status() == 200
+    resumed = operator.post("/hops/a/resume", "").body
+    kill()
+    start([])
+
+    retried = sender.post("/hops/a/drain", "")
+    expect retried.status() == 200 and retried.body == resumed
+    expect sender.post("/hops/b/drain", "").text_at("error") == "key_reused"
+    expect operator.get("/hops").body == resumed
+  })
+}
+
 test "when two operators each drain one of the last two hops, only one succeeds" {
   with_two_hops((operator, _) => {
     statuses = simulate(only: [], () => {
