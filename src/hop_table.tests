@@ -54,6 +54,14 @@ test "only a new weight or a rebalance moves a bystander's buckets" {
   expect made.after(:rebalance).is_balanced()
 }
 
+test "a hop whose weight is lowered gives up its own bucket before a bystander does" {
+  before = table_after(6, [:add("c", 1), :add("a", 9), :add("b", 7)])
+  expect before.picture() == "bbaaac"
+
+  // The shares are now 2.57 for a, 3 for b and 0.43 for c, so b needs a bucket from either.
+  expect before.after(:set_weight("a", 6)).picture() == "bbbaac"
+}
+
 // Returns how many buckets each hop holds beyond its exact share, which is negative if it's short.
 fn HopTable.excesses(self) -> Map<Text, F64> {
   active = @holdings().filter(((hop, _)) => not hop.is_drained)
