@@ -26,6 +26,21 @@ pub spec fn is_within(limit: Int, owners: [Int], weights: [Int], hop: Int) -> Bo
     and (owners.count_of(hop) * weights.sum() - owners.size * weight).abs() < limit * weights.sum()
 }
 
+// A hop's count less its exact share, in units of which a bucket has `weights.sum()`.
+pub spec fn surplus_of(owners: [Int], weights: [Int], hop: Int) -> Int {
+  owners.count_of(hop) * weights.sum() - owners.size * (weights.get(hop) else 0)
+}
+
+// No hop gave or took a bucket where `first` could have done so in its place. So none was taken
+// under its share while `first` is over its own, or pushed over while `first` is under.
+pub spec fn spares_others(before: [Int], after: [Int], weights: [Int], first: Int) -> Bool {
+  own = surplus_of(after, weights, first)
+  every hop in 0..weights.size {
+    (gain, surplus) = (after.count_of(hop) - before.count_of(hop), surplus_of(after, weights, hop))
+    not (gain < 0 and surplus < 0 and own > 0) and not (gain > 0 and surplus > 0 and own < 0)
+  }
+}
+
 // Each hop that has a weight is due at least the square root of the number of buckets.
 pub spec fn has_large_shares(weights: [Int], bucket_count: Int) -> Bool {
   every weight in weights {

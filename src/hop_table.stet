@@ -4,7 +4,7 @@ part hop_table_terms, proofs/hop_table
 import json { Json }
 import server/store
 import ./buckets {
-  are_hops, has_large_shares, is_best, is_fair, is_nearest, is_within, moves_within,
+  are_hops, has_large_shares, is_best, is_fair, is_nearest, is_within, moves_within, spares_others,
 }
 import ./flows { Flow, HashKey }
 import ./shares { Scope }
@@ -181,6 +181,15 @@ pub fn HopTable.after(self, change: Change) -> HopTable {
   claim if succeeds and (@slots == [none] or is_fair(@owners, share_weights(@slots))) {
     every position in 0..result.slots.size {
       is_within(2, result.owners, share_weights(result.slots), position)
+    }
+  }
+
+  // A hop with a new weight gives or takes a bucket itself, wherever that spares another hop.
+  claim if succeeds and change is :set_weight(name, _) {
+    every position, slot in result.slots {
+      if is_named(slot, name) {
+        spares_others(@owners, result.owners, share_weights(result.slots), position)
+      }
     }
   }
 

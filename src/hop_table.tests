@@ -62,6 +62,35 @@ test "a hop whose weight is lowered gives up its own bucket before a bystander d
   expect before.after(:set_weight("a", 6)).picture() == "bbbaac"
 }
 
+// Returns how many buckets differ, and how many of those go neither from nor to the hop in slot 0.
+fn cost_of(before: HopTable, after: HopTable) -> (Int, Int) {
+  moves = List
+    .filled_by(before.bucket_count(), i => (before.owners[i], after.owners[i]))
+    .filter(((from, to)) => from != to)
+  (moves.size, moves.count(((from, to)) => from != 0 and to != 0))
+}
+
+// Returns every table in which three hops with these weights share four buckets.
+fn all_tables(a: Weight, b: Weight, c: Weight) -> List<HopTable> {
+  List.filled_by(3.pow(4), number => HopTable {
+    slots: [
+      Hop { name: "a", weight: a },
+      Hop { name: "b", weight: b },
+      Hop { name: "c", weight: c },
+    ],
+    owners: List.filled_by(4, bucket => number / 3.pow(bucket) % 3),
+  })
+}
+
+test "a new weight moves no more buckets between other hops than it has to" {
+  (weight, b, c) = (each(1..7), each(1..7), each(1..7))
+  balanced = all_tables(weight, b, c).filter(made => made.is_balanced())
+  for before in all_tables(7, b, c) {
+    least = balanced.map(made => cost_of(before, made)).min()
+    expect cost_of(before, before.after(:set_weight("a", weight))) == least
+  }
+}
+
 // Returns how many buckets each hop holds beyond its exact share, which is negative if it's short.
 fn HopTable.excesses(self) -> Map<Text, F64> {
   active = @holdings().filter(((hop, _)) => not hop.is_drained)
