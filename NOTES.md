@@ -35,8 +35,8 @@ few bystanders' buckets at once, or to refuse hops with very small shares.
   gets 404.
 - A request that alters nothing, such as draining a drained hop, succeeds and isn't recorded as a
   change. Changes are numbered from 1, and only the last is kept.
-- A new weight for an active hop may move a bucket between two other hops, if their shares need it.
-  A new weight for a drained hop moves nothing.
+- A new weight for an active hop balances the whole table. It moves a bucket between two other hops
+  only if their shares need it, or that saves a move. A new weight for a drained hop moves nothing.
 - A hop's name is 1 to 64 letters, digits, `.`, `:`, `-` or `_`, and doesn't start with `.`. Names
   are compared exactly, even if they're addresses.
 - A flow has a direction, so its replies may take another hop. An IPv4 address and its IPv6-mapped

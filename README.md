@@ -91,6 +91,8 @@ means at least 1/256 of the total weight.
     is proved for a series of changes that each leave it unbalanced.
 - After a rebalance, or a new weight for an active hop, every hop is less than one bucket from its
   share.
+- A new weight takes no other hop under its share while the hop that it names is over its own, and
+  pushes none over while that hop is under.
 - No change moves more buckets than it would take to reach the nearest balanced table.
 - A change does what it says to the hop that it names, and leaves the others' weights and states
   alone. It's refused only for a name that's unknown or in use, for a full list of hops, or because

@@ -105,7 +105,8 @@ pub fn reassigned(owners: [Int], weights: [Int], scope: Scope) -> List<Int> {
     is_within(1, result, weights, joiner)
   }
 
-  claim if scope is :anywhere
+  claim if scope is :anywhere(some(first)) { spares_others(owners, result, weights, first) }
+  claim if scope is :anywhere(_)
       or is_fair(owners, weights)
       or shares.has_room(counts_of(owners, weights.size), weights, scope) {
     is_fair(result, weights)

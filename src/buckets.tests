@@ -2,7 +2,7 @@ expect count_by_hop([2, 0, 2], 4) == [1, 0, 2, 0]
 
 expect reassigned([0, 1, 2, 0, 1, 2], [1, 0, 1], :only_from(1)) == [0, 0, 2, 0, 2, 2]
 expect reassigned([0, 0, 0, 1, 1, 1], [1, 1, 1], :only_to(2)) == [2, 0, 0, 2, 1, 1]
-expect reassigned([1, 0, 1, 0], [1, 1], :anywhere) == [1, 0, 1, 0]
+expect reassigned([1, 0, 1, 0], [1, 1], :anywhere(none)) == [1, 0, 1, 0]
 
 type SmallHop = Int where 0 <= it < 4
 

@@ -165,7 +165,7 @@ pub fn HopTable.after(self, change: Change) -> HopTable {
         and moves_within(scope, @owners, result.owners)
         and is_best(@owners, result.owners, share_weights(result.slots), scope)
         and is_nearest(@owners, result.owners, share_weights(result.slots), scope)
-        and (scope is not :anywhere or is_fair(result.owners, share_weights(result.slots)))
+        and (scope is not :anywhere(_) or is_fair(result.owners, share_weights(result.slots)))
     }
   }
 
@@ -223,6 +223,7 @@ pub fn HopTable.after(self, change: Change) -> HopTable {
     stays_within_two(@owners, @slots, owners, slots, change, scope)
   }
 
+  prove if scope is :only_to(joiner) { is_within(1, owners, weights, joiner) }
   HopTable { slots, owners }
 }
 
@@ -272,9 +273,9 @@ fn edit_slots(edit slots: List<Hop?>, change: Change) -> Scope? {
       slots[position] = Hop { ..hop, weight }
 
       // A drained hop's weight changes nobody's share, and it has no buckets to give.
-      if hop.is_drained { :only_from(position) } else { :anywhere }
+      if hop.is_drained { :only_from(position) } else { :anywhere(position) }
     }
-    :rebalance => :anywhere
+    :rebalance => :anywhere(none)
   }
 }
 

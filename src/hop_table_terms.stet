@@ -82,8 +82,8 @@ spec fn is_scope_of(scope: Scope, change: Change, before: [Hop?], after: [Hop?])
     ) {
       scope is :only_from(at) and 0 <= at < before.size and is_named(before[at], name)
     } else {
-      scope is :anywhere
+      scope is :anywhere(some(at)) and 0 <= at < before.size and is_named(before[at], name)
     }
-    :rebalance => scope is :anywhere
+    :rebalance => scope is :anywhere(none)
   }
 }

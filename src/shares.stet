@@ -3,7 +3,8 @@
 part proofs/shares, proofs/drift
 
 // Which moves a change may make. A hop that leaves only gives, and one that joins only takes.
-pub type Scope = only_from(Int) | only_to(Int) | anywhere
+// Otherwise any hop may do either, but one whose weight has changed is the first to.
+pub type Scope = only_from(Int) | only_to(Int) | anywhere(first: Int?)
 
 // Each hop's count less its exact share, in units of which a bucket has `weights.sum()`.
 pub spec fn surpluses(counts: [Int], weights: [Int]) -> [Int] {
@@ -46,7 +47,7 @@ pub spec fn Scope.suits(self, weights: [Int]) -> Bool {
   match self {
     :only_from(hop) => 0 <= hop < weights.size and weights[hop] == 0
     :only_to(hop) => 0 <= hop < weights.size
-    :anywhere => true
+    :anywhere(first) => first is none or (first is some(hop) and 0 <= hop < weights.size)
   }
 }
 
@@ -76,6 +77,22 @@ pub spec fn is_even(held: [Int], counts: [Int], weights: [Int], scope: Scope) ->
   }
 }
 
+// A hop is only taken under its share once none is a whole bucket over, and the scope's first
+// choice isn't over at all. It's the same for one that's pushed over its share.
+pub spec fn spares_others(held: [Int], counts: [Int], weights: [Int], scope: Scope) -> Bool {
+  if held.size != weights.size or counts.size != weights.size { return false }
+  :anywhere(some(first)) = scope else return true
+  (surplus, one_bucket) = (surpluses(counts, weights), weights.sum())
+  0 <= first < counts.size and every hop in 0..counts.size {
+    (counts[hop] >= held[hop]
+        or surplus[hop] >= 0
+        or (surplus[first] <= 0 and every each in surplus { each < one_bucket }))
+      and (counts[hop] <= held[hop]
+        or surplus[hop] <= 0
+        or (surplus[first] >= 0 and every each in surplus { each > -one_bucket }))
+  }
+}
+
 // What's true once no move in the scope would help.
 pub spec fn is_settled(counts: [Int], weights: [Int], scope: Scope) -> Bool {
   if counts.size != weights.size or not scope.suits(weights) { return false }
@@ -84,7 +101,7 @@ pub spec fn is_settled(counts: [Int], weights: [Int], scope: Scope) -> Bool {
     :only_from(hop) => counts[hop] == 0
     :only_to(hop) => surplus[hop] >= 0
       or (surplus[hop] > -weights.sum() and every each in surplus { each < weights.sum() })
-    :anywhere => within_one(counts, weights)
+    :anywhere(_) => within_one(counts, weights)
   }
 }
 
@@ -126,8 +143,8 @@ pub fn is_balanced(counts: [Int], weights: [Int]) -> Bool {
 
 // Returns the counts that bring the hops as near to their shares as `scope` allows.
 //
-// It passes one bucket at a time from the hop that's furthest over its share to the one that's
-// furthest under, and stops as soon as neither of them needs that.
+// It passes one bucket at a time from a hop that's over its share to one that's under, and stops as
+// soon as neither of them needs that.
 pub fn target_counts(held: [Int], weights: [Int], scope: Scope) -> List<Int> {
   require held.size == weights.size, weights.sum() > 0
   proved require scope.suits(weights), every n in held { n >= 0 }, every n in weights { n >= 0 }
@@ -142,6 +159,7 @@ pub fn target_counts(held: [Int], weights: [Int], scope: Scope) -> List<Int> {
   }
 
   claim is_on_course(held, result, weights, scope) and is_nearest(held, result, weights, scope)
+  claim spares_others(held, result, weights, scope)
 
   proof parts_are_within_sum(held)
   proof parts_are_within_sum(weights)
@@ -156,11 +174,12 @@ pub fn target_counts(held: [Int], weights: [Int], scope: Scope) -> List<Int> {
   loop {
     invariant is_on_course(held, counts, weights, scope)
     invariant is_even(held, counts, weights, scope)
+    invariant spares_others(held, counts, weights, scope)
     invariant surplus == surpluses(counts, weights)
     decreases moves_left(surplus, one_bucket, scope)
 
-    giver = if scope is :only_from(hop) { hop } else { position_of_max(surplus) }
-    taker = if scope is :only_to(hop) { hop } else { position_of_min(surplus) }
+    giver = next_giver(surplus, one_bucket, scope)
+    taker = next_taker(surplus, one_bucket, scope)
     can_move = surplus[giver] > 0 and surplus[taker] < 0
     must_move = surplus[giver] >= one_bucket or surplus[taker] <= -one_bucket
     if not (can_move and must_move) {
@@ -170,11 +189,33 @@ pub fn target_counts(held: [Int], weights: [Int], scope: Scope) -> List<Int> {
 
     proof move_stays_on_course(held, counts, weights, scope, giver, taker)
     proof move_stays_even(held, counts, weights, scope, giver, taker)
+    proof move_spares_others(held, counts, weights, scope, giver, taker)
     proof parts_are_within_sum(counts)
     counts[giver] -= 1
     surplus[giver] -= one_bucket
     counts[taker] += 1
     surplus[taker] += one_bucket
+  }
+}
+
+// Returns the hop that's furthest over its share, unless the scope names another. If no hop is a
+// whole bucket over, any that's over will do as well, so the scope's first choice spares the rest.
+fn next_giver(surplus: [Int], one_bucket: Int, scope: Scope) -> Int {
+  if scope is :only_from(leaver) { return leaver }
+  furthest = position_of_max(surplus)
+  match scope {
+    :anywhere(some(first)) if surplus[first] > 0 and surplus[furthest] < one_bucket => first
+    else => furthest
+  }
+}
+
+// Returns a hop that's under its share, chosen in the same way.
+fn next_taker(surplus: [Int], one_bucket: Int, scope: Scope) -> Int {
+  if scope is :only_to(joiner) { return joiner }
+  furthest = position_of_min(surplus)
+  match scope {
+    :anywhere(some(first)) if surplus[first] < 0 and surplus[furthest] > -one_bucket => first
+    else => furthest
   }
 }
 

@@ -1,12 +1,12 @@
 expect target_counts([12, 0], [1, 2], :only_to(1)) == [4, 8]
 expect target_counts([4, 4, 4], [1, 0, 1], :only_from(1)) == [6, 0, 6]
-expect target_counts([6, 6], [1, 3], :anywhere) == [3, 9]
+expect target_counts([6, 6], [1, 3], :anywhere(none)) == [3, 9]
 
 // A share of 3⅓ is met by 3 buckets, so the joiner doesn't take a fourth.
 expect target_counts([5, 5, 0], [1, 1, 1], :only_to(2)) == [3, 4, 3]
 
 // The shares are 4.76 and 5.24. The other rounding would be nearer, but isn't worth moving a flow.
-expect target_counts([4, 6], [10, 11], :anywhere) == [4, 6]
+expect target_counts([4, 6], [10, 11], :anywhere(none)) == [4, 6]
 
 expect is_balanced([3, 4, 3], [1, 1, 1])
 expect not is_balanced([5, 7], [1, 1])
@@ -15,7 +15,7 @@ test "a bystander keeps its buckets, even if that leaves another hop short" {
   (held, weights) = ([4, 1, 1, 1, 1, 0], [8, 1, 1, 1, 1, 0])
   expect target_counts(held, weights, :only_from(5)) == held
   expect not is_balanced(held, weights)
-  expect target_counts(held, weights, :anywhere) == [5, 0, 1, 1, 1, 0]
+  expect target_counts(held, weights, :anywhere(none)) == [5, 0, 1, 1, 1, 0]
 }
 
 // Returns every way to deal `buckets` among this many hops.
@@ -46,7 +46,7 @@ fn stays_in(scope: Scope, held: [Int], deal: [Int]) -> Bool {
   moves_between(held, deal) == match scope {
     :only_from(hop) => held[hop] - deal[hop]
     :only_to(hop) => deal[hop] - held[hop]
-    :anywhere => moves_between(held, deal)
+    :anywhere(_) => moves_between(held, deal)
   }
 }
 
@@ -56,7 +56,7 @@ test "in a small table, no other deal is more balanced or moves less" {
     balanced = deals.filter(deal => is_rounded_share(deal, weights))
     for held in deals {
       expect is_balanced(held, weights) == balanced.has(held)
-      var scopes: List<Scope> = [:anywhere]
+      var scopes: List<Scope> = [:anywhere(none), :anywhere(1)]
       if weights[1] == 0 { scopes.push(:only_from(1)) }
       if held[1] == 0 { scopes.push(:only_to(1)) }
       for scope in scopes {

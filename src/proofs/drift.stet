@@ -11,7 +11,7 @@ pub spec fn Scope.explains(self, before: [Int], after: [Int]) -> Bool {
   before.size == after.size and match self {
     :only_from(mover) => differ_at(before, after, mover) and before[mover] > 0 and after[mover] == 0
     :only_to(mover) => differ_at(before, after, mover) and before[mover] == 0 and after[mover] > 0
-    :anywhere => false
+    :anywhere(_) => false
   }
 }
 
@@ -147,6 +147,6 @@ pub proof fn stays_within_two(
         }
       }
     }
-    :anywhere => {}
+    :anywhere(_) => {}
   }
 }

@@ -38,7 +38,7 @@ proof fn large_shares_have_room(
       prove (was.get(joiner) else 0) == 0 and now[joiner] > 0
       buckets.large_join_has_room(owners, was, now, joiner)
     }
-    :anywhere => {}
+    :anywhere(_) => {}
   }
 }
 
@@ -58,7 +58,7 @@ proof fn stays_within_two(
   require owners.size > 0, are_hops(moved, after.size), moves_within(scope, owners, moved)
   require is_nearest(owners, moved, share_weights(after), scope)
   require is_fair(moved, share_weights(after))
-    or (scope is not :anywhere and share_weights(after) != share_weights(before))
+    or (scope is not :anywhere(_) and share_weights(after) != share_weights(before))
   claim every position in 0..after.size { is_within(2, moved, share_weights(after), position) }
 
   (was, now) = (share_weights(before), share_weights(after))

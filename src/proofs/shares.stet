@@ -36,7 +36,7 @@ pub spec fn moves_left(surplus: [Int], one_bucket: Int, scope: Scope) -> Int {
     :only_from(hop) => whole_buckets(surplus.get(hop) else 0, one_bucket)
     :only_to(hop) =>
       max(total_over(surplus, one_bucket), whole_buckets(-(surplus.get(hop) else 0), one_bucket))
-    :anywhere => moves_needed(surplus, one_bucket)
+    :anywhere(_) => moves_needed(surplus, one_bucket)
   }
 }
 
@@ -120,14 +120,32 @@ proof fn move_gives_up_one(held: [Int], counts: [Int], giver: Int, taker: Int) {
   claim given_up(held, passed(counts, giver, taker, 1)) <= given_up(held, counts) + 1
 }
 
-// The giver has the largest surplus that the scope allows, and the taker has the smallest.
-spec fn are_extremes(surplus: [Int], scope: Scope, giver: Int, taker: Int) -> Bool {
-  0 <= giver < surplus.size
-    and 0 <= taker < surplus.size
-    and scope.lets_give(giver)
-    and scope.lets_take(taker)
-    and (scope is :only_from(_) or every each in surplus { each <= surplus[giver] })
-    and (scope is :only_to(_) or every each in surplus { each >= surplus[taker] })
+// The giver has the largest surplus that the scope allows, unless the scope's first choice will do.
+spec fn is_next_giver(surplus: [Int], one_bucket: Int, scope: Scope, giver: Int) -> Bool {
+  if not (0 <= giver < surplus.size and scope.lets_give(giver)) { return false }
+  if scope is :anywhere(some(first))
+      and (surplus.get(first) else 0) > 0
+      and (every each in surplus { each < one_bucket }) {
+    return giver == first
+  }
+
+  scope is :only_from(_) or every each in surplus { each <= surplus[giver] }
+}
+
+spec fn is_next_taker(surplus: [Int], one_bucket: Int, scope: Scope, taker: Int) -> Bool {
+  if not (0 <= taker < surplus.size and scope.lets_take(taker)) { return false }
+  if scope is :anywhere(some(first))
+      and (surplus.get(first) else 0) < 0
+      and (every each in surplus { each > -one_bucket }) {
+    return taker == first
+  }
+
+  scope is :only_to(_) or every each in surplus { each >= surplus[taker] }
+}
+
+spec fn are_next(surplus: [Int], one_bucket: Int, scope: Scope, giver: Int, taker: Int) -> Bool {
+  is_next_giver(surplus, one_bucket, scope, giver)
+    and is_next_taker(surplus, one_bucket, scope, taker)
 }
 
 spec fn is_worth_moving(from: Int, to: Int, one_bucket: Int) -> Bool {
@@ -152,7 +170,7 @@ proof fn starts_on_course(held: [Int], weights: [Int], scope: Scope) {
 proof fn stops_when_settled(counts: [Int], weights: [Int], scope: Scope, giver: Int, taker: Int) {
   require counts.size == weights.size, weights.sum() > 0, scope.suits(weights)
   require every count in counts { count >= 0 }
-  require are_extremes(surpluses(counts, weights), scope, giver, taker)
+  require are_next(surpluses(counts, weights), weights.sum(), scope, giver, taker)
   require not is_worth_moving(
     surpluses(counts, weights)[giver],
     surpluses(counts, weights)[taker],
@@ -175,7 +193,7 @@ proof fn move_shifts_surplus(counts: [Int], weights: [Int], giver: Int, taker: I
 }
 
 proof fn move_lowers_bound(surplus: [Int], one_bucket: Int, scope: Scope, giver: Int, taker: Int) {
-  require one_bucket > 0, are_extremes(surplus, scope, giver, taker)
+  require one_bucket > 0, are_next(surplus, one_bucket, scope, giver, taker)
   require is_worth_moving(surplus[giver], surplus[taker], one_bucket)
   require scope is not :only_from(_) or surplus[giver] >= one_bucket
   claim moves_left(passed(surplus, giver, taker, one_bucket), one_bucket, scope)
@@ -201,7 +219,7 @@ proof fn move_stays_on_course(
 ) {
   require weights.sum() > 0, scope.suits(weights), every weight in weights { weight >= 0 }
   require is_on_course(held, counts, weights, scope)
-  require are_extremes(surpluses(counts, weights), scope, giver, taker)
+  require are_next(surpluses(counts, weights), weights.sum(), scope, giver, taker)
   require is_worth_moving(
     surpluses(counts, weights)[giver],
     surpluses(counts, weights)[taker],
@@ -233,7 +251,7 @@ proof fn move_stays_even(
 ) {
   require weights.sum() > 0, is_even(held, counts, weights, scope), scope.allows(held, counts)
   require never_overshoots(held, counts, weights)
-  require are_extremes(surpluses(counts, weights), scope, giver, taker)
+  require are_next(surpluses(counts, weights), weights.sum(), scope, giver, taker)
   require is_worth_moving(
     surpluses(counts, weights)[giver],
     surpluses(counts, weights)[taker],
@@ -241,6 +259,26 @@ proof fn move_stays_even(
   )
   require scope.suits(weights)
   claim is_even(held, passed(counts, giver, taker, 1), weights, scope)
+
+  move_shifts_surplus(counts, weights, giver, taker)
+}
+
+proof fn move_spares_others(
+  held: [Int],
+  counts: [Int],
+  weights: [Int],
+  scope: Scope,
+  giver: Int,
+  taker: Int,
+) {
+  require weights.sum() > 0, scope.suits(weights), spares_others(held, counts, weights, scope)
+  require are_next(surpluses(counts, weights), weights.sum(), scope, giver, taker)
+  require is_worth_moving(
+    surpluses(counts, weights)[giver],
+    surpluses(counts, weights)[taker],
+    weights.sum(),
+  )
+  claim spares_others(held, passed(counts, giver, taker, 1), weights, scope)
 
   move_shifts_surplus(counts, weights, giver, taker)
 }
@@ -328,7 +366,7 @@ pub proof fn none_is_better(
         surplus_follows_count(other, counts, weights, hop)
       }
     }
-    :anywhere => {}
+    :anywhere(_) => {}
   }
 }
 
@@ -377,6 +415,6 @@ pub proof fn room_is_enough(held: [Int], counts: [Int], weights: [Int], scope: S
 
       prove every hop in 0..counts.size { now[hop] > -one_bucket }
     }
-    :anywhere => {}
+    :anywhere(_) => {}
   }
 }
