@@ -33,3 +33,9 @@ test "each new key spreads flows in its own way" {
   (one, other) = (HashKey.random(), HashKey.random())
   expect flows.map(it => one.bucket_of(it, 65_536)) != flows.map(it => other.bucket_of(it, 65_536))
 }
+
+test "every byte of a new key is random" {
+  keys = List.filled_by(8, _ => HashKey.random())
+  for i in 0..16 { expect keys.any(key => key.bytes[i] != keys[0].bytes[i]) }
+  for i in 1..16 { expect keys.any(key => key.bytes[i] != key.bytes[0]) }
+}

@@ -1,6 +1,8 @@
 // What the server keeps through restarts and failures, and when callers act at the same time.
 import tasks
-import server/scenarios { Reply, TestClient, kill, power_loss, send_sigterm, start, stored_rows }
+import server/scenarios {
+  Reply, TestClient, kill, power_loss, send_sigterm, set_disk_fault, start, stored_rows, wait,
+}
 import ./clients { add_hop, admin_settings, holdings, look_up, new_operator, new_router, paths }
 import ./main
 
@@ -56,6 +58,19 @@ test "whatever fails, a change is saved whole or not at all, and an acknowledged
     change = operator.get("/last-change")
     expect change.int_at("number") == 3 and change.int_at("buckets_moved") == 4
     for i, path in paths(router, 6) { expect path == before[i] or path == (before[i].0, "c") }
+  })
+}
+
+test "on a full disk, a drain is refused, lookups go on, and the drain works once there's room" {
+  with_two_hops((operator, router) => {
+    before = paths(router)
+    set_disk_fault(:full)
+    expect operator.post("/hops/a/drain", "").status() == 507
+    expect paths(router) == before
+
+    set_disk_fault(:ok)
+    wait(1m)
+    expect holdings(operator.post("/hops/a/drain", "")) == "a=0 b=12"
   })
 }
 
