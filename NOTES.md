@@ -12,6 +12,20 @@ We keep the paths, since a moved flow is the harm that SPEC.md names. The table 
 then, further leaves and joins can take a hop further from its share. The other choices are to move a
 few bystanders' buckets at once, or to refuse hops with very small shares.
 
+It's rare and small with ordinary weights. Of 600 random drains and resumes among 256 hops with
+weights of 1 to 400 and 65,536 buckets, 11 left the table unbalanced, by at most 1.2 buckets from a
+share. But it can add up. With 1,024 buckets, one hop of weight 1,023 and 1,023 hops of weight 1,
+removing those that hold nothing leaves the large hop 512 buckets, when its share is 682.
+
+**Should an admin be removable?** A start with a new `ADMIN_NAME` adds a second admin, but the first
+can still log in and issue keys, and a new `ADMIN_PASSWORD` doesn't reset theirs. So if someone
+steals the password and changes it, only an older backup or a new data folder shuts them out. The
+other choice is a route, or a setting at the start, that removes an admin.
+
+**Should a drain work on a full disk?** It's refused with 507, like any other change to the hops, so
+a dead hop keeps its flows until there's room. Lookups go on. The other choice is to let drains and
+removals use the store's reserve, which is small and is also what lets an admin revoke a key.
+
 ## Rules that must always hold
 1. When a hop leaves or is drained, only its buckets move. When one joins, buckets move only to it.
 2. After a change, each hop is within one bucket of its weighted share, unless that would break

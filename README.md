@@ -11,9 +11,10 @@ fewest possible buckets move, and every other flow keeps its path.
 
 | Setting | Meaning |
 |-|-|
-| `ADMIN_NAME`, `ADMIN_PASSWORD` | Adds an admin, who issues the keys. It's needed only once |
+| `ADMIN_NAME`, `ADMIN_PASSWORD` | Adds an admin, who issues the keys. It's needed only once, and never resets a password |
 | `BUCKETS` | The table's size, from 1 to 65,536, which is the default. It's fixed at the first start |
 | `DATA` | The folder for the table, the hash key and the API keys. The default is `data` |
+| `DATA_THERE` | Set it to 1 after the first start. Otherwise a missing folder starts an empty table with a new hash key |
 | `HOST`, `PORT`, `HOSTS` | Where it listens (127.0.0.1:8080), and the names that it answers to |
 
 Log in, and issue a key for an operator and one for a router. Each key is shown only once.
@@ -60,9 +61,9 @@ to 1,000,000.
 
 When some hops have very small shares, a leave or a join may be unable to bring every hop within one
 bucket of its share without moving other hops' flows. The flows then stay where they are, and
-`is_balanced` is false until a later change or `POST /rebalance` mends it. That never happens while
-every active hop's share is at least the square root of the table's size. With 65,536 buckets, that
-means at least 1/256 of the total weight.
+`is_balanced` is false until a later change or `POST /rebalance` mends it. That never happens to a
+balanced table if every active hop's share, both before and after the change, is at least the square
+root of the table's size. With 65,536 buckets, that means at least 1/256 of the total weight.
 
 ## What's proved
 
@@ -87,8 +88,8 @@ means at least 1/256 of the total weight.
   - A leaver's buckets go to the hops that are furthest under their shares. A joiner's come from
     those that are furthest over, and while any is a whole bucket over, the joiner's share is
     rounded up.
-  - If the table was balanced before, every hop is less than two buckets from its share. No limit
-    is proved for a series of changes that each leave it unbalanced.
+  - If the table was balanced before, every hop is less than two buckets from its share. A series of
+    changes that each leave it unbalanced can take a hop hundreds of buckets from its share.
 - After a rebalance, or a new weight for an active hop, every hop is less than one bucket from its
   share.
 - A new weight takes no other hop under its share while the hop that it names is over its own, and
