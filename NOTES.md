@@ -1,31 +1,5 @@
 # Notes
 
-## Open questions
-**Which comes first, a flow's path or a hop's share?** SPEC.md asks that a leave moves only the
-leaver's buckets, and also that each hop then stays within one bucket of its share. No program can
-always do both. Take 8 buckets, one hop of weight 8 and eight hops of weight 1. The large hop holds
-4 buckets, and four of the small ones hold none. Remove those four, and no bucket may move, but the
-large hop's share is now 5⅓. A join can meet the same conflict.
-
-We keep the paths, since a moved flow is the harm that SPEC.md names. The table then reports
-`"is_balanced": false` until a later change mends it, or an operator asks for a rebalance. Until
-then, further leaves and joins can take a hop further from its share. The other choices are to move a
-few bystanders' buckets at once, or to refuse hops with very small shares.
-
-It's rare and small with ordinary weights. Of 600 random drains and resumes among 256 hops with
-weights of 1 to 400 and 65,536 buckets, 11 left the table unbalanced, by at most 1.2 buckets from a
-share. But it can add up. With 1,024 buckets, one hop of weight 1,023 and 1,023 hops of weight 1,
-removing those that hold nothing leaves the large hop 512 buckets, when its share is 682.
-
-**Should an admin be removable?** A start with a new `ADMIN_NAME` adds a second admin, but the first
-can still log in and issue keys, and a new `ADMIN_PASSWORD` doesn't reset theirs. So if someone
-steals the password and changes it, only an older backup or a new data folder shuts them out. The
-other choice is a route, or a setting at the start, that removes an admin.
-
-**Should a drain work on a full disk?** It's refused with 507, like any other change to the hops, so
-a dead hop keeps its flows until there's room. Lookups go on. The other choice is to let drains and
-removals use the store's reserve, which is small and is also what lets an admin revoke a key.
-
 ## Rules that must always hold
 1. When a hop leaves or is drained, only its buckets move. When one joins, buckets move only to it.
 2. After a change, each hop is within one bucket of its weighted share, unless that would break
@@ -39,8 +13,17 @@ removals use the store's reserve, which is small and is also what lets an admin 
 7. Only an operator's key can change hops, and nobody can look up a flow without a key.
 8. The counts and moves that operators read are those of the saved table.
 9. A key, a session or a password isn't logged, even if it's pasted into a path by mistake.
+10. Once a start has added an admin, no earlier admin's password or session ever works again.
+11. Once there has been an admin, there's always one who isn't shut out.
+12. Replacing the admin changes no key, no hop and no flow's bucket or path, and isn't recorded as a
+    change of the table.
 
 ## Other rules
+- Paths come before shares. Where a leave or a join can't bring every hop within one bucket of its
+  share without moving other hops' flows, the flows stay, and `is_balanced` is false until a later
+  change or `POST /rebalance` mends it.
+- A drain on a full disk is refused with 507, like any other change to the hops, while lookups go
+  on. A drain that wasn't saved would be undone by the next restart.
 - "Within one" means less than one: a hop holds its exact share, rounded down or up.
 - Draining takes effect at once. It doesn't wait for flows to end, since a lookup may not change
   between changes. A resumed hop gets its share back, but maybe not the same buckets.
@@ -59,3 +42,11 @@ removals use the store's reserve, which is small and is also what lets an admin 
 - The log names the hop or the key of each change or revocation that succeeds, and who asked for it.
 - The admin's session manages keys and nothing else. A key works until it's revoked, and there can
   be 10,000 of each kind.
+- A start that adds an admin shuts out every earlier admin, in the same save. Their sessions get 401,
+  and their password gets the same 401 as a wrong one. Their keys go on working, and the new admin
+  can list and revoke them.
+- A start that adds nobody shuts out nobody, and serves as usual. It adds nobody if there's no
+  `ADMIN_NAME`, the password is missing or unacceptable, or the name has been used before. So if
+  older data has several admins, they all stay until a start adds a new one.
+- The log says which admin a start added, and how many it shut out. It warns when `ADMIN_NAME` names
+  an admin who was shut out.
