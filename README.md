@@ -57,6 +57,10 @@ header to make it safe to retry for a day. A retry changes nothing, and gets the
 hops as they are now if that reply was over 4 KB. A table has up to 1,024 hops, with weights from 1
 to 1,000,000.
 
+On a full disk, a drain is refused with 507, as is any other change to the hops, since one that
+wasn't saved would be undone by the next restart. Lookups go on, so a dead hop keeps its flows until
+you make room and drain it again.
+
 ## Paths and shares
 
 When some hops have very small shares, a leave or a join may be unable to bring every hop within one
@@ -64,6 +68,10 @@ bucket of its share without moving other hops' flows. The flows then stay where 
 `is_balanced` is false until a later change or `POST /rebalance` mends it. That never happens to a
 balanced table if every active hop's share, both before and after the change, is at least the square
 root of the table's size. With 65,536 buckets, that means at least 1/256 of the total weight.
+
+For example, take 8 buckets, one hop of weight 8 and eight hops of weight 1. The large hop holds 4
+buckets, and four of the small ones hold none. Remove those four, and no bucket moves, though the
+large hop's share is now 5⅓.
 
 ## What's proved
 

@@ -181,7 +181,7 @@ test "a change that's refused leaves the table alone" {
   })
 }
 
-// This is the example in NOTES.md.
+// This is the example in README.md.
 test "a table that can't be balanced without moving bystanders says so, until it's rebalanced" {
   scenarios.run(main, settings: admin_settings + ["BUCKETS=8"], () => {
     operator = new_operator()
