@@ -4,8 +4,8 @@ import server/scenarios { Reply, TestClient, anonymous, as_user }
 
 pub const admin_settings: List<Str> = ["ADMIN_NAME=admin", "ADMIN_PASSWORD=a long password"]
 
-pub fn log_in(password: Str = "a long password") -> Reply {
-  anonymous().post("/login", json.object().put("name", "admin").put("password", password).finish())
+pub fn log_in(password: Str = "a long password", name: Str = "admin") -> Reply {
+  anonymous().post("/login", json.object().put("name", name).put("password", password).finish())
 }
 
 pub fn admin() -> TestClient { as_user("admin").with_login(log_in()) }

@@ -12,6 +12,7 @@ import server/rules
 import server/saved_state
 import ./access
 import ./admin_routes
+import ./admins
 import ./flows { HashKey }
 import ./hop_routes
 import ./hop_table { max_buckets, BucketCount }
@@ -68,7 +69,7 @@ fn main() {
   http_config.validate(host)
   with saved_state.Store = database.open() {
     set_up_table(bucket_count)
-    members.add_admin_from_env("ADMIN_NAME", "ADMIN_PASSWORD", database, access.admin_role)
+    admins.add_from_settings()
     cores.each(config.core_count(port), _ => {
       http.serve(
         host,
