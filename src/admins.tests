@@ -1,6 +1,9 @@
 // Replaces the admin of the real server, by restarting it with other settings.
 import json
-import server/scenarios { Reply, TestClient, as_user, checkpoint, start }
+import tasks
+import server/scenarios {
+  Reply, TestClient, as_user, checkpoint, kill, power_loss, send_sigterm, set_disk_fault, start,
+}
 import ./clients { add_hop, admin, admin_settings, create_key, holder_of, log_in, paths }
 import ./main
 
@@ -149,5 +152,99 @@ test "a start with the present admin's name changes nothing" {
     expect working_admins() == ["admin"] and issued.session.get("/keys").status() == 200
     expect log_in(other_password).status() == 401
     expect not since.was_logged(shut_out_warning) and not since.was_logged("admins: added")
+  })
+}
+
+// This runs many times, with a crash, a power loss or a disk fault at each write and sync in turn.
+test "whatever fails in the start that adds an admin, just one of the two is left" {
+  set_time_limit(120s)
+  with_server(issued => {
+    router = holder_of(issued.router_key)
+    before = paths(router, 6)
+    send_sigterm()
+    simulate(() => restart_with("second"))
+    was_seen_added = log_in(name: "second").status() == 200
+
+    power_loss()
+    restart_with_no_name()
+    left = working_admins()
+    expect left == ["second"] or (left == ["admin"] and not was_seen_added)
+    expect issued.session.get("/keys").status() == if left == ["admin"] { 200 } else { 401 }
+    expect paths(router, 6) == before
+
+    restart_with("second")
+    expect working_admins() == ["second"]
+  })
+}
+
+test "a power loss straight after the start doesn't bring the earlier admin back" {
+  with_server(issued => {
+    restart_with("second")
+    power_loss()
+    restart_with_no_name()
+    expect working_admins() == ["second"] and issued.session.get("/keys").status() == 401
+  })
+}
+
+test "a start on a full disk adds nobody, shuts out nobody, and warns" {
+  with_server(issued => {
+    send_sigterm()
+    set_disk_fault(:full)
+    since = checkpoint()
+    restart_with("second")
+    expect since.was_logged("the admin can't be added") and not since.was_logged("admins: added")
+    expect issued.session.get("/keys").status() == 200 and log_in(name: "second").status() == 401
+
+    set_disk_fault(:ok)
+    restart_with("second")
+    expect working_admins() == ["second"]
+  })
+}
+
+test "nothing that a thief is doing during the restart keeps them in" {
+  with_server(issued => {
+    change = password_change(first_password, other_password)
+    (changed, logged_in, _) = simulate(only: [], () => {
+      tasks.all(
+        () => issued.session.put("/password", change),
+        () => log_in(),
+        () => restart_with("second"),
+      )
+    })
+
+    expect working_admins() == ["second"] and log_in(other_password).status() == 401
+    for reply in [changed, logged_in] {
+      if reply.end is :status(200) {
+        expect as_user("thief").with_login(reply).get("/keys").status() == 401
+      }
+    }
+  })
+}
+
+// Adds the admin OLDER_ADMIN as earlier releases did, beside any others, and then serves.
+fn serve_older_data() -> u8 {
+  with saved_state.Store = database.open() {
+    members.add_admin_from_env("OLDER_ADMIN", "ADMIN_PASSWORD", database, admin_role)
+  }
+
+  main.main()
+}
+
+test "the admins in older data all stay until a start adds a new one" {
+  scenarios.run(() => serve_older_data(), settings: admin_settings + ["BUCKETS=12"], () => {
+    issued = set_up()
+    start(["OLDER_ADMIN=second"])
+    sessions = [issued.session, session_of("second")]
+    for name in ["", "second", "admin"] {
+      start(["OLDER_ADMIN=", "ADMIN_NAME={name}"])
+      expect working_admins() == ["admin", "second"]
+      expect sessions.all(session => session.get("/keys").status() == 200)
+    }
+
+    since = checkpoint()
+    restart_with("third")
+    expect working_admins() == ["third"]
+    expect sessions.all(session => session.get("/keys").status() == 401)
+    expect since.was_logged("admins: added third, and shut out 2")
   })
 }
