@@ -8,3 +8,6 @@ limits src/main.stet
   may edit ($DATA or data) including $MORE_DATA
   // A change that skipped its proof could save any table.
   nobody may use saved_state.Tx.skip_proof
+  // An admin is only added or shut out in one place, and is never let back in or removed.
+  only src/admins may use members.add_admin_from_env_with, members.allowed_by_app
+  nobody may use members.add_admin_from_env, members.enable, members.set_role, members.remove_account, members.delete_account

@@ -18,8 +18,22 @@ pub fn add_from_settings() {
 
 // Every member is an admin, since nobody can sign up.
 fn shut_out_others(edit tx: Tx, added: members.NewMember) {
+  // Nobody else is left, and the new admin always is.
+  claim if succeeds {
+    every admin in (old tx).members.list().items {
+      admin.id == added.id or admin.disabled or shut_out(_, admin.id) returned _
+    }
+  }
+
+  claim before shut_out(_, id) { id != added.id }
+
   others = tx.members.list().items.filter(admin => admin.id != added.id and not admin.disabled)
-  for admin in others { shut_out(edit tx, admin.id) }
+  for done, admin in others {
+    invariant every i in 0..done { shut_out(_, others[i].id) returned _ }
+
+    shut_out(edit tx, admin.id)
+  }
+
   tx.log_after_commit("admins: added {added.name}, and shut out {others.size}")
 }
 

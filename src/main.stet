@@ -23,6 +23,11 @@ import ./state { database }
 claim before state.State.apply(_, _, _) inside http.run_route { access.Operator.admit returned _ }
 claim never uses hop_table.HopTable.after except [state.State.apply]
 
+// Nothing but the adding of an admin shuts one out.
+claim never uses admins.shut_out except [admins.shut_out_others]
+claim never uses members.disable except [admins.shut_out]
+claim never uses members.set_password except [admins.shut_out]
+
 fn add_routes(edit router: http.Router<Text>) {
   admin_routes.add_routes(edit router)
   router.with(access.by_key, group => {
