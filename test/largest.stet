@@ -23,13 +23,13 @@ fn ensure(holds: Bool, rule: Str) {
 }
 
 // Starts the server, and waits until it says that it's ready.
-fn start() -> exec.Child {
+fn start(admin: Str = "admin") -> exec.Child {
   program = settings.program("PROGRAM") else panic("PROGRAM isn't set")
   options = exec.Start {
     output: :pipe,
     overrides: exec.any_environment(),
     env: [
-      exec.Variable { name: "ADMIN_NAME", value: "admin" },
+      exec.Variable { name: "ADMIN_NAME", value: admin },
       exec.Variable { name: "ADMIN_PASSWORD", value: password },
     ],
   }
@@ -39,10 +39,10 @@ fn start() -> exec.Child {
   server
 }
 
-fn new_operator() -> web.Client {
+fn new_operator(admin: Str = "admin") -> web.Client {
   url = settings.url("URL") else panic("URL isn't set")
   var api = web.Client { site: web.site(url) }
-  login = json.object().put("name", "admin").put("password", password).finish()
+  login = json.object().put("name", admin).put("password", password).finish()
   api.auth = web.bearer_from_secret(api.post_json<Session>("/login", login).token, url)
   key = api.post_json<Key>("/keys", `{"kind":"operator","label":"test"}`).key
   api.auth = web.bearer_from_secret(key, url)
@@ -124,5 +124,10 @@ fn main() {
   server = start()
   ensure(checked_routes(api, owners) == before, "a restart changes no flow's path")
   check_counts(api, owners)
+  ensure(exec.stop(server, :term, 10s) is :exited(0), "the server stops cleanly")
+
+  server = start("second")
+  ensure(checked_routes(api, owners) == before, "a new admin changes no key and no flow's path")
+  check_counts(new_operator("second"), owners)
   ensure(exec.stop(server, :term, 10s) is :exited(0), "the server stops cleanly")
 }
