@@ -48,5 +48,8 @@
 - A start that adds nobody shuts out nobody, and serves as usual. It adds nobody if there's no
   `ADMIN_NAME`, the password is missing or unacceptable, or the name has been used before. So if
   older data has several admins, they all stay until a start adds a new one.
+- Admins' names that differ only in case, or in spaces at their ends, are the same name.
+- A start on a full disk may be unable to add its admin. It then warns, and serves with the earlier
+  ones.
 - The log says which admin a start added, and how many it shut out. It warns when `ADMIN_NAME` names
   an admin who was shut out.

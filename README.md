@@ -11,7 +11,7 @@ fewest possible buckets move, and every other flow keeps its path.
 
 | Setting | Meaning |
 |-|-|
-| `ADMIN_NAME`, `ADMIN_PASSWORD` | Adds an admin, who issues the keys. It's needed only once, and never resets a password |
+| `ADMIN_NAME`, `ADMIN_PASSWORD` | Adds an admin, who issues the keys, and shuts out every earlier admin. A name that has been used before adds nobody, and never resets a password |
 | `BUCKETS` | The table's size, from 1 to 65,536, which is the default. It's fixed at the first start |
 | `DATA` | The folder for the table, the hash key and the API keys. The default is `data` |
 | `DATA_THERE` | Set it to 1 after the first start. Otherwise a missing folder starts an empty table with a new hash key |
@@ -32,6 +32,38 @@ Add two hops, look a flow up, and then drain a hop and see what moved:
     curl "$url/lookup?src=192.0.2.1&src_port=40000&dst=198.51.100.7&dst_port=443" --oauth2-bearer $router
     curl -X POST $url/hops/10.0.0.1/drain --oauth2-bearer $operator
     curl $url/last-change --oauth2-bearer $operator
+
+## Recovering from a stolen or forgotten password
+
+Replace the admin. Do the same when an admin leaves the team. It changes no key, hop or flow's path.
+
+1. Restart the server on the same data, with a name that has never been used and a new password of
+   at least 8 characters. A name in another case is the same name.
+
+       ADMIN_NAME=second ADMIN_PASSWORD='choose another password' tmp/main
+
+2. Check that the log says `admins: added second, and shut out 1`, or however many there were. Their
+   passwords and sessions will never work again. **If that line is missing, don't assume that anyone
+   was shut out:** the server still serves if the name was used before, the password is unacceptable
+   or the disk is full. Mend the cause, and restart.
+3. Log in as the new admin, and list the keys. **Any key that a thief issued still works.**
+
+       admin=$(curl -s $url/login --json '{"name": "second", "password": "choose another password"}' | field token)
+       curl $url/keys --oauth2-bearer $admin
+
+4. Revoke each key whose `id` you can't match to one of your own operators or routers. A thief can
+   copy a `label`, so go by `id` and `created_at`. If you can't tell, issue new keys, hand them out,
+   and revoke all the older ones.
+
+       curl -X DELETE $url/keys/ID --oauth2-bearer $admin
+
+5. Issue a new key in place of any of yours that's missing from the list, since a thief can revoke
+   keys too. Then check `GET /hops`, and undo what a thief's key changed. The log names the key that
+   made each change.
+
+An old name that's left in the settings does no harm, and the log warns that `no working admin has
+the admin's name`. A backup from before the replacement still has the earlier admin and the keys of
+that time, so repeat these steps if you restore one.
 
 ## Routes
 
@@ -119,8 +151,13 @@ large hop's share is now 5⅓.
   refused would all be the same. So would a lookup, if the flow's bucket were.
 - A change is only made in a request that has passed the check for an operator's key.
 
-The proofs stop at the functions that the routes call, in src/state.stet and src/replies.stet. They
-take the store's word for its rows, and say nothing of time or memory.
+**Of adding an admin:**
+- The step that shuts admins out is run on every other admin in the store's list who isn't shut out
+  already, and never on the new one. What that step does to a password or a session is only tested.
+
+The proofs stop at the functions that the routes call, in src/state.stet and src/replies.stet, and
+at the one that chooses whom to shut out, in src/admins.stet. They take the store's word for its
+rows, and say nothing of time or memory.
 
 ## What's only tested
 
@@ -133,6 +170,9 @@ take the store's word for its rows, and say nothing of time or memory.
   and kind of caller. The log is only searched for the key in hex, base64 and decimal.
 - That keys, sessions and passwords stay out of the log, even if they're sent in the wrong place.
 - Who may call each route, including that the check for an operator's key is right.
+- That a shut-out admin's password and sessions get 401, that the keys go on working, and which
+  starts add an admin. Also that adding one and shutting out the others are saved together or not at
+  all, whatever fails.
 - That a retry isn't done twice, and that what's kept for it doesn't grow with the table.
 - Callers who overlap, and what survives a restart, a power loss or a disk fault.
 - That the heaviest changes fit the server's limits, which a script tries on the built server with
