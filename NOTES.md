@@ -2,9 +2,11 @@
 
 ## Rules that must always hold
 1. When a hop leaves or is drained, only its buckets move. When one joins, buckets move only to it.
+   No batch without a new weight for an active hop moves a flow between two hops that stay active.
 2. After a change, each hop is within one bucket of its weighted share, unless that would break
-   rule 1. Even then, a hop that joins is, and one change takes no hop of a balanced table two
-   buckets from its share.
+   rule 1. Even then, a hop that joins is, no hop that gains ends a whole bucket over, and none that
+   loses ends a whole bucket under. A change to one hop takes no hop of a balanced table two buckets
+   from its share.
 3. A change moves no more buckets than it has to.
 4. No flow is sent to a hop that was drained or removed.
 5. A flow's bucket depends only on its addresses, its ports and the secret key, which never changes
@@ -17,6 +19,9 @@
 11. Once there has been an admin, there's always one who isn't shut out.
 12. Replacing the admin changes no key, no hop and no flow's bucket or path, and isn't recorded as a
     change of the table.
+13. A batch happens whole or not at all. No lookup, reader or restart ever sees part of one.
+14. A preview changes nothing, and the same edits, sent while `last_change` is the same, move exactly
+    the buckets that it showed.
 
 ## Other rules
 - Paths come before shares. Where a leave or a join can't bring every hop within one bucket of its
@@ -32,8 +37,18 @@
   gets 404.
 - A request that alters nothing, such as draining a drained hop, succeeds and isn't recorded as a
   change. Changes are numbered from 1, and only the last is kept.
-- A new weight for an active hop balances the whole table. It moves a bucket between two other hops
-  only if their shares need it, or that saves a move. A new weight for a drained hop moves nothing.
+- A new weight for a hop that's active before and after balances the whole table. It moves a bucket
+  between two other hops only if their shares need it, or that saves a move. A new weight for a
+  drained hop moves nothing.
+- Only a batch's net effect counts, and hops are matched by name. So batches that end with the same
+  hops move the same buckets, and a batch of one edit moves the same ones as that edit's own route.
+- Of the balanced tables that take the fewest moves, a change picks one in which the hops that it
+  leaves as they were gain and lose the fewest buckets.
+- A batch is malformed (400) if any `hop` isn't a valid name, whatever its action, or if `weight` or
+  `if_last_change` is null. Any integer but the present number gets `table_changed`.
+- A batch that ends with no active hop is refused, even on a table that has no hops yet.
+- A batch is recorded as `batch` even if it has one edit, and with all its edits, even those that
+  cancel out. The log has a line for each edit. A preview isn't logged.
 - A hop's name is 1 to 64 letters, digits, `.`, `:`, `-` or `_`, and doesn't start with `.`. Names
   are compared exactly, even if they're addresses.
 - A flow has a direction, so its replies may take another hop. An IPv4 address and its IPv6-mapped
