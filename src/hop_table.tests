@@ -1,4 +1,6 @@
+import codec
 import random
+import sha256
 
 fn table_after(bucket_count: BucketCount, changes: [Change]) -> HopTable {
   var made = HopTable.new(bucket_count)
@@ -190,4 +192,23 @@ test "any series of changes follows the rules" (
     if action is :rebalance { expect all_near }
     current = next
   }
+}
+
+// The digest was taken from the release before batches. A later one has to choose the very same
+// buckets, even where hops tie or the table can't be balanced.
+test "a change to one hop moves the buckets that it always has" {
+  names = "abcdefghijkl"
+  var rng = random.new(7), pictures = ""
+  for bucket_count in 1..=40 {
+    var current = HopTable.new(bucket_count)
+    for _ in 0..500 {
+      (at, weight) = (rng.below(names.size), 1 + rng.below([1, 3, 30][bucket_count % 3]))
+      change = change_for(Action.all[rng.below(Action.all.size)], names[at..at + 1], weight)
+      current = current.after(change) catch _ { continue }
+      pictures.add(current.picture())
+    }
+  }
+
+  expect codec.hex(sha256.sha256(pictures))
+    == "8ac415bbc5633719eb6b0158d42dc2f3e203115edeff3140954905e9382a6763"
 }
