@@ -1,7 +1,7 @@
 // Decides which buckets move. `owners` has the hop of each bucket, as a position in `weights`.
 part proofs/buckets
 
-import ./shares { given_up, within_one, Scope }
+import ./shares { disturbance, given_up, within_one, Scope }
 
 pub spec fn are_hops(owners: [Int], hop_count: Int) -> Bool {
   every owner in owners { 0 <= owner < hop_count }
@@ -54,17 +54,33 @@ pub spec fn count_moved(before: [Int], after: [Int]) -> Int {
 
 pub spec fn moves_within(scope: Scope, before: [Int], after: [Int]) -> Bool {
   before.size == after.size and every bucket in 0..before.size {
-    before[bucket] == after[bucket]
-      or (scope.lets_give(before[bucket]) and scope.lets_take(after[bucket]))
+    before[bucket] == after[bucket] or scope.lets_move(before[bucket], after[bucket])
   }
 }
 
-// No fair table is fewer moves away, and if the scope can reach a fair one, `after` is fair too.
+// No hop both gives and takes, so the change in its count is all that happens to it.
+pub spec fn moves_one_way(before: [Int], after: [Int]) -> Bool {
+  before.size == after.size and every bucket, giver in before {
+    taker = after[bucket]
+    taker == giver
+      or (after.count_of(giver) < before.count_of(giver)
+        and after.count_of(taker) > before.count_of(taker))
+  }
+}
+
+// No fair table is fewer moves away, and if the scope can reach a fair one, `after` is fair too. If
+// it's fair, no other fair table disturbs the bystanders less.
 pub spec fn is_best(before: [Int], after: [Int], weights: [Int], scope: Scope) -> Bool {
-  every other: List<Int> {
+  weights.size <= 1 << 48 and every other: List<Int> {
     if other.size == before.size and is_fair(other, weights) {
+      held = counts_of(before, weights.size)
       count_moved(before, after) <= count_moved(before, other)
-        and (is_fair(after, weights) or not moves_within(scope, before, other))
+        and if is_fair(after, weights) {
+          disturbance(held, counts_of(after, weights.size), scope)
+            <= disturbance(held, counts_of(other, weights.size), scope)
+        } else {
+          not moves_within(scope, before, other)
+        }
     }
   }
 }
@@ -91,58 +107,51 @@ pub fn count_by_hop(owners: [Int], hop_count: Size) -> List<Int> {
 
 // Returns the owners after the fewest moves that balance the hops, as far as `scope` allows.
 pub fn reassigned(owners: [Int], weights: [Int], scope: Scope) -> List<Int> {
-  proved require are_hops(owners, weights.size), scope.suits(weights)
+  proved require are_hops(owners, weights.size)
+  proved require scope.suits(counts_of(owners, weights.size), weights)
   proved require weights.sum() > 0, every weight in weights { weight >= 0 }
   proved require shares.are_small(owners.size, weights.sum())
 
   // Only a hop that's leaving holds buckets without a weight.
-  proved require every owner in owners { weights[owner] > 0 or scope == :only_from(owner) }
+  proved require every owner in owners { weights[owner] > 0 or scope.role(owner) == :leaver }
   claim never panics
-  claim moves_within(scope, owners, result) and is_best(owners, result, weights, scope)
-  claim is_nearest(owners, result, weights, scope)
+  claim moves_within(scope, owners, result) and moves_one_way(owners, result)
+  claim is_best(owners, result, weights, scope) and is_nearest(owners, result, weights, scope)
   claim are_hops(result, weights.size) and every owner in result { weights[owner] > 0 }
-  claim if scope is :only_to(joiner) and owners.count_of(joiner) == 0 {
-    is_within(1, result, weights, joiner)
+  claim every hop, role in scope.roles {
+    if role == :joiner { is_within(1, result, weights, hop) }
   }
 
-  claim if scope is :anywhere(some(first)) { spares_others(owners, result, weights, first) }
-  claim if scope is :anywhere(_)
-      or is_fair(owners, weights)
-      or shares.has_room(counts_of(owners, weights.size), weights, scope) {
-    is_fair(result, weights)
-  }
+  claim if scope.is_open or is_fair(owners, weights) { is_fair(result, weights) }
 
   held = count_by_hop(owners, weights.size)
   proof counts_add_up(owners, weights.size)
   target = shares.target_counts(held, weights, scope)
-  moved = moved_to_match(owners, held, target)
+  moved = moved_to_match(owners, held, target, scope)
   proof fair_means_within_one(moved, weights)
-  prove if shares.has_room(held, weights, scope) { within_one(target, weights) } by {
-    shares.room_is_enough(held, target, weights, scope)
-  }
-
-  prove is_best(owners, moved, weights, scope) by {
-    matching_is_best(owners, moved, weights, scope)
-  }
-
   proof counts_add_up(moved, weights.size)
   moved
 }
 
 // Hands buckets from the hops that hold more than their target to those that hold fewer.
-fn moved_to_match(owners: [Int], held: [Int], target: [Int]) -> List<Int> {
+fn moved_to_match(owners: [Int], held: [Int], target: [Int], scope: Scope) -> List<Int> {
   proved require are_hops(owners, held.size), held == counts_of(owners, held.size)
   proved require target.size == held.size, target.sum() == held.sum(), every n in target { n >= 0 }
+  proved require scope.roles.size == held.size, scope.allows(held, target)
   claim never panics
   claim result.size == owners.size and are_hops(result, held.size)
   claim counts_of(result, held.size) == target
   claim count_moved(owners, result) == given_up(held, target)
+    and moves_within(scope, owners, result)
   claim every bucket, giver in owners {
     taker = result[bucket]
     taker == giver or (held[giver] > target[giver] and held[taker] < target[taker])
   }
 
-  var moved = copy owners, counts = copy held, taker = 0
+  var moved = copy owners, counts = copy held
+
+  // The first hop that's still short, of those that only a leaver may give to, and of the others.
+  var limited = 0, other = 0
   for bucket, giver in owners {
     invariant counts.sum() == target.sum()
     invariant every hop, count in counts { count == moved.count_of(hop) }
@@ -155,13 +164,12 @@ fn moved_to_match(owners: [Int], held: [Int], target: [Int]) -> List<Int> {
       count - target[hop] <= owners.count_of(hop) - owners[..bucket].count_of(hop)
     }
 
-    // The hops that the search for a taker has passed need no more.
-    invariant 0 <= taker <= counts.size and every hop in 0..taker { counts[hop] >= target[hop] }
     invariant count_moved(owners, moved) + given_up(counts, target) == given_up(held, target)
 
     if counts[giver] <= target[giver] { continue }
-    proof another_is_under(counts, target, giver)
-    while counts[taker] >= target[taker] { taker += 1 }
+    limited = next_short(counts, target, limited, hop => is_limited(scope, hop))
+    other = next_short(counts, target, other, hop => not is_limited(scope, hop))
+    taker = if scope.roles[giver] is :leaver and limited < counts.size { limited } else { other }
 
     proof one_more_moved(owners, moved, bucket, taker)
     proof one_less_to_give(counts, target, giver, taker)
@@ -172,4 +180,15 @@ fn moved_to_match(owners: [Int], held: [Int], target: [Int]) -> List<Int> {
 
   proof none_over_means_equal(counts, target)
   moved
+}
+
+fn is_limited(scope: Scope, hop: Int) -> Bool {
+  not scope.is_open and scope.roles[hop] is not :joiner
+}
+
+// Returns the first wanted hop from `start` on that's under its target, or else the number of hops.
+fn next_short(counts: [Int], target: [Int], start: Int, is_wanted: fn(Int) -> Bool) -> Int {
+  var hop = start
+  while hop < counts.size and not (counts[hop] < target[hop] and is_wanted(hop)) { hop += 1 }
+  hop
 }

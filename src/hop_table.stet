@@ -4,10 +4,11 @@ part hop_table_terms, proofs/hop_table
 import json { Json }
 import server/store
 import ./buckets {
-  are_hops, has_large_shares, is_best, is_fair, is_nearest, is_within, moves_within, spares_others,
+  are_hops, has_large_shares, is_best, is_fair, is_nearest, is_within, moves_one_way, moves_within,
+  spares_others,
 }
 import ./flows { Flow, HashKey }
-import ./shares { Scope }
+import ./shares { Role, Scope }
 
 pub const max_buckets = 65_536
 pub const max_hops = 1_024
@@ -161,11 +162,13 @@ pub fn HopTable.after(self, change: Change) -> HopTable {
   // Otherwise, it's as near to balanced as the scope allows.
   claim if succeeds and (result.slots != @slots or change is :rebalance) {
     any scope: Scope {
+      (start, weights) = (@pooled_owners(result.slots), share_weights(result.slots) + [0])
       is_scope_of(scope, change, @slots, result.slots)
-        and moves_within(scope, @owners, result.owners)
-        and is_best(@owners, result.owners, share_weights(result.slots), scope)
-        and is_nearest(@owners, result.owners, share_weights(result.slots), scope)
-        and (scope is not :anywhere(_) or is_fair(result.owners, share_weights(result.slots)))
+        and moves_within(scope, start, result.owners)
+        and moves_one_way(start, result.owners)
+        and is_best(start, result.owners, weights, scope)
+        and is_nearest(start, result.owners, weights, scope)
+        and (not scope.is_open or is_fair(result.owners, share_weights(result.slots)))
     }
   }
 
@@ -206,41 +209,51 @@ pub fn HopTable.after(self, change: Change) -> HopTable {
   }
 
   var slots = copy @slots
-  scope = edit_slots(edit slots, change) else return self
-  weights = active_weights(slots)
+  edit_slots(edit slots, change)
 
   // Every bucket has to name a hop, so the last active one can't leave.
-  if weights.sum() == 0 { fail Refusal.no_active_hop }
-  proof if slots != @slots
-      and (@slots == [none] or is_fair(@owners, share_weights(@slots)))
-      and has_large_shares(share_weights(@slots), @owners.size)
-      and has_large_shares(weights, @owners.size) {
-    large_shares_have_room(@owners, @slots, slots, change, scope)
-  }
-
-  owners = buckets.reassigned(@owners, weights, scope)
-  proof if slots != @slots and is_fair(@owners, share_weights(@slots)) {
-    stays_within_two(@owners, @slots, owners, slots, change, scope)
-  }
-
-  prove if scope is :only_to(joiner) { is_within(1, owners, weights, joiner) }
-  HopTable { slots, owners }
+  if active_weights(slots).sum() == 0 { fail Refusal.no_active_hop }
+  if slots == @slots and change is not :rebalance { return self }
+  HopTable { slots, owners: @owners_for(slots, is_rebalance: change is :rebalance) }
 }
 
-// Makes the change to the hops, and returns which buckets may move as a result. Returns none if the
-// hop is already as the change would leave it, so that repeating a request moves nothing.
-fn edit_slots(edit slots: List<Hop?>, change: Change) -> Scope? {
+// Returns the owners once the hops are `slots`, in which each hop that stays has kept its position.
+fn HopTable.owners_for(self, slots: [Hop?], is_rebalance: Bool) -> List<Int> {
+  roles = List.filled_by(slots.size, at => role_of(@slots.get(at) else none, slots[at]))
+  weights = active_weights(slots)
+
+  // A joiner may have taken a leaver's slot, so all the leavers' buckets are pooled, as if they
+  // were held by one more hop, which comes last.
+  pool = slots.size
+  start =
+    @owners.map(owner => if weights[owner] > 0 and roles[owner] != :joiner { owner } else { pool })
+
+  scope = Scope { roles: roles + [:leaver], is_open: is_rebalance or roles.has(:reweighted) }
+  buckets.reassigned(start, weights + [0], scope)
+}
+
+// Returns the role of the hop that a slot ends up with. One that isn't active is a bystander.
+fn role_of(before: Hop?, after: Hop?) -> Role {
+  match (before, after) {
+    (_, none) => :bystander
+    (_, some(now)) if now.is_drained => :bystander
+    (some(was), some(now)) if was.name == now.name and not was.is_drained => if was.weight
+        == now.weight {
+      :bystander
+    } else {
+      :reweighted
+    }
+    else => :joiner
+  }
+}
+
+fn edit_slots(edit slots: List<Hop?>, change: Change) {
   proved require has_unique_names(slots), slots.size <= max_hops
   claim succeeds == can_edit(old slots, change)
   claim if succeeds {
     is_edited(old slots, slots, change) and has_unique_names(slots) and slots.size <= max_hops
   }
 
-  claim if succeeds {
-    (result is none) == (slots == old slots and change is not :rebalance)
-  }
-
-  claim if succeeds and result is some(scope) { is_scope_of(scope, change, old slots, slots) }
   claim if succeeds and old slots == [none] { slots.size == 1 }
 
   match change {
@@ -248,34 +261,20 @@ fn edit_slots(edit slots: List<Hop?>, change: Change) -> Scope? {
       if find_slot(slots, name) is not none { fail Refusal.name_taken }
       position = empty_slot(edit slots)
       slots[position] = Hop { name, weight }
-      :only_to(position)
     }
     :remove(name) => {
       (position, _) = find_hop(slots, name)
       slots[position] = none
-      :only_from(position)
     }
-    :drain(name) => {
+    :drain(name) | :resume(name) => {
       (position, hop) = find_hop(slots, name)
-      if hop.is_drained { return none }
-      slots[position] = Hop { ..hop, is_drained: true }
-      :only_from(position)
-    }
-    :resume(name) => {
-      (position, hop) = find_hop(slots, name)
-      if not hop.is_drained { return none }
-      slots[position] = Hop { ..hop, is_drained: false }
-      :only_to(position)
+      slots[position] = Hop { ..hop, is_drained: change is :drain(_) }
     }
     :set_weight(name, weight) => {
       (position, hop) = find_hop(slots, name)
-      if hop.weight == weight { return none }
       slots[position] = Hop { ..hop, weight }
-
-      // A drained hop's weight changes nobody's share, and it has no buckets to give.
-      if hop.is_drained { :only_from(position) } else { :anywhere(position) }
     }
-    :rebalance => :anywhere(none)
+    :rebalance => {}
   }
 }
 

@@ -70,20 +70,29 @@ spec fn can_edit(slots: [Hop?], change: Change) -> Bool {
   }
 }
 
-// Whether `scope` is the one that a change calls for.
+// The slot has the same hop before and after, and it's active in both.
+spec fn stays_active(before: [Hop?], after: [Hop?], at: Int) -> Bool {
+  before.get(at) is some(some(was))
+    and after.get(at) is some(some(now))
+    and was.name == now.name
+    and not was.is_drained
+    and not now.is_drained
+}
+
+// The owners, with every leaver's buckets at a position of their own, after the last slot.
+spec fn HopTable.pooled_owners(self, after: [Hop?]) -> [Int] {
+  @owners.map(owner => if stays_active(@slots, after, owner) { owner } else { after.size })
+}
+
+// Whether `scope` is the one that a change calls for. Its last position is the leavers'.
 spec fn is_scope_of(scope: Scope, change: Change, before: [Hop?], after: [Hop?]) -> Bool {
-  match change {
-    :remove(name) | :drain(name) =>
-      scope is :only_from(at) and 0 <= at < before.size and is_named(before[at], name)
-    :add(name, _) | :resume(name) =>
-      scope is :only_to(at) and 0 <= at < after.size and is_named(after[at], name)
-    :set_weight(name, _) => if before.any(
-      slot => is_named(slot, name) and share_weight(slot) == 0
-    ) {
-      scope is :only_from(at) and 0 <= at < before.size and is_named(before[at], name)
-    } else {
-      scope is :anywhere(some(at)) and 0 <= at < before.size and is_named(before[at], name)
+  scope.roles.size == after.size + 1
+    and scope.role(after.size) == :leaver
+    and scope.is_open == (change is :rebalance or scope.roles.has(:reweighted))
+    and every at, slot in after {
+      stays = stays_active(before, after, at)
+      scope.role(at) != :leaver
+        and (scope.role(at) == :joiner) == (not stays and share_weight(slot) > 0)
+        and (scope.role(at) == :reweighted) == (stays and before.get(at) != some(slot))
     }
-    :rebalance => scope is :anywhere(none)
-  }
 }

@@ -2,9 +2,12 @@
 // takes no traffic has a weight of 0.
 part proofs/shares, proofs/drift
 
-// Which moves a change may make. A hop that leaves only gives, and one that joins only takes.
-// Otherwise any hop may do either, but one whose weight has changed is the first to.
-pub type Scope = only_from(Int) | only_to(Int) | anywhere(first: Int?)
+// What a change does to a hop's share. Only a hop that's active before and after is `reweighted`.
+pub type Role = bystander | leaver | joiner | reweighted
+
+// Which moves a change may make. Unless it's open, a bucket only moves from a leaver or to a
+// joiner.
+pub data Scope { roles: List<Role>, is_open: Bool }
 
 // Each hop's count less its exact share, in units of which a bucket has `weights.sum()`.
 pub spec fn surpluses(counts: [Int], weights: [Int]) -> [Int] {
@@ -27,27 +30,42 @@ pub spec fn given_up(before: [Int], after: [Int]) -> Int {
   range_list(0, before.size).sum(hop => max(before[hop] - after[hop], 0))
 }
 
+// How many buckets the bystanders gain and lose in all.
+pub spec fn disturbance(before: [Int], after: [Int], scope: Scope) -> Int {
+  require before.size == after.size
+
+  range_list(0, before.size)
+    .sum(hop => if scope.role(hop) == :bystander { (after[hop] - before[hop]).abs() } else { 0 })
+}
+
+pub spec fn Scope.role(self, hop: Int) -> Role { @roles.get(hop) else :bystander }
+
+pub spec fn Scope.lets_move(self, from: Int, to: Int) -> Bool {
+  @is_open or @role(from) == :leaver or @role(to) == :joiner
+}
+
+// What the leavers give, less what the bystanders gain. That many go straight to joiners.
+pub spec fn handed_over(before: [Int], after: [Int], scope: Scope) -> Int {
+  require before.size == after.size
+
+  range_list(0, before.size).sum(hop => handed_by(scope.role(hop), before[hop] - after[hop]))
+}
+
+pub spec fn handed_by(role: Role, loss: Int) -> Int {
+  if role == :leaver { loss } else if role == :bystander { min(loss, 0) } else { 0 }
+}
+
+// Unless the scope is open, the bystanders can only gain what the leavers give.
 pub spec fn Scope.allows(self, before: [Int], after: [Int]) -> Bool {
-  before.size == after.size and every hop in 0..before.size {
-    (after[hop] >= before[hop] or @lets_give(hop))
-      and (after[hop] <= before[hop] or @lets_take(hop))
-  }
+  before.size == after.size and (@is_open or handed_over(before, after, self) >= 0)
 }
 
-pub spec fn Scope.lets_give(self, hop: Int) -> Bool {
-  not (self is :only_from(other) and other != hop)
-}
-
-pub spec fn Scope.lets_take(self, hop: Int) -> Bool {
-  not (self is :only_to(other) and other != hop)
-}
-
-// A hop that leaves has no weight any more.
-pub spec fn Scope.suits(self, weights: [Int]) -> Bool {
-  match self {
-    :only_from(hop) => 0 <= hop < weights.size and weights[hop] == 0
-    :only_to(hop) => 0 <= hop < weights.size
-    :anywhere(first) => first is none or (first is some(hop) and 0 <= hop < weights.size)
+// A leaver has no weight any more, a joiner has no buckets yet, and a new weight opens the scope.
+pub spec fn Scope.suits(self, held: [Int], weights: [Int]) -> Bool {
+  @roles.size == held.size and @roles.size == weights.size and every hop, role in @roles {
+    (role != :leaver or weights[hop] == 0)
+      and (role != :joiner or held[hop] == 0)
+      and (role != :reweighted or @is_open)
   }
 }
 
@@ -60,48 +78,55 @@ pub spec fn never_overshoots(held: [Int], counts: [Int], weights: [Int]) -> Bool
   }
 }
 
-// A leaver's buckets went to the hops that were furthest under their shares, and a joiner's came
-// from those that were furthest over.
+// The bystanders that gained were those furthest under their shares, and the ones that lost were
+// those furthest over.
 pub spec fn is_even(held: [Int], counts: [Int], weights: [Int], scope: Scope) -> Bool {
   if held.size != weights.size or counts.size != weights.size { return false }
   (surplus, one_bucket) = (surpluses(counts, weights), weights.sum())
   every hop in 0..counts.size {
     every other in 0..counts.size {
-      (scope is not :only_from(_)
-          or counts[hop] <= held[hop]
-          or surplus[hop] - one_bucket <= surplus[other])
-        and (scope is not :only_to(_)
-          or counts[hop] >= held[hop]
-          or surplus[hop] + one_bucket >= surplus[other])
+      if scope.role(hop) == :bystander and scope.role(other) == :bystander {
+        (counts[hop] <= held[hop] or surplus[hop] - one_bucket <= surplus[other])
+          and (counts[hop] >= held[hop] or surplus[hop] + one_bucket >= surplus[other])
+      }
     }
   }
 }
 
-// A hop is only taken under its share once none is a whole bucket over, and the scope's first
-// choice isn't over at all. It's the same for one that's pushed over its share.
+// A hop is only taken under its share once none is a whole bucket over, and a bystander only once
+// no hop that changed is over at all. It's the same for one that's pushed over its share, except
+// that a bystander may stay a whole bucket under if no move to it is allowed.
 pub spec fn spares_others(held: [Int], counts: [Int], weights: [Int], scope: Scope) -> Bool {
   if held.size != weights.size or counts.size != weights.size { return false }
-  :anywhere(some(first)) = scope else return true
   (surplus, one_bucket) = (surpluses(counts, weights), weights.sum())
-  0 <= first < counts.size and every hop in 0..counts.size {
-    (counts[hop] >= held[hop]
-        or surplus[hop] >= 0
-        or (surplus[first] <= 0 and every each in surplus { each < one_bucket }))
-      and (counts[hop] <= held[hop]
-        or surplus[hop] <= 0
-        or (surplus[first] >= 0 and every each in surplus { each > -one_bucket }))
+  every hop in 0..counts.size {
+    every other in 0..counts.size {
+      is_spared = scope.role(hop) == :bystander and scope.role(other) != :bystander
+      is_out_of_reach =
+        not scope.is_open and scope.role(hop) != :bystander and scope.role(other) == :bystander
+
+      (counts[hop] >= held[hop]
+          or surplus[hop] >= 0
+          or (surplus[other] < one_bucket
+            and (surplus[other] <= 0 or (not is_spared and counts[other] <= held[other]))))
+        and (counts[hop] <= held[hop]
+          or surplus[hop] <= 0
+          or ((surplus[other] > -one_bucket or is_out_of_reach)
+            and (surplus[other] >= 0 or not is_spared)))
+    }
   }
 }
 
-// What's true once no move in the scope would help.
+// What's true once no move in the scope would help. The leavers have nothing left, and the joiners
+// have their shares, rounded up if any hop is still a whole bucket over.
 pub spec fn is_settled(counts: [Int], weights: [Int], scope: Scope) -> Bool {
-  if counts.size != weights.size or not scope.suits(weights) { return false }
-  surplus = surpluses(counts, weights)
-  match scope {
-    :only_from(hop) => counts[hop] == 0
-    :only_to(hop) => surplus[hop] >= 0
-      or (surplus[hop] > -weights.sum() and every each in surplus { each < weights.sum() })
-    :anywhere(_) => within_one(counts, weights)
+  if counts.size != weights.size { return false }
+  (surplus, one_bucket) = (surpluses(counts, weights), weights.sum())
+  (not scope.is_open or within_one(counts, weights)) and every hop in 0..counts.size {
+    (scope.role(hop) != :leaver or counts[hop] == 0)
+      and (scope.role(hop) != :joiner
+        or surplus[hop] >= 0
+        or (surplus[hop] > -one_bucket and every each in surplus { each < one_bucket }))
   }
 }
 
@@ -109,6 +134,7 @@ pub spec fn is_settled(counts: [Int], weights: [Int], scope: Scope) -> Bool {
 pub spec fn is_nearest(held: [Int], counts: [Int], weights: [Int], scope: Scope) -> Bool {
   never_overshoots(held, counts, weights)
     and is_even(held, counts, weights, scope)
+    and spares_others(held, counts, weights, scope)
     and is_settled(counts, weights, scope)
 }
 
@@ -147,7 +173,8 @@ pub fn is_balanced(counts: [Int], weights: [Int]) -> Bool {
 // soon as neither of them needs that.
 pub fn target_counts(held: [Int], weights: [Int], scope: Scope) -> List<Int> {
   require held.size == weights.size, weights.sum() > 0
-  proved require scope.suits(weights), every n in held { n >= 0 }, every n in weights { n >= 0 }
+  proved require scope.suits(held, weights)
+  proved require every n in held { n >= 0 }, every n in weights { n >= 0 }
   proved require are_small(held.sum(), weights.sum())
   claim never panics
   claim terminates
@@ -159,7 +186,6 @@ pub fn target_counts(held: [Int], weights: [Int], scope: Scope) -> List<Int> {
   }
 
   claim is_on_course(held, result, weights, scope) and is_nearest(held, result, weights, scope)
-  claim spares_others(held, result, weights, scope)
 
   proof parts_are_within_sum(held)
   proof parts_are_within_sum(weights)
@@ -170,27 +196,14 @@ pub fn target_counts(held: [Int], weights: [Int], scope: Scope) -> List<Int> {
   var surplus =
     List.filled_by(held.size, hop => held[hop] * one_bucket - bucket_count * weights[hop])
   var counts = copy held
-  proof starts_on_course(held, weights, scope)
+  groups = Groups {
+    givers: hops_where(scope.roles, role => role is :leaver | :reweighted),
+    takers: hops_where(scope.roles, role => role is :joiner | :reweighted),
+    bystanders: hops_where(scope.roles, role => role is :bystander),
+  }
+
   loop {
-    invariant is_on_course(held, counts, weights, scope)
-    invariant is_even(held, counts, weights, scope)
-    invariant spares_others(held, counts, weights, scope)
-    invariant surplus == surpluses(counts, weights)
-    decreases moves_left(surplus, one_bucket, scope)
-
-    giver = next_giver(surplus, one_bucket, scope)
-    taker = next_taker(surplus, one_bucket, scope)
-    can_move = surplus[giver] > 0 and surplus[taker] < 0
-    must_move = surplus[giver] >= one_bucket or surplus[taker] <= -one_bucket
-    if not (can_move and must_move) {
-      proof stops_when_settled(counts, weights, scope, giver, taker)
-      return counts
-    }
-
-    proof move_stays_on_course(held, counts, weights, scope, giver, taker)
-    proof move_stays_even(held, counts, weights, scope, giver, taker)
-    proof move_spares_others(held, counts, weights, scope, giver, taker)
-    proof parts_are_within_sum(counts)
+    (giver, taker) = next_move(surplus, one_bucket, scope, groups) else return counts
     counts[giver] -= 1
     surplus[giver] -= one_bucket
     counts[taker] += 1
@@ -198,35 +211,57 @@ pub fn target_counts(held: [Int], weights: [Int], scope: Scope) -> List<Int> {
   }
 }
 
-// Returns the hop that's furthest over its share, unless the scope names another. If no hop is a
-// whole bucket over, any that's over will do as well, so the scope's first choice spares the rest.
-fn next_giver(surplus: [Int], one_bucket: Int, scope: Scope) -> Int {
-  if scope is :only_from(leaver) { return leaver }
-  furthest = position_of_max(surplus)
-  match scope {
-    :anywhere(some(first)) if surplus[first] > 0 and surplus[furthest] < one_bucket => first
-    else => furthest
-  }
+// The hops that changed and so are the first to give or to take, and the rest.
+data Groups { givers: List<Int>, takers: List<Int>, bystanders: List<Int> }
+
+fn hops_where(roles: [Role], is_wanted: fn(Role) -> Bool) -> List<Int> {
+  List.filled_by(roles.size, hop => hop).filter(hop => is_wanted(roles[hop]))
+}
+
+// Returns the next giver and taker, or none if no move that the scope allows is needed.
+fn next_move(surplus: [Int], one_bucket: Int, scope: Scope, groups: Groups) -> (Int, Int)? {
+  // In a closed scope, a bystander can only take from a leaver, and only give to a joiner.
+  may_take = scope.is_open or groups.givers.any(hop => surplus[hop] > 0)
+  taker = try next_taker(
+    surplus,
+    one_bucket,
+    groups.takers,
+    if may_take { groups.bystanders } else { [] },
+  )
+
+  may_give = scope.is_open or scope.roles[taker] is :joiner
+  giver = try next_giver(
+    surplus,
+    one_bucket,
+    groups.givers,
+    if may_give { groups.bystanders } else { [] },
+  )
+
+  if surplus[giver] >= one_bucket or surplus[taker] <= -one_bucket { (giver, taker) } else { none }
+}
+
+// Returns a hop that's over its share. A bystander that's a whole bucket over has to give anyway,
+// and goes first, while there's a hop that it may give to. Any other is spared if it can be.
+fn next_giver(surplus: [Int], one_bucket: Int, changed: [Int], bystanders: [Int]) -> Int? {
+  first = furthest_over(surplus, changed)
+  bystander = furthest_over(surplus, bystanders) else return first
+  if first is none or surplus[bystander] >= one_bucket { bystander } else { first }
 }
 
 // Returns a hop that's under its share, chosen in the same way.
-fn next_taker(surplus: [Int], one_bucket: Int, scope: Scope) -> Int {
-  if scope is :only_to(joiner) { return joiner }
-  furthest = position_of_min(surplus)
-  match scope {
-    :anywhere(some(first)) if surplus[first] < 0 and surplus[furthest] > -one_bucket => first
-    else => furthest
-  }
+fn next_taker(surplus: [Int], one_bucket: Int, changed: [Int], bystanders: [Int]) -> Int? {
+  first = furthest_under(surplus, changed)
+  bystander = furthest_under(surplus, bystanders) else return first
+  if first is none or surplus[bystander] <= -one_bucket { bystander } else { first }
 }
 
-fn position_of_max(numbers: [Int]) -> Int {
-  claim 0 <= result < numbers.size and every number in numbers { number <= numbers[result] }
-
-  numbers.find_max_by(number => number) else panic("there's at least one hop")
+// Returns none if none of `hops` is over its share.
+fn furthest_over(surplus: [Int], hops: [Int]) -> Int? {
+  furthest = try hops.max_by(hop => surplus[hop])
+  if surplus[furthest] > 0 { furthest } else { none }
 }
 
-fn position_of_min(numbers: [Int]) -> Int {
-  claim 0 <= result < numbers.size and every number in numbers { number >= numbers[result] }
-
-  numbers.find_min_by(number => number) else panic("there's at least one hop")
+fn furthest_under(surplus: [Int], hops: [Int]) -> Int? {
+  furthest = try hops.min_by(hop => surplus[hop])
+  if surplus[furthest] < 0 { furthest } else { none }
 }

@@ -1,21 +1,29 @@
-expect target_counts([12, 0], [1, 2], :only_to(1)) == [4, 8]
-expect target_counts([4, 4, 4], [1, 0, 1], :only_from(1)) == [6, 0, 6]
-expect target_counts([6, 6], [1, 3], :anywhere(none)) == [3, 9]
+import ./scopes { rebalance_of, scope_of }
+
+expect target_counts([12, 0], [1, 2], scope_of("-j")) == [4, 8]
+expect target_counts([4, 4, 4], [1, 0, 1], scope_of("-l-")) == [6, 0, 6]
+expect target_counts([6, 6], [1, 3], rebalance_of(2)) == [3, 9]
 
 // A share of 3⅓ is met by 3 buckets, so the joiner doesn't take a fourth.
-expect target_counts([5, 5, 0], [1, 1, 1], :only_to(2)) == [3, 4, 3]
+expect target_counts([5, 5, 0], [1, 1, 1], scope_of("--j")) == [3, 4, 3]
 
 // The shares are 4.76 and 5.24. The other rounding would be nearer, but isn't worth moving a flow.
-expect target_counts([4, 6], [10, 11], :anywhere(none)) == [4, 6]
+expect target_counts([4, 6], [10, 11], rebalance_of(2)) == [4, 6]
+
+// Only the leaver can give the second hop its bucket, so the joiner takes from the third.
+expect target_counts([1, 0, 3, 0], [0, 1, 1, 2], scope_of("l--j")) == [0, 1, 1, 2]
+
+// Only the joiner can take the second hop's spare bucket, so the leaver's goes to the third.
+expect target_counts([1, 3, 0, 0, 0], [0, 6, 2, 2, 2], scope_of("l---j")) == [0, 2, 1, 0, 1]
 
 expect is_balanced([3, 4, 3], [1, 1, 1])
 expect not is_balanced([5, 7], [1, 1])
 
 test "a bystander keeps its buckets, even if that leaves another hop short" {
   (held, weights) = ([4, 1, 1, 1, 1, 0], [8, 1, 1, 1, 1, 0])
-  expect target_counts(held, weights, :only_from(5)) == held
+  expect target_counts(held, weights, scope_of("-----l")) == held
   expect not is_balanced(held, weights)
-  expect target_counts(held, weights, :anywhere(none)) == [5, 0, 1, 1, 1, 0]
+  expect target_counts(held, weights, rebalance_of(6)) == [5, 0, 1, 1, 1, 0]
 }
 
 // Returns every way to deal `buckets` among this many hops.
@@ -42,28 +50,53 @@ fn moves_between(held: [Int], deal: [Int]) -> Int {
   List.filled_by(held.size, hop => max(held[hop] - deal[hop], 0)).sum()
 }
 
+// Whether moves from leavers and to joiners are enough, if the scope allows no others.
 fn stays_in(scope: Scope, held: [Int], deal: [Int]) -> Bool {
-  moves_between(held, deal) == match scope {
-    :only_from(hop) => held[hop] - deal[hop]
-    :only_to(hop) => deal[hop] - held[hop]
-    :anywhere(_) => moves_between(held, deal)
+  var given = 0, taken = 0
+  for hop, role in scope.roles {
+    if role == :leaver { given += held[hop] - deal[hop] }
+    if role == :bystander { taken += max(deal[hop] - held[hop], 0) }
   }
+
+  scope.is_open or taken <= given
 }
 
-test "in a small table, no other deal is more balanced or moves less" {
+fn felt_by_bystanders(scope: Scope, held: [Int], deal: [Int]) -> Int {
+  List
+    .filled_by(
+      held.size,
+      hop => Int(scope.roles[hop] == :bystander) * (deal[hop] - held[hop]).abs(),
+    )
+    .sum()
+}
+
+// Returns the scope of a rebalance, and of every change to the first three of four hops.
+fn all_scopes(held: [Int], weights: [Int]) -> List<Scope> {
+  var pictures: List<Text> = [""]
+  for hop in 0..3 {
+    var initials: List<Str> = ["-", "r"]
+    if weights[hop] == 0 { initials.push("l") }
+    if held[hop] == 0 { initials.push("j") }
+    pictures = pictures.flat_map(picture => initials.map(initial => "{picture}{initial}"))
+  }
+
+  pictures.map(picture => scope_of("{picture}-")) + [rebalance_of(4)]
+}
+
+test "in a small table, no other deal is more balanced, moves less or disturbs bystanders less" {
   deals = all_deals(5, 4)
   for weights in all_deals(7, 4) {
     balanced = deals.filter(deal => is_rounded_share(deal, weights))
     for held in deals {
       expect is_balanced(held, weights) == balanced.has(held)
-      var scopes: List<Scope> = [:anywhere(none), :anywhere(1)]
-      if weights[1] == 0 { scopes.push(:only_from(1)) }
-      if held[1] == 0 { scopes.push(:only_to(1)) }
-      for scope in scopes {
+      for scope in all_scopes(held, weights) {
         counts = target_counts(held, weights, scope)
         expect deals.has(counts) and stays_in(scope, held, counts)
         expect balanced.has(counts) == balanced.any(deal => stays_in(scope, held, deal))
-        expect balanced.all(deal => moves_between(held, counts) <= moves_between(held, deal))
+        for deal in balanced {
+          expect moves_between(held, counts) <= moves_between(held, deal)
+          expect felt_by_bystanders(scope, held, counts) <= felt_by_bystanders(scope, held, deal)
+        }
       }
     }
   }
@@ -84,7 +117,7 @@ test "if a leave or a join can't balance a small table, no allowed deal comes ne
   for weights in all_deals(7, 4) {
     for held in deals {
       if weights[1] > 0 and held[1] > 0 { continue }
-      scope: Scope = if weights[1] == 0 { :only_from(1) } else { :only_to(1) }
+      scope = scope_of(if weights[1] == 0 { "-l--" } else { "-j--" })
       counts = target_counts(held, weights, scope)
       if is_rounded_share(counts, weights) { continue }
 

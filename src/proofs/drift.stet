@@ -6,15 +6,6 @@
 // joined, which drifts by less than one.
 part of shares
 
-// The weights differ only in that the scope's hop has lost its weight, or has gained one.
-pub spec fn Scope.explains(self, before: [Int], after: [Int]) -> Bool {
-  before.size == after.size and match self {
-    :only_from(mover) => differ_at(before, after, mover) and before[mover] > 0 and after[mover] == 0
-    :only_to(mover) => differ_at(before, after, mover) and before[mover] == 0 and after[mover] > 0
-    :anywhere(_) => false
-  }
-}
-
 pub spec fn differ_at(before: [Int], after: [Int], mover: Int) -> Bool {
   before.size == after.size
     and 0 <= mover < after.size
@@ -106,47 +97,4 @@ proof fn no_hop_is_far(
   two_terms(drift, mover, far)
   drift_bounds(was[mover], was_one, now[mover], now_one)
   drift_bounds(was[far], was_one, now[far], now_one)
-}
-
-pub proof fn stays_within_two(
-  held: [Int],
-  before: [Int],
-  counts: [Int],
-  after: [Int],
-  scope: Scope,
-) {
-  require scope.explains(before, after), before.sum() > 0, after.sum() > 0
-  require within_one(held, before), counts.sum() == held.sum(), held.sum() >= 0
-  require scope.allows(held, counts), is_nearest(held, counts, after, scope)
-  claim every surplus in surpluses(counts, after) { -2 * after.sum() < surplus < 2 * after.sum() }
-
-  (was, now) = (surpluses(held, before), surpluses(counts, after))
-  match scope {
-    :only_from(mover) => prove every hop in 0..now.size {
-      -2 * after.sum() < now[hop] < after.sum()
-    } by {
-      if hop != mover and now[hop] <= -2 * after.sum() {
-        no_hop_is_far(held, before, counts, after, mover, hop)
-      }
-
-      if hop != mover and counts[hop] == held[hop] {
-        prove after == before.with_item_at(mover, 0)
-        share_grows(held[hop], held.sum() * before[hop], before.sum(), after.sum())
-        drift_bounds(now[hop], after.sum(), was[hop], before.sum())
-      }
-    }
-    :only_to(mover) => {
-      prove held[mover] == 0
-      prove every hop in 0..now.size { -after.sum() < now[hop] < 2 * after.sum() } by {
-        if hop != mover and now[hop] >= 2 * after.sum() {
-          no_hop_is_far(counts, after, held, before, mover, hop)
-        }
-
-        if hop != mover and counts[hop] == held[hop] {
-          share_grows(held[hop], held.sum() * before[hop], after.sum(), before.sum())
-        }
-      }
-    }
-    :anywhere(_) => {}
-  }
 }
