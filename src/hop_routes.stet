@@ -66,9 +66,11 @@ fn apply(operator: Operator, request: Request, change: Change, status: u16 = 200
 
 fn error_for(refusal: Refusal) -> error.Error {
   match refusal {
-    :no_such_hop => error.not_found()
-    :name_taken => error.conflict("There's already a hop with that name.", code: "name_taken")
-    :too_many_hops => error.conflict("A table has at most {max_hops} hops.", code: "too_many_hops")
+    :bad_edit(_, :no_such_hop) => error.not_found()
+    :bad_edit(_, :name_taken) =>
+      error.conflict("There's already a hop with that name.", code: "name_taken")
+    :bad_edit(_, :too_many_hops) =>
+      error.conflict("A table has at most {max_hops} hops.", code: "too_many_hops")
     :no_active_hop => error.conflict("The buckets need an active hop.", code: "no_active_hop")
   }
 }

@@ -1,5 +1,5 @@
 // The next hops, and which of them each bucket names.
-part hop_table_terms, proofs/hop_table
+part hop_edits, hop_table_terms, proofs/hop_table
 
 import json { Json }
 import server/store
@@ -38,8 +38,10 @@ pub type Change =
   | resume(HopName)
   | set_weight(HopName, Weight)
   | rebalance
+  | batch(List<Edit>)
 
-pub type Refusal = name_taken | too_many_hops | no_such_hop | no_active_hop
+// Edits are numbered from 1.
+pub type Refusal = bad_edit(number: Int, fault: EditFault) | no_active_hop
 
 // Each bucket holds the position of a slot. A removed hop leaves its slot empty for the next one
 // that's added, so no other hop's position changes.
@@ -128,10 +130,10 @@ pub fn HopTable.after(self, change: Change) -> HopTable {
 
   // A change is refused only if it makes no sense, or would leave no active hop.
   claim succeeds
-    == (can_edit(@slots, change)
-      and (change is :add(_, _) or any slot in @slots { share_weight(changed(slot, change)) > 0 }))
+    == (can_edit(@slots, edits_of(change))
+      and any name: HopName { share_weight(edited(@slots, edits_of(change), name)) > 0 })
   claim if succeeds {
-    is_edited(@slots, result.slots, change) and result.bucket_count() == @bucket_count()
+    is_edited(@slots, result.slots, edits_of(change)) and result.bucket_count() == @bucket_count()
   }
 
   // When a hop leaves, all of its buckets move, and no others.
@@ -174,6 +176,7 @@ pub fn HopTable.after(self, change: Change) -> HopTable {
 
   // With large shares, the scope always allows it.
   claim if succeeds
+      and change is not :batch(_)
       and (@slots == [none] or is_fair(@owners, share_weights(@slots)))
       and has_large_shares(share_weights(@slots), @bucket_count())
       and has_large_shares(share_weights(result.slots), @bucket_count()) {
@@ -181,7 +184,9 @@ pub fn HopTable.after(self, change: Change) -> HopTable {
   }
 
   // With any shares, one change takes no hop of a balanced table two buckets from its share.
-  claim if succeeds and (@slots == [none] or is_fair(@owners, share_weights(@slots))) {
+  claim if succeeds
+      and change is not :batch(_)
+      and (@slots == [none] or is_fair(@owners, share_weights(@slots))) {
     every position in 0..result.slots.size {
       is_within(2, result.owners, share_weights(result.slots), position)
     }
@@ -208,8 +213,7 @@ pub fn HopTable.after(self, change: Change) -> HopTable {
     result.owners == @owners
   }
 
-  var slots = copy @slots
-  edit_slots(edit slots, change)
+  slots = edited_slots(@slots, change.edits())
 
   // Every bucket has to name a hop, so the last active one can't leave.
   if active_weights(slots).sum() == 0 { fail Refusal.no_active_hop }
@@ -234,65 +238,11 @@ fn HopTable.owners_for(self, slots: [Hop?], is_rebalance: Bool) -> List<Int> {
 
 // Returns the role of the hop that a slot ends up with. One that isn't active is a bystander.
 fn role_of(before: Hop?, after: Hop?) -> Role {
-  match (before, after) {
-    (_, none) => :bystander
-    (_, some(now)) if now.is_drained => :bystander
-    (some(was), some(now)) if was.name == now.name and not was.is_drained => if was.weight
-        == now.weight {
-      :bystander
-    } else {
-      :reweighted
-    }
-    else => :joiner
-  }
-}
-
-fn edit_slots(edit slots: List<Hop?>, change: Change) {
-  proved require has_unique_names(slots), slots.size <= max_hops
-  claim succeeds == can_edit(old slots, change)
-  claim if succeeds {
-    is_edited(old slots, slots, change) and has_unique_names(slots) and slots.size <= max_hops
-  }
-
-  claim if succeeds and old slots == [none] { slots.size == 1 }
-
-  match change {
-    :add(name, weight) => {
-      if find_slot(slots, name) is not none { fail Refusal.name_taken }
-      position = empty_slot(edit slots)
-      slots[position] = Hop { name, weight }
-    }
-    :remove(name) => {
-      (position, _) = find_hop(slots, name)
-      slots[position] = none
-    }
-    :drain(name) | :resume(name) => {
-      (position, hop) = find_hop(slots, name)
-      slots[position] = Hop { ..hop, is_drained: change is :drain(_) }
-    }
-    :set_weight(name, weight) => {
-      (position, hop) = find_hop(slots, name)
-      slots[position] = Hop { ..hop, weight }
-    }
-    :rebalance => {}
-  }
-}
-
-fn find_slot(slots: [Hop?], name: Str) -> Int? {
-  slots.find_where(slot => slot is some(hop) and hop.name == name)
-}
-
-fn find_hop(slots: [Hop?], name: Str) -> (Int, Hop) {
-  position = find_slot(slots, name) else fail Refusal.no_such_hop
-  (position, slots[position] else panic("find_slot finds only a slot that has a hop"))
-}
-
-// Returns the position of an empty slot, and adds one if there's none.
-fn empty_slot(edit slots: List<Hop?>) -> Int {
-  if slots.find_where(slot => slot is none) is some(position) { return position }
-  if slots.size >= max_hops { fail Refusal.too_many_hops }
-  slots.push(none)
-  slots.size - 1
+  now = after else return :bystander
+  if now.is_drained { return :bystander }
+  was = before else return :joiner
+  if was.name != now.name or was.is_drained { return :joiner }
+  if was.weight == now.weight { :bystander } else { :reweighted }
 }
 
 fn active_weights(slots: [Hop?]) -> List<Int> {

@@ -26,8 +26,8 @@ expect picture_after([:drain("b"), :resume("b")]) == "bbccaa"
 expect picture_after([:drain("b"), :remove("b"), :add("d", 1)]) == "ddccaa"
 expect picture_after([:set_weight("a", 4)]) == "aabcaa"
 
-expect picture_after([:add("a", 2)]) fails :name_taken
-expect picture_after([:remove("a"), :drain("a")]) fails :no_such_hop
+expect picture_after([:add("a", 2)]) fails :bad_edit(1, :name_taken)
+expect picture_after([:remove("a"), :drain("a")]) fails :bad_edit(1, :no_such_hop)
 expect picture_after([:drain("a"), :drain("b"), :drain("c")]) fails :no_active_hop
 expect picture_after([:drain("a"), :drain("b"), :remove("c")]) fails :no_active_hop
 expect table_after(6, [:rebalance]) fails :no_active_hop
@@ -37,7 +37,7 @@ expect not ["", "..", "a/b", "a b", "é", "a".repeat(65)[..]].any(name => is_hop
 
 test "a full table takes another hop only once one is removed" {
   full = table_after(4, List.filled_by(max_hops, i => Change.add("hop-{i}", 1)))
-  expect full.after(:add("extra", 1)) fails :too_many_hops
+  expect full.after(:add("extra", 1)) fails :bad_edit(1, :too_many_hops)
   expect full.after(:remove("hop-7")).after(:add("extra", 1)).holdings().size == max_hops
 }
 
@@ -152,6 +152,7 @@ fn hops_after(before: Map<Text, Hop>, change: Change) -> Map<Text, Hop>? {
     :resume(name) => hops[name] = Hop { ..try before.get(name), is_drained: false }
     :set_weight(name, weight) => hops[name] = Hop { ..try before.get(name), weight }
     :rebalance => {}
+    :batch(_) => panic("src/batches.tests has the model of a batch")
   }
 
   if hops.all((_, hop) => hop.is_drained) { none } else { hops }

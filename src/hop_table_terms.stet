@@ -29,45 +29,86 @@ pub spec fn HopTable.count_named(self, name: Str) -> Int {
   range_list(0, @owners.size).count(bucket => @name_at(bucket) is some(hop) and hop == name)
 }
 
+pub spec fn HopTable.is_active(self, name: Str) -> Bool {
+  any slot in @slots { is_named(slot, name) and share_weight(slot) > 0 }
+}
+
+// Some hop is active in both tables, with different weights.
+pub spec fn HopTable.is_reweighted_in(self, other: HopTable) -> Bool {
+  any one in @slots {
+    any two in other.slots {
+      one?.name == two?.name
+        and share_weight(one) > 0
+        and share_weight(two) > 0
+        and share_weight(one) != share_weight(two)
+    }
+  }
+}
+
 spec fn is_named(slot: Hop?, name: Str) -> Bool { slot is some(hop) and hop.name == name }
 
-spec fn has_name(slots: [Hop?], name: Str) -> Bool {
-  any slot in slots { is_named(slot, name) }
+pub spec fn hop_named(slots: [Hop?], name: Str) -> Hop? {
+  at = slots.find_where(slot => is_named(slot, name)) else return none
+  slots[at]
 }
 
-// What a change does to a slot, unless it puts a new hop there.
-spec fn changed(slot: Hop?, change: Change) -> Hop? {
-  hop = slot else return none
+spec fn edits_of(change: Change) -> [Edit] {
   match change {
-    :remove(name) if hop.name == name => none
-    :drain(name) if hop.name == name => Hop { ..hop, is_drained: true }
-    :resume(name) if hop.name == name => Hop { ..hop, is_drained: false }
-    :set_weight(name, weight) if hop.name == name => Hop { ..hop, weight }
-    else => hop
+    :add(name, weight) => [Edit.add(name, weight)]
+    :remove(name) => [Edit.remove(name)]
+    :drain(name) => [Edit.drain(name)]
+    :resume(name) => [Edit.resume(name)]
+    :set_weight(name, weight) => [Edit.set_weight(name, weight)]
+    :rebalance => []
+    :batch(edits) => edits
   }
 }
 
-// The change did what it says to one hop, and nothing to the others.
-spec fn is_edited(before: [Hop?], after: [Hop?], change: Change) -> Bool {
-  if change is :add(name, weight) {
-    before.size <= after.size
-      and after.has(some(Hop { name, weight }))
-      and every position, slot in after {
-        was = if position < before.size { before[position] } else { none }
-        slot == was or (was is none and slot == some(Hop { name, weight }))
-      }
-  } else {
-    before.size == after.size
-      and every position, slot in after { slot == changed(before[position], change) }
+// What one edit does to the hop with this name, which is none if there's no such hop.
+spec fn changed(hop: Hop?, step: Edit, name: Str) -> Hop? {
+  if step is :add(added, weight) and added == name { return Hop { name: added, weight } }
+  was = hop else return none
+  match step {
+    :remove(other) if other == name => none
+    :drain(other) if other == name => Hop { ..was, is_drained: true }
+    :resume(other) if other == name => Hop { ..was, is_drained: false }
+    :set_weight(other, weight) if other == name => Hop { ..was, weight }
+    else => was
   }
 }
 
-spec fn can_edit(slots: [Hop?], change: Change) -> Bool {
-  match change {
-    :add(name, _) => not has_name(slots, name) and (slots.size < max_hops or slots.has(none))
-    :remove(name) | :drain(name) | :resume(name) | :set_weight(name, _) => has_name(slots, name)
-    :rebalance => true
+// The hop with this name, after the edits have been made in order.
+spec fn edited(slots: [Hop?], edits: [Edit], name: Str) -> Hop? {
+  last = edits.last() else return hop_named(slots, name)
+  changed(edited(slots, edits[..edits.size - 1], name), last, name)
+}
+
+// The edits did what they say to the hops that they name, and nothing to the others.
+spec fn is_edited(before: [Hop?], after: [Hop?], edits: [Edit]) -> Bool {
+  every name: HopName { hop_named(after, name) == edited(before, edits, name) }
+}
+
+// What's wrong with an edit that follows `earlier`, if they all made sense.
+spec fn fault_of(slots: [Hop?], earlier: [Edit], step: Edit) -> EditFault? {
+  hop_count = slots.count(slot => slot is not none)
+    + earlier.count(each => each is :add(_, _))
+    - earlier.count(each => each is :remove(_))
+
+  match step {
+    :add(name, _) if edited(slots, earlier, name) is not none => :name_taken
+    :add(_, _) => if hop_count >= max_hops { :too_many_hops } else { none }
+    :remove(name) | :drain(name) | :resume(name) | :set_weight(name, _) => if edited(
+      slots, earlier, name,
+    ) is none {
+      :no_such_hop
+    } else {
+      none
+    }
   }
+}
+
+spec fn can_edit(slots: [Hop?], edits: [Edit]) -> Bool {
+  every at, step in edits { fault_of(slots, edits[..at], step) is none }
 }
 
 // The slot has the same hop before and after, and it's active in both.

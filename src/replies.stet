@@ -87,5 +87,6 @@ pub fn action_and_hop(change: Change) -> (Text, Text?) {
     :resume(name) => ("resume", name)
     :set_weight(name, _) => ("set_weight", name)
     :rebalance => ("rebalance", none)
+    :batch(_) => ("batch", none)
   }
 }

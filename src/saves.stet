@@ -28,15 +28,23 @@ spec fn State.keeps_paths(self, before: State) -> Bool {
     if was.name_at(bucket) is some(from) {
       now.name_at(bucket) is some(to)
         and (to == from
-          or (@saved_record() is some(record) and is_reason_to_move(record.change, from, to)))
+          or (@saved_record() is some(record)
+            and is_reason_to_move(record.change, was, now, from, to)))
     }
   }
 }
 
-spec fn is_reason_to_move(change: Change, from: Str, to: Str) -> Bool {
+spec fn is_reason_to_move(
+  change: Change,
+  was: HopTable,
+  now: HopTable,
+  from: Str,
+  to: Str,
+) -> Bool {
   match change {
     :remove(name) | :drain(name) => from == name
     :add(name, _) | :resume(name) => to == name
     :set_weight(_, _) | :rebalance => true
+    :batch(_) => not now.is_active(from) or not was.is_active(to) or was.is_reweighted_in(now)
   }
 }
