@@ -1,5 +1,5 @@
 // The server's settings and callers, for the tests that run it.
-import json
+import json { Json }
 import server/scenarios { Reply, TestClient, anonymous, as_user }
 
 pub const admin_settings: List<Str> = ["ADMIN_NAME=admin", "ADMIN_PASSWORD=a long password"]
@@ -24,6 +24,23 @@ pub fn new_router() -> TestClient { holder_of(create_key(admin(), "router")) }
 
 pub fn add_hop(operator: TestClient, name: Str, weight: Int = 1) -> Reply {
   operator.post("/hops", json.object().put("name", name).put("weight", weight).finish())
+}
+
+data SentEdit { action: Text, hop: Text, weight: Int? }
+data SentBatch is Json { edits: List<SentEdit>, if_last_change: Int? }
+
+// Returns the body of a batch, from edits such as "drain a, add b 2".
+pub fn batch_of(edits: Str, if_last_change: Int? = none) -> Text {
+  sent = edits.split(',').map(each => {
+    words = each.words().list()
+    SentEdit { action: words[0], hop: words[1], weight: words.get(2)?.to_int() }
+  })
+
+  json.encode(SentBatch { edits: sent, if_last_change })
+}
+
+pub fn send_batch(operator: TestClient, edits: Str, if_last_change: Int? = none) -> Reply {
+  operator.post("/changes", batch_of(edits, if_last_change))
 }
 
 // Writes the buckets of each hop in a reply, as in "a=4 b=8".

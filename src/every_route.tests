@@ -21,6 +21,8 @@ type Caller = stranger | router | operator | admin
 // "b", and its `:id` is a spare key's.
 data Sample { method: Str, route: Str, callers: List<Caller>, body: Str = "", query: Str = "" }
 
+const sample_batch = `{"edits":[{"action":"drain","hop":"b"},{"action":"add","hop":"c"}]}`
+
 const samples: List<Sample> = [
   Sample { method: "GET", route: "/healthz", callers: Caller.all },
   Sample {
@@ -34,6 +36,7 @@ const samples: List<Sample> = [
   Sample { method: "POST", route: "/hops/:name/drain", callers: [:operator] },
   Sample { method: "POST", route: "/hops/:name/resume", callers: [:operator] },
   Sample { method: "POST", route: "/rebalance", callers: [:operator] },
+  Sample { method: "POST", route: "/changes", callers: [:operator], body: sample_batch },
   Sample { method: "GET", route: "/hops", callers: [:operator] },
   Sample { method: "GET", route: "/last-change", callers: [:operator] },
   Sample {

@@ -2,11 +2,13 @@
 import error
 import json { Json }
 import server/http { Request, Response }
+import server/saved_state { Tx }
 import server/verbs { Verbs }
 import ./access { Operator }
-import ./hop_table { max_hops, Change, HopName, Refusal, Weight }
-import ./replies { ChangeReply, HopsReply }
-import ./state { database }
+import ./batch_request { BatchRequest }
+import ./hop_table { max_hops, Change, EditFault, HopName, Refusal, Weight }
+import ./replies { ChangeReply, EditReply, HopsReply }
+import ./state { database, State }
 
 pub fn add_routes(edit router: http.Router<Text>) {
   router.read("GET /hops", list)
@@ -17,6 +19,9 @@ pub fn add_routes(edit router: http.Router<Text>) {
   router.write("PUT /hops/:name/weight", set_weight)
   router.write("POST /rebalance", rebalance)
   router.read("GET /last-change", show_last_change)
+  router.with(http.Options { max_body: batch_request.max_body }, group => {
+    group.write("POST /changes", apply_batch)
+  })
 }
 
 fn list(_: Operator, request: Request) -> HopsReply {
@@ -51,12 +56,22 @@ fn rebalance(operator: Operator, request: Request) -> Response {
   apply(operator, request, :rebalance)
 }
 
+fn apply_batch(operator: Operator, request: Request, batch: BatchRequest) -> Response {
+  apply(operator, request, batch.change(), if_last_change: batch.if_last_change)
+}
+
 // Saves a change, and responds with the hops as it left them.
-fn apply(operator: Operator, request: Request, change: Change, status: u16 = 200) -> Response {
+fn apply(
+  operator: Operator,
+  request: Request,
+  change: Change,
+  status: u16 = 200,
+  if_last_change: Int? = none,
+) -> Response {
   database.write(request, operator.caller, (state, tx) => {
-    state.apply(change, tx.now) catch refusal { fail error_for(refusal) }
-    (action, hop) = replies.action_and_hop(change)
-    tx.log_after_commit("hops: {action} {hop else "-"} by {tx.caller_id}")
+    check_last_change(state, if_last_change)
+    state.apply(change, tx.now) catch refusal { fail error_for(refusal, change) }
+    log_change(edit tx, change)
     http.json_of(status, replies.hops(state))
   }) catch error.Error { cause: :already_done, .. } {
     // This is a retry, and the first response was too large to keep.
@@ -64,14 +79,46 @@ fn apply(operator: Operator, request: Request, change: Change, status: u16 = 200
   }
 }
 
-fn error_for(refusal: Refusal) -> error.Error {
+fn check_last_change(state: State, expected: Int?) {
+  present = state.last_change_number()
+  if expected is some(number) and number != present {
+    fail error.conflict("The last change is number {present}.", code: "table_changed")
+  }
+}
+
+// A batch gets a line for each edit, since one line for them all could be over 100 KB.
+fn log_change(edit tx: Tx, change: Change) {
+  if change is :batch(edits) {
+    for index, step in edits {
+      EditReply { action, hop, .. } = replies.edit_reply(step)
+      tx.log_after_commit("hops: batch {index + 1}/{edits.size}: {action} {hop} by {tx.caller_id}")
+    }
+  } else {
+    (action, hop) = replies.action_and_hop(change)
+    tx.log_after_commit("hops: {action} {hop else "-"} by {tx.caller_id}")
+  }
+}
+
+fn error_for(refusal: Refusal, change: Change) -> error.Error {
   match refusal {
+    :bad_edit(number, fault) if change is :batch(_) => error_in_batch(number, fault)
     :bad_edit(_, :no_such_hop) => error.not_found()
     :bad_edit(_, :name_taken) =>
       error.conflict("There's already a hop with that name.", code: "name_taken")
     :bad_edit(_, :too_many_hops) =>
       error.conflict("A table has at most {max_hops} hops.", code: "too_many_hops")
     :no_active_hop => error.conflict("The buckets need an active hop.", code: "no_active_hop")
+  }
+}
+
+// A message is logged, so it leaves out the hop's name, which may be a secret pasted by mistake.
+fn error_in_batch(number: Int, fault: EditFault) -> error.Error {
+  match fault {
+    :no_such_hop => error.not_found("There's no hop with the name in edit {number}.")
+    :name_taken =>
+      error.conflict("There's already a hop with the name in edit {number}.", code: "name_taken")
+    :too_many_hops =>
+      error.conflict("There's no room for the hop in edit {number}.", code: "too_many_hops")
   }
 }
 

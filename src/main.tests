@@ -47,6 +47,7 @@ const operator_requests: List<(Str, Str, Str)> = [
   ("POST", "/hops/a/resume", ""),
   ("PUT", "/hops/a/weight", `{"weight":2}`),
   ("POST", "/rebalance", ""),
+  ("POST", "/changes", `{"edits":[{"action":"add","hop":"a"}]}`),
   ("GET", "/last-change", ""),
 ]
 

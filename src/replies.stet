@@ -1,7 +1,7 @@
 // What operators are told about the table. The routes only send what these functions return, so put
 // any new logic here, where the claims cover it.
 import json { Json }
-import ./hop_table { Change, HopTable }
+import ./hop_table { Change, Edit, HopTable }
 import ./moves { Move }
 import ./state { State }
 
@@ -49,11 +49,14 @@ pub fn hops(state: State) -> HopsReply {
   }
 }
 
+pub data EditReply { action: Text, hop: Text, weight: Int? = none }
+
 pub data ChangeReply is Json {
   number: Int,
   made_at: Moment,
   action: Text,
   hop: Text?,
+  edits: List<EditReply>?,
   buckets_moved: Int,
   moves: List<Move>,
 }
@@ -74,6 +77,7 @@ pub fn last_change(state: State) -> ChangeReply? {
     made_at: record.made_at,
     action,
     hop,
+    edits: if record.change is :batch(edits) { edits.map(step => edit_reply(step)) } else { none },
     buckets_moved: record.moves.sum(move => move.buckets.size),
     moves: record.moves,
   }
@@ -88,5 +92,15 @@ pub fn action_and_hop(change: Change) -> (Text, Text?) {
     :set_weight(name, _) => ("set_weight", name)
     :rebalance => ("rebalance", none)
     :batch(_) => ("batch", none)
+  }
+}
+
+pub fn edit_reply(step: Edit) -> EditReply {
+  match step {
+    :add(hop, weight) => EditReply { action: "add", hop, weight }
+    :remove(hop) => EditReply { action: "remove", hop }
+    :drain(hop) => EditReply { action: "drain", hop }
+    :resume(hop) => EditReply { action: "resume", hop }
+    :set_weight(hop, weight) => EditReply { action: "set_weight", hop, weight }
   }
 }

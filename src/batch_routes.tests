@@ -1,0 +1,194 @@
+// Batches, sent to the real server.
+import server/scenarios { Reply, TestClient, checkpoint }
+import ./clients {
+  add_hop, admin, admin_settings, batch_of, create_key, holder_of, holdings, new_operator,
+  send_batch,
+}
+import ./main
+
+with scenarios
+
+// Runs a server whose 65,536 buckets are shared by the hops h1 to h8, after 8 changes.
+fn with_eight_hops(scene: fn(TestClient)) {
+  scenarios.run(main.main, settings: admin_settings, () => {
+    operator = new_operator()
+    for i in 1..=8 { _ = add_hop(operator, "h{i}") }
+    scene(operator)
+  })
+}
+
+// Returns an edit for each of the hops from h1 to `last`, whose names take the place of the "*".
+fn for_hops(last: Int, pattern: Str) -> Text {
+  List.filled_by(last, i => pattern.replace("*", "h{i + 1}")).join(", ")
+}
+
+// Returns the hops that each move is from and to, and its number of buckets.
+fn moves_in(reply: Reply) -> List<(Text, Text, Int)> {
+  List.filled_by(reply.int_at("moves.size"), i => {
+    at = "moves.{i}"
+    (reply.text_at("{at}.from"), reply.text_at("{at}.to"), reply.int_at("{at}.buckets.size"))
+  })
+}
+
+fn all_that_is_read(operator: TestClient) -> (Text, Text) {
+  (operator.get("/hops").body, operator.get("/last-change").body)
+}
+
+test "multiplying every weight is one change, and moves nothing" {
+  with_eight_hops(operator => {
+    reply = send_batch(operator, for_hops(8, "set_weight * 10"))
+    expect reply.status() == 200 and reply.int_at("last_change") == 9
+    expect reply.body == operator.get("/hops").body
+
+    change = operator.get("/last-change")
+    expect change.text_at("action") == "batch" and change.int_at("edits.size") == 8
+    expect change.int_at("buckets_moved") == 0 and change.json_at("moves") == "[]"
+    expect change.body.count(`"hop":`) == 8
+    for i in 0..8 {
+      expect reply.int_at("hops.{i}.weight") == 10
+      expect change.json_at("edits.{i}")
+        == `{"action":"set_weight","hop":"*","weight":10}`.replace("*", "h{i + 1}")
+    }
+
+    _ = operator.post("/hops/h1/drain", "")
+    expect not operator.get("/last-change").contains("edits")
+  })
+}
+
+test "hops that leave together only give, and hops that join together only take" {
+  with_eight_hops(operator => {
+    drained = send_batch(operator, for_hops(4, "drain *"))
+    expect holdings(drained) == "h1=0 h2=0 h3=0 h4=0 h5=16384 h6=16384 h7=16384 h8=16384"
+    change = operator.get("/last-change")
+    expect change.int_at("buckets_moved") == 32_768
+    expect moves_in(change).all(move => move.0 <= "h4")
+
+    expect send_batch(operator, for_hops(4, "resume *")).status() == 200
+    resumed = operator.get("/last-change")
+    expect resumed.int_at("buckets_moved") == 32_768
+    expect moves_in(resumed).all(move => move.1 <= "h4")
+  })
+}
+
+test "a hop that replaces another gets just its buckets, in either order" {
+  with_eight_hops(operator => {
+    (edits, added_at) = each(("remove h3, add n", 1), ("add n, remove h3", 0))
+    expect send_batch(operator, edits).status() == 200
+    change = operator.get("/last-change")
+    expect moves_in(change) == [("h3", "n", 8_192)]
+    expect change.json_at("edits.{added_at}") == `{"action":"add","hop":"n","weight":1}`
+    expect change.json_at("edits.{1 - added_at}") == `{"action":"remove","hop":"h3"}`
+  })
+}
+
+test "a hop that replaces another keeps its rounding" {
+  scenarios.run(main.main, settings: admin_settings + ["BUCKETS=10"], () => {
+    operator = new_operator()
+    for name in ["a", "b", "c"] { _ = add_hop(operator, name) }
+    (before, at) = (operator.get("/hops"), each(0..3))
+    (name, held) = (before.text_at("hops.{at}.name"), before.int_at("hops.{at}.buckets"))
+    _ = send_batch(operator, "remove {name}, add n")
+    expect moves_in(operator.get("/last-change")) == [(name, "n", held)]
+  })
+}
+
+// Returns the status, the code and the message of a batch that's refused.
+fn refusal_of(operator: TestClient, body: Str) -> Text {
+  reply = operator.post("/changes", body)
+  "{reply.status()} {reply.text_at("error")}: {reply.text_at("message")}"
+}
+
+test "a batch gets the first refusal that applies, which changes nothing" {
+  with_eight_hops(operator => {
+    before = all_that_is_read(operator)
+    expect refusal_of(operator, batch_of("drain h1, add h2, drain x"))
+      == "409 name_taken: There's already a hop with the name in edit 2."
+    expect refusal_of(operator, batch_of("drain h1, add h2", 7))
+      == "409 table_changed: The last change is number 8."
+    expect refusal_of(operator, batch_of("drain h1 1, add h2", 7)).starts_with("400")
+    expect refusal_of(operator, batch_of("remove h1, drain h1", 8))
+      == "404 not_found: There's no hop with the name in edit 2."
+    expect operator.post("/hops/x/drain", "").text_at("error") == "not_found"
+    expect refusal_of(operator, batch_of(for_hops(9, "drain *"))).starts_with("404")
+    expect refusal_of(operator, batch_of(for_hops(8, "drain *"))).starts_with("409 no_active_hop")
+    expect refusal_of(operator, batch_of(for_hops(1_017, "add new-*")))
+      == "409 too_many_hops: There's no room for the hop in edit 1017."
+    expect all_that_is_read(operator) == before
+
+    replaced = send_batch(operator, for_hops(8, "drain *") + ", add n")
+    expect replaced.status() == 200 and holdings(replaced).ends_with("h8=0 n=65536")
+  })
+}
+
+test "a malformed batch gets 400" {
+  with_eight_hops(operator => {
+    for body in [
+      `{}`,
+      `{"edits":[]}`,
+      batch_of(for_hops(2_049, "drain h1")),
+      batch_of("rebalance h1"),
+      batch_of("drain h1 1"),
+      batch_of("resume h1 1"),
+      batch_of("remove h1 1"),
+      batch_of("set_weight h1"),
+      batch_of("set_weight h1 0"),
+      batch_of("add n 1000001"),
+      batch_of("drain a/b"),
+      `{"edits":[{"action":"drain"}]}`,
+      `{"edits":[{"action":"add","hop":"n","weight":null}]}`,
+      `{"edits":[{"action":"add","hop":"n","wieght":2}]}`,
+      `{"edits":[{"action":"drain","hop":"h1"}],"if_last_change":null}`,
+      `{"edits":[{"action":"drain","hop":"h1"}],"if_last_chang":7}`,
+    ] {
+      expect refusal_of(operator, body).starts_with("400")
+    }
+
+    expect operator.get("/hops").int_at("last_change") == 8
+    expect operator.post("/hops", " ".repeat(65_537)).status() == 413
+  })
+}
+
+test "edits that cancel out move nothing" {
+  with_eight_hops(operator => {
+    before = all_that_is_read(operator)
+    for edits in ["drain h1, resume h1", "remove h1, add h1", "add n, remove n"] {
+      expect send_batch(operator, edits).status() == 200 and all_that_is_read(operator) == before
+    }
+
+    expect send_batch(operator, "add n 4, drain n").int_at("last_change") == 9
+    expect operator.get("/last-change").json_at("moves") == "[]"
+    _ = send_batch(operator, "remove h1, add x, add h1, remove h2")
+    expect moves_in(operator.get("/last-change")) == [("h2", "x", 8_192)]
+  })
+}
+
+// This is the table in README.md.
+test "a batch that can't balance the table without moving bystanders says so" {
+  scenarios.run(main.main, settings: admin_settings + ["BUCKETS=8"], () => {
+    operator = new_operator()
+    _ = add_hop(operator, "A", 8)
+    for i in 0..8 { _ = add_hop(operator, "s{i}") }
+    edits = "remove s0, remove s3, remove s5, remove s6"
+    reply = send_batch(operator, edits)
+    expect holdings(reply) == "A=4 s1=1 s2=1 s4=1 s7=1" and reply.json_at("is_balanced") == "false"
+    expect operator.get("/last-change").json_at("moves") == "[]"
+  })
+}
+
+test "the log names a batch's edits and who asked, unless it's refused" {
+  with_eight_hops(_ => {
+    created = create_key(admin(), "operator")
+    (operator, id, key) = (holder_of(created), created.text_at("id"), created.text_at("key"))
+    since = checkpoint()
+    _ = send_batch(operator, "drain h1, add n")
+    expect since.was_logged("hops: batch 1/2: drain h1 by key:{id}")
+    expect since.was_logged("hops: batch 2/2: add n by key:{id}")
+
+    for edits in ["drain h2, drain {key}", "drain h2, {key} h3", "add {key}, add {key}"] {
+      expect refusal_of(operator, batch_of(edits)).starts_with("4")
+    }
+
+    scenarios.wait(1m)  // Refusals are logged in batches.
+    expect not since.was_logged("drain h2") and not since.was_logged(key)
+  })
+}
