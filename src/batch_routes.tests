@@ -1,8 +1,10 @@
-// Batches, sent to the real server.
-import server/scenarios { Reply, TestClient, checkpoint }
+// Batches and previews, sent to the real server.
+import server/scenarios {
+  Reply, TestClient, checkpoint, kill, set_disk_fault, start, stored_rows, wait,
+}
 import ./clients {
-  add_hop, admin, admin_settings, batch_of, create_key, holder_of, holdings, new_operator,
-  send_batch,
+  add_hop, admin, admin_settings, batch_of, create_key, holder_of, holdings, new_operator, paths,
+  preview, send_batch,
 }
 import ./main
 
@@ -92,9 +94,10 @@ test "a hop that replaces another keeps its rounding" {
   })
 }
 
-// Returns the status, the code and the message of a batch that's refused.
+// Returns the status, the code and the message of a batch that's refused, as its preview must be.
 fn refusal_of(operator: TestClient, body: Str) -> Text {
-  reply = operator.post("/changes", body)
+  (shown, reply) = (operator.post("/changes/preview", body), operator.post("/changes", body))
+  expect shown.status() == reply.status() and shown.body == reply.body
   "{reply.status()} {reply.text_at("error")}: {reply.text_at("message")}"
 }
 
@@ -169,8 +172,13 @@ test "a batch that can't balance the table without moving bystanders says so" {
     _ = add_hop(operator, "A", 8)
     for i in 0..8 { _ = add_hop(operator, "s{i}") }
     edits = "remove s0, remove s3, remove s5, remove s6"
-    reply = send_batch(operator, edits)
-    expect holdings(reply) == "A=4 s1=1 s2=1 s4=1 s7=1" and reply.json_at("is_balanced") == "false"
+    shown = preview(operator, edits)
+    for reply in [copy shown, send_batch(operator, edits)] {
+      expect holdings(reply) == "A=4 s1=1 s2=1 s4=1 s7=1"
+      expect reply.json_at("is_balanced") == "false"
+    }
+
+    expect shown.json_at("moves") == "[]"
     expect operator.get("/last-change").json_at("moves") == "[]"
   })
 }
@@ -188,7 +196,59 @@ test "the log names a batch's edits and who asked, unless it's refused" {
       expect refusal_of(operator, batch_of(edits)).starts_with("4")
     }
 
-    scenarios.wait(1m)  // Refusals are logged in batches.
+    wait(1m)  // Refusals are logged in batches.
     expect not since.was_logged("drain h2") and not since.was_logged(key)
+  })
+}
+
+test "a preview shows what its batch then does, even after a restart" {
+  with_eight_hops(operator => {
+    (before, flows) = (all_that_is_read(operator), paths(operator))
+    edits = "drain h1, set_weight h2 2"
+    shown = preview(operator, edits)
+    expect shown.status() == 200 and shown.int_at("last_change") == 8
+    expect holdings(shown).starts_with("h1=0 h2=16384 ")
+    expect moves_in(shown) == [("h1", "h2", 8_192)] and shown.int_at("buckets_moved") == 8_192
+    expect all_that_is_read(operator) == before and paths(operator) == flows
+
+    kill()
+    start([])
+    sender = operator.with_header("idempotency-key", "k")
+    reply = send_batch(sender, edits, 8)
+    expect reply.status() == 200
+    for field in ["bucket_count", "is_balanced", "hops"] {
+      expect reply.json_at(field) == shown.json_at(field)
+    }
+
+    expect operator.get("/last-change").json_at("moves") == shown.json_at("moves")
+    again = send_batch(sender, edits, 8)
+    expect again.status() == 200 and again.int_at("last_change") == 9
+    expect refusal_of(operator, batch_of(edits, 8)).starts_with("409 table_changed")
+  })
+}
+
+test "a preview of edits that cancel out shows no moves, and not the last change's" {
+  with_eight_hops(operator => {
+    listed = operator.get("/hops").body.trim_suffix("}")
+    expect preview(operator, "remove h1, add h1").body == listed + `,"buckets_moved":0,"moves":[]}`
+  })
+}
+
+test "a preview saves nothing, so it works on a full disk, where its batch doesn't" {
+  with_eight_hops(operator => {
+    (before, rows, since) = (all_that_is_read(operator), stored_rows(), checkpoint())
+    sender = operator.with_header("idempotency-key", "k")
+    shown = preview(sender, "drain h1, add n")
+    expect stored_rows() == rows and not since.was_logged("hops:")
+
+    set_disk_fault(:full)
+    expect preview(sender, "drain h1, add n").body == shown.body
+    expect send_batch(sender, "drain h1, add n").status() == 507
+    expect preview(sender, "drain h1, add n").body == shown.body
+    expect all_that_is_read(operator) == before
+
+    set_disk_fault(:ok)
+    wait(1m)
+    expect holdings(send_batch(sender, "drain h1, add n")) == holdings(shown)
   })
 }

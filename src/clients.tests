@@ -43,6 +43,10 @@ pub fn send_batch(operator: TestClient, edits: Str, if_last_change: Int? = none)
   operator.post("/changes", batch_of(edits, if_last_change))
 }
 
+pub fn preview(operator: TestClient, edits: Str, if_last_change: Int? = none) -> Reply {
+  operator.post("/changes/preview", batch_of(edits, if_last_change))
+}
+
 // Writes the buckets of each hop in a reply, as in "a=4 b=8".
 pub fn holdings(reply: Reply) -> Text {
   var parts = List<Text>()

@@ -36,6 +36,7 @@ const samples: List<Sample> = [
   Sample { method: "POST", route: "/hops/:name/drain", callers: [:operator] },
   Sample { method: "POST", route: "/hops/:name/resume", callers: [:operator] },
   Sample { method: "POST", route: "/rebalance", callers: [:operator] },
+  Sample { method: "POST", route: "/changes/preview", callers: [:operator], body: sample_batch },
   Sample { method: "POST", route: "/changes", callers: [:operator], body: sample_batch },
   Sample { method: "GET", route: "/hops", callers: [:operator] },
   Sample { method: "GET", route: "/last-change", callers: [:operator] },

@@ -7,7 +7,7 @@ import server/verbs { Verbs }
 import ./access { Operator }
 import ./batch_request { BatchRequest }
 import ./hop_table { max_hops, Change, EditFault, HopName, Refusal, Weight }
-import ./replies { ChangeReply, EditReply, HopsReply }
+import ./replies { ChangeReply, EditReply, HopsReply, PreviewReply }
 import ./state { database, State }
 
 pub fn add_routes(edit router: http.Router<Text>) {
@@ -21,6 +21,7 @@ pub fn add_routes(edit router: http.Router<Text>) {
   router.read("GET /last-change", show_last_change)
   router.with(http.Options { max_body: batch_request.max_body }, group => {
     group.write("POST /changes", apply_batch)
+    group.read("POST /changes/preview", preview_batch)
   })
 }
 
@@ -58,6 +59,14 @@ fn rebalance(operator: Operator, request: Request) -> Response {
 
 fn apply_batch(operator: Operator, request: Request, batch: BatchRequest) -> Response {
   apply(operator, request, batch.change(), if_last_change: batch.if_last_change)
+}
+
+fn preview_batch(_: Operator, request: Request, batch: BatchRequest) -> PreviewReply {
+  change = batch.change()
+  database.read(request, state => {
+    check_last_change(state, batch.if_last_change)
+    replies.preview(state, change) catch refusal { fail error_for(refusal, change) }
+  })
 }
 
 // Saves a change, and responds with the hops as it left them.

@@ -17,11 +17,15 @@ import ./flows { HashKey }
 import ./hop_routes
 import ./hop_table { max_buckets, BucketCount }
 import ./lookup_routes
+import ./replies
 import ./state { database }
 
 // The hops are only ever changed in a request whose caller was found to have an operator's key.
 claim before state.State.apply(_, _, _) inside http.run_route { access.Operator.admit returned _ }
-claim never uses hop_table.HopTable.after except [state.State.apply]
+claim never uses hop_table.HopTable.after except [state.State.apply, replies.preview]
+
+// A preview needs an operator's key too.
+claim before replies.preview(_, _) inside http.run_route { access.Operator.admit returned _ }
 
 // Nothing but the adding of an admin shuts one out.
 claim never uses admins.shut_out except [admins.shut_out_others]

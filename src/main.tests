@@ -48,6 +48,7 @@ const operator_requests: List<(Str, Str, Str)> = [
   ("PUT", "/hops/a/weight", `{"weight":2}`),
   ("POST", "/rebalance", ""),
   ("POST", "/changes", `{"edits":[{"action":"add","hop":"a"}]}`),
+  ("POST", "/changes/preview", `{"edits":[{"action":"add","hop":"a"}]}`),
   ("GET", "/last-change", ""),
 ]
 

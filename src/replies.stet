@@ -1,5 +1,6 @@
 // What operators are told about the table. The routes only send what these functions return, so put
 // any new logic here, where the claims cover it.
+import format { Flat }
 import json { Json }
 import ./hop_table { Change, Edit, HopTable }
 import ./moves { Move }
@@ -29,23 +30,59 @@ pub spec fn lists_hops(listed: [HopReply], current: HopTable) -> Bool {
     }
 }
 
+pub spec fn HopsReply.describes(self, current: HopTable) -> Bool {
+  lists_hops(@hops, current)
+    and @bucket_count == current.bucket_count()
+    and @is_balanced == current.is_balanced()
+}
+
 pub fn hops(state: State) -> HopsReply {
-  claim state.saved_table() is some(current)
-    and lists_hops(result.hops, current)
-    and result.bucket_count == current.bucket_count()
-    and result.is_balanced == current.is_balanced()
+  claim state.saved_table() is some(current) and result.describes(current)
   claim result.last_change == (state.saved_record()?.number else 0)
 
-  current = state.current_table()
+  listing(state.current_table(), state.last_change_number())
+}
+
+fn listing(current: HopTable, last_change: Int) -> HopsReply {
+  claim result.describes(current) and result.last_change == last_change
+
   listed = current.holdings().map(((hop, buckets)) => {
     HopReply { name: hop.name, weight: hop.weight, is_drained: hop.is_drained, buckets }
   })
 
   HopsReply {
     bucket_count: current.bucket_count(),
-    last_change: state.last_change_number(),
+    last_change,
     is_balanced: current.is_balanced(),
     hops: listed.sorted_by(hop => hop.name[..]),
+  }
+}
+
+pub data PreviewReply is Json { listed: Flat<HopsReply>, buckets_moved: Int, moves: List<Move> }
+
+// Returns what a change would do, or fails with the Refusal that it would get.
+pub fn preview(state: State, change: Change) -> PreviewReply {
+  claim state.saved_table() is some(was)
+    and if was.after(change) returns expected {
+      succeeds
+        and result.listed.value.describes(expected)
+        and moves.are_exact(result.moves, was, expected)
+    } else {
+      fails
+    }
+
+  claim if succeeds {
+    result.listed.value.last_change == (state.saved_record()?.number else 0)
+      and result.buckets_moved == result.moves.sum(move => move.buckets.size)
+  }
+
+  before = state.current_table()
+  after = before.after(change)
+  moved = moves.between(before, after)
+  PreviewReply {
+    listed: Flat(listing(after, state.last_change_number())),
+    buckets_moved: moved.sum(move => move.buckets.size),
+    moves: moved,
   }
 }
 

@@ -41,6 +41,20 @@ fn State.after_trying(self, change: Change, now: Moment) -> (State, Refusal?) {
   (changed, none)
 }
 
+// With another key, a preview would show the same, or get the same refusal.
+pub fn previews_hide_key(state: State, key: HashKey, change: Change) -> ProofOnly<Bool>
+    fails nothing {
+  claim result
+
+  (one, other) = (state.try_preview(change), state.with_key(key).try_preview(change))
+  proof_only(identical(one, other))
+}
+
+fn State.try_preview(self, change: Change) -> (replies.PreviewReply?, Refusal?) {
+  shown = replies.preview(self, change) catch refusal { return (none, refusal) }
+  (shown, none)
+}
+
 // With another key that puts a flow in the same bucket, its lookup would get the same answer.
 pub fn lookups_hide_key(state: State, key: HashKey, flow: Flow) -> ProofOnly<Bool> fails nothing {
   claim result
