@@ -2,6 +2,8 @@
 // takes no traffic has a weight of 0.
 part proofs/shares, proofs/drift
 
+import ./queue { Queue, Turn }
+
 // What a change does to a hop's share. Only a hop that's active before and after is `reweighted`.
 pub type Role = bystander | leaver | joiner | reweighted
 
@@ -193,75 +195,54 @@ pub fn target_counts(held: [Int], weights: [Int], scope: Scope) -> List<Int> {
   // A hop's surplus is its count less its exact share, in units that make it a whole number.
   bucket_count = held.sum()
   one_bucket = weights.sum()
-  var surplus =
-    List.filled_by(held.size, hop => held[hop] * one_bucket - bucket_count * weights[hop])
+  surplus = List.filled_by(held.size, hop => held[hop] * one_bucket - bucket_count * weights[hop])
+  var givers = Side.of(surplus, scope), takers = Side.of(surplus.map(each => -each), scope)
   var counts = copy held
-  groups = Groups {
-    givers: hops_where(scope.roles, role => role is :leaver | :reweighted),
-    takers: hops_where(scope.roles, role => role is :joiner | :reweighted),
-    bystanders: hops_where(scope.roles, role => role is :bystander),
-  }
-
   loop {
-    (giver, taker) = next_move(surplus, one_bucket, scope, groups) else return counts
+    (giver, taker) = next_move(givers, takers, one_bucket, scope) else return counts
+    givers.advance(scope.roles[giver], one_bucket)
+    takers.advance(scope.roles[taker], one_bucket)
     counts[giver] -= 1
-    surplus[giver] -= one_bucket
     counts[taker] += 1
-    surplus[taker] += one_bucket
   }
-}
-
-// The hops that changed and so are the first to give or to take, and the rest.
-data Groups { givers: List<Int>, takers: List<Int>, bystanders: List<Int> }
-
-fn hops_where(roles: [Role], is_wanted: fn(Role) -> Bool) -> List<Int> {
-  List.filled_by(roles.size, hop => hop).filter(hop => is_wanted(roles[hop]))
 }
 
 // Returns the next giver and taker, or none if no move that the scope allows is needed.
-fn next_move(surplus: [Int], one_bucket: Int, scope: Scope, groups: Groups) -> (Int, Int)? {
+fn next_move(givers: Side, takers: Side, one_bucket: Int, scope: Scope) -> (Int, Int)? {
   // In a closed scope, a bystander can only take from a leaver, and only give to a joiner.
-  may_take = scope.is_open or groups.givers.any(hop => surplus[hop] > 0)
-  taker = try next_taker(
-    surplus,
-    one_bucket,
-    groups.takers,
-    if may_take { groups.bystanders } else { [] },
-  )
-
-  may_give = scope.is_open or scope.roles[taker] is :joiner
-  giver = try next_giver(
-    surplus,
-    one_bucket,
-    groups.givers,
-    if may_give { groups.bystanders } else { [] },
-  )
-
-  if surplus[giver] >= one_bucket or surplus[taker] <= -one_bucket { (giver, taker) } else { none }
+  may_take = scope.is_open or givers.changed.first() is not none
+  taker = try takers.next(one_bucket, with_bystanders: may_take)
+  may_give = scope.is_open or scope.roles[taker.hop] is :joiner
+  giver = try givers.next(one_bucket, with_bystanders: may_give)
+  if max(giver.distance, taker.distance) >= one_bucket { (giver.hop, taker.hop) } else { none }
 }
 
-// Returns a hop that's over its share. A bystander that's a whole bucket over has to give anyway,
-// and goes first, while there's a hop that it may give to. Any other is spared if it can be.
-fn next_giver(surplus: [Int], one_bucket: Int, changed: [Int], bystanders: [Int]) -> Int? {
-  first = furthest_over(surplus, changed)
-  bystander = furthest_over(surplus, bystanders) else return first
-  if first is none or surplus[bystander] >= one_bucket { bystander } else { first }
+// The hops that are over their shares, or those that are under.
+data Side { changed: Queue, bystanders: Queue }
+
+fn Side.of(distances: [Int], scope: Scope) -> Side {
+  changed = List.filled_by(distances.size, hop => {
+    if scope.roles[hop] is :bystander { 0 } else { distances[hop] }
+  })
+
+  bystanders = List.filled_by(distances.size, hop => distances[hop] - changed[hop])
+  Side { changed: Queue.of(changed), bystanders: Queue.of(bystanders) }
 }
 
-// Returns a hop that's under its share, chosen in the same way.
-fn next_taker(surplus: [Int], one_bucket: Int, changed: [Int], bystanders: [Int]) -> Int? {
-  first = furthest_under(surplus, changed)
-  bystander = furthest_under(surplus, bystanders) else return first
-  if first is none or surplus[bystander] <= -one_bucket { bystander } else { first }
+// A bystander that's a whole bucket from its share has to give or take anyway, so it goes first,
+// while there's a hop for it to pair with. Any other is spared if a hop that changed will do.
+fn Side.next(self, one_bucket: Int, with_bystanders: Bool) -> Turn? {
+  changed = @changed.first()
+  if with_bystanders
+      and @bystanders.first() is some(bystander)
+      and (changed is none or bystander.distance >= one_bucket) {
+    return bystander
+  }
+
+  changed
 }
 
-// Returns none if none of `hops` is over its share.
-fn furthest_over(surplus: [Int], hops: [Int]) -> Int? {
-  furthest = try hops.max_by(hop => surplus[hop])
-  if surplus[furthest] > 0 { furthest } else { none }
-}
-
-fn furthest_under(surplus: [Int], hops: [Int]) -> Int? {
-  furthest = try hops.min_by(hop => surplus[hop])
-  if surplus[furthest] < 0 { furthest } else { none }
+// Passes the turn of the next hop, which has this role.
+fn Side.advance(edit self, role: Role, one_bucket: Int) {
+  if role is :bystander { @bystanders.advance(one_bucket) } else { @changed.advance(one_bucket) }
 }
