@@ -47,14 +47,11 @@ pub fn preview(operator: TestClient, edits: Str, if_last_change: Int? = none) ->
   operator.post("/changes/preview", batch_of(edits, if_last_change))
 }
 
+data Holding is Json { name: Text, buckets: Int }
+
 // Writes the buckets of each hop in a reply, as in "a=4 b=8".
 pub fn holdings(reply: Reply) -> Text {
-  var parts = List<Text>()
-  for i in 0..reply.int_at("hops.size") {
-    parts.push("{reply.text_at("hops.{i}.name")}={reply.int_at("hops.{i}.buckets")}")
-  }
-
-  parts.join(" ")
+  json.decode<List<Holding>>(reply.json_at("hops")).map(hop => "{hop.name}={hop.buckets}").join(" ")
 }
 
 // Looks up the flow that has this source port.

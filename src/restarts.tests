@@ -3,7 +3,9 @@ import tasks
 import server/scenarios {
   Reply, TestClient, kill, power_loss, send_sigterm, set_disk_fault, start, stored_rows, wait,
 }
-import ./clients { add_hop, admin_settings, holdings, look_up, new_operator, new_router, paths }
+import ./clients {
+  add_hop, admin_settings, holdings, look_up, new_operator, new_router, paths, preview, send_batch,
+}
 import ./main
 
 with scenarios
@@ -134,5 +136,87 @@ test "a lookup during a change gets the old path or the new one" {
     after = look_up(router, 1)
     expect after.text_at("hop") != leaver and after.int_at("bucket") == before.int_at("bucket")
     expect during.body == before.body or during.body == after.body
+  })
+}
+
+fn replace_a(operator: TestClient) -> Reply {
+  send_batch(operator.with_header("idempotency-key", "k"), "remove a, add c, add d", 2)
+}
+
+test "whatever fails, a batch is saved whole or not at all, and its retry isn't refused" {
+  with_two_hops((operator, _) => {
+    shown = preview(operator, "remove a, add c, add d")
+    reply = simulate(() => replace_a(operator))
+
+    hops = operator.get("/hops")
+    is_saved = holdings(hops) == "b=4 c=4 d=4"
+    expect is_saved or (holdings(hops) == "a=6 b=6" and reply.end is not :status(200))
+    expect operator.get("/last-change").int_at("number") == if is_saved { 3 } else { 2 }
+
+    expect replace_a(operator).status() == 200
+    change = operator.get("/last-change")
+    expect change.int_at("number") == 3 and change.json_at("moves") == shown.json_at("moves")
+  })
+}
+
+test "of two batches that expect the same last change, only one is made" {
+  with_two_hops((operator, _) => {
+    replies = simulate(only: [], () => {
+      tasks.map(["c", "d"], name => send_batch(operator, "remove a, add {name}", 2))
+    })
+
+    won = replies.find_where(reply => reply.status() == 200) else panic("neither was made")
+    expect replies[1 - won].text_at("error") == "table_changed"
+    expect holdings(operator.get("/hops")) == ["b=6 c=6", "b=6 d=6"][won]
+  })
+}
+
+type Reader = lookup | list | preview
+
+fn read_with(reader: Reader, operator: TestClient, router: TestClient) -> Text {
+  match reader {
+    :lookup => look_up(router, 1).body
+    :list => operator.get("/hops").body
+    :preview => preview(operator, "add e").body
+  }
+}
+
+test "a lookup, a list or a preview during a batch sees all of it or none" {
+  with_two_hops((operator, router) => {
+    reader = each(Reader.all)
+    before = read_with(reader, operator, router)
+    edits = "remove a, remove b, add c, add d 2"
+    (_, during) = simulate(only: [], () => {
+      tasks.all(() => send_batch(operator, edits), () => read_with(reader, operator, router))
+    })
+
+    after = read_with(reader, operator, router)
+    expect after != before and (during == before or during == after)
+  })
+}
+
+// Returns an edit for each of the most hops, which have the longest names from `first` on.
+fn for_most_hops(first: Int, pattern: Str) -> Text {
+  List.filled_by(1_024, i => pattern.replace("*", (first + i).zero_pad(64))).join(", ")
+}
+
+fn most_holdings(first: Int) -> Text { for_most_hops(first, "*=64").replace(",", "") }
+
+test "if the power fails during the largest batch, a restart has the hops before it or after" {
+  set_time_limit(120s)
+  scenarios.run(main.main, settings: admin_settings, () => {
+    operator = new_operator()
+    first = send_batch(operator, for_most_hops(0, "add * 1000000"), 0)
+    expect first.int_at("last_change") == 1 and holdings(first) == most_holdings(0)
+
+    edits = "{for_most_hops(0, "remove *")}, {for_most_hops(1_024, "add * 1000000")}"
+    reply = simulate(only: [:power_loss], () => send_batch(operator, edits))
+
+    (hops, change) = (operator.get("/hops"), operator.get("/last-change"))
+    number = hops.int_at("last_change")
+    expect number == 2 or (number == 1 and reply.end is not :status(200))
+    expect holdings(hops) == most_holdings(1_024 * (number - 1))
+    expect change.int_at("number") == number and change.int_at("edits.size") == 1_024 * number
+    expect change.int_at("buckets_moved") == 65_536
   })
 }
