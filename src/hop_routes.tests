@@ -3,7 +3,7 @@
 import json { Json }
 import time
 import server/scenarios { Reply, TestClient, kill, start, wait }
-import ./clients { add_hop, look_up, new_operator, new_router }
+import ./clients { add_hop, look_up, new_operator, new_router, preview, send_batch }
 import ./flows { sample_key }
 import ./known_key { with_key }
 
@@ -55,14 +55,24 @@ fn check_counts(listing: Reply, owners: [Text]) {
   expect listing.json_at("is_balanced") == "{is_balanced}"
 }
 
+fn moves_in(reply: Reply) -> List<ListedMove> {
+  json.decode<List<ListedMove>>(reply.json_at("moves"))
+}
+
 fn check_moves(change: Reply, step: Step, before: [Text], after: [Text]) {
   expect change.text_at("action") == step.action.name
   if step.action is not :rebalance { expect change.text_at("hop") == step.hop.name }
-
-  var followed = copy before, count = 0
-  for move in json.decode<List<ListedMove>>(change.json_at("moves")) {
+  for move in moves_in(change) {
     if step.action is :remove | :drain { expect move.from == step.hop.name }
     if step.action is :add | :resume { expect move.to == step.hop.name }
+  }
+
+  check_moves_lead(change, before, after)
+}
+
+fn check_moves_lead(change: Reply, before: [Text], after: [Text]) {
+  var followed = copy before, count = 0
+  for move in moves_in(change) {
     for bucket in move.buckets {
       expect move.from == followed[bucket] and move.from != move.to
       followed[bucket] = move.to
@@ -112,4 +122,60 @@ fn check_steps(steps: [Step]) {
 test "the counts and moves that operators read match the routers' lookups" (steps: Steps) {
   set_time_limit(120s)
   check_steps(steps)
+}
+
+type BatchAction = add | remove | drain | resume | set_weight
+data BatchEdit { action: BatchAction, hop: Letter, weight: SmallWeight }
+type Batch = List<BatchEdit> where 1 <= it.size <= 3
+type Batches = List<Batch> where it.size <= 8
+
+fn BatchEdit.words(self) -> Text {
+  "{@action.name} {@hop.name}" + if @action is :add | :set_weight { " {@weight}" } else { "" }
+}
+
+fn active_weights(listing: Reply) -> Map<Text, Int> {
+  hops = json.decode<List<ListedHop>>(listing.json_at("hops"))
+  Map.of(hops.filter(hop => not hop.is_drained), hop => (hop.name, hop.weight))
+}
+
+fn check_stayers(was: Map<Text, Int>, now: Map<Text, Int>, before: [Text], after: [Text]) {
+  if was.any((name, weight) => now.has(name) and now[name] != weight) { return }
+  for bucket, from in before {
+    expect after[bucket] == from or not now.has(from) or not was.has(after[bucket])
+  }
+}
+
+test "a batch moves the flows that its preview showed, and none between hops that stay" (
+  batches: Batches,
+) {
+  set_time_limit(120s)
+  with_key(sample_key, bucket_count, () => {
+    (operator, router) = (new_operator(), new_router())
+    var earlier = send_batch(operator, "add a, add b, add c")
+    ports = port_of_each_bucket(router)
+    var owners = ports.map(port => look_up(router, port).text_at("hop"))
+    for batch in batches {
+      edits = batch.map(each => each.words()).join(", ")
+      shown = preview(operator, edits)
+      reply = send_batch(operator, edits, earlier.int_at("last_change"))
+      now = ports.map(port => look_up(router, port).text_at("hop"))
+      if reply.status() != 200 {
+        expect reply.status() is 404 | 409 and reply.text_at("error") != "table_changed"
+        expect shown.body == reply.body and now == owners
+        continue
+      }
+
+      check_counts(reply, now)
+      check_moves_lead(shown, owners, now)
+      check_stayers(active_weights(earlier), active_weights(reply), owners, now)
+      expect shown.json_at("hops") == reply.json_at("hops")
+      is_new = reply.json_at("hops") != earlier.json_at("hops")
+      expect reply.int_at("last_change") == shown.int_at("last_change") + Int(is_new)
+      if is_new {
+        expect operator.get("/last-change").json_at("moves") == shown.json_at("moves")
+      }
+
+      (earlier, owners) = (reply, now)
+    }
+  })
 }

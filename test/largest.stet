@@ -14,6 +14,9 @@ data Hop is Json { name: Text, weight: Int, is_drained: Bool, buckets: Int }
 data Hops is Json { is_balanced: Bool, hops: List<Hop> }
 data Move is Json { from: Text?, to: Text, buckets: List<Int> }
 data LastChange is Json { action: Text, hop: Text?, moves: List<Move> }
+data Preview is Json { last_change: Int, moves: List<Move> }
+data Edit { action: Text, hop: Text, weight: Int? }
+data Batch is Json { edits: List<Edit>, if_last_change: Int? = none }
 data Route is Json { bucket: Int, hop: Text }
 data Session is Json { token: Text }
 data Key is Json { key: Text }
@@ -90,6 +93,24 @@ fn checked_routes(api: web.Client, owners: [Text?]) -> List<Route> {
   })
 }
 
+// Returns an edit for each of `count` hops, whose numbers start at `first`.
+fn edits_of(action: Str, first: Int, count: Size, weight: Int? = none) -> List<Edit> {
+  List.filled_by(count, i => Edit { action, hop: longest_name(first + i), weight })
+}
+
+// Previews a batch, and then makes it.
+fn make_batch(api: web.Client, edits: List<Edit>, edit owners: List<Text?>) {
+  shown = api.post_json<Preview>("/changes/preview", json.pretty(json.encode(Batch { edits })))
+  _ = api.post_json<Hops>("/changes", json.encode(Batch {
+    edits,
+    if_last_change: shown.last_change,
+  }))
+
+  ensure(api.get_json<LastChange>("/last-change").moves == shown.moves, "a preview is right")
+  follow(api, edit owners)
+  check_counts(api, owners)
+}
+
 fn main() {
   var server = start()
   var owners = List<Text?>()
@@ -117,6 +138,19 @@ fn main() {
     _ = api.request(path, web.Request { method, body })
     follow(api, edit owners)
     check_counts(api, owners)
+  }
+
+  // These replace every hop, drain half, swap the halves, and give every hop a new weight.
+  half = hop_count / 2
+  for edits in [
+    edits_of("add", 500, 1),
+    edits_of("remove", 0, hop_count) + edits_of("add", 2_000, hop_count, weight: 1_000_000),
+    edits_of("drain", 2_000, half),
+    edits_of("drain", 2_000 + half, half) + edits_of("resume", 2_000, half),
+    edits_of("resume", 2_000, hop_count)
+      + edits_of("set_weight", 2_000, hop_count, weight: 999_999),
+  ] {
+    make_batch(api, edits, edit owners)
   }
 
   before = checked_routes(api, owners)
