@@ -129,6 +129,10 @@ pub fn reassigned(owners: [Int], weights: [Int], scope: Scope) -> List<Int> {
   target = shares.target_counts(held, weights, scope)
   moved = moved_to_match(owners, held, target, scope)
   proof fair_means_within_one(moved, weights)
+  prove is_best(owners, moved, weights, scope) by {
+    matching_is_best(owners, moved, weights, scope)
+  }
+
   proof counts_add_up(moved, weights.size)
   moved
 }
@@ -137,7 +141,7 @@ pub fn reassigned(owners: [Int], weights: [Int], scope: Scope) -> List<Int> {
 fn moved_to_match(owners: [Int], held: [Int], target: [Int], scope: Scope) -> List<Int> {
   proved require are_hops(owners, held.size), held == counts_of(owners, held.size)
   proved require target.size == held.size, target.sum() == held.sum(), every n in target { n >= 0 }
-  proved require scope.roles.size == held.size, scope.allows(held, target)
+  proved require scope.roles.size == held.size, can_match(held, target, scope)
   claim never panics
   claim result.size == owners.size and are_hops(result, held.size)
   claim counts_of(result, held.size) == target
@@ -153,7 +157,8 @@ fn moved_to_match(owners: [Int], held: [Int], target: [Int], scope: Scope) -> Li
   // The first hop that's still short, of those that only a leaver may give to, and of the others.
   var limited = 0, other = 0
   for bucket, giver in owners {
-    invariant counts.sum() == target.sum()
+    invariant can_match(counts, target, scope)
+    invariant are_searched(counts, target, scope, limited, other)
     invariant every hop, count in counts { count == moved.count_of(hop) }
     invariant every hop, count in counts {
       min(held[hop], target[hop]) <= count <= max(held[hop], target[hop])
@@ -167,10 +172,12 @@ fn moved_to_match(owners: [Int], held: [Int], target: [Int], scope: Scope) -> Li
     invariant count_moved(owners, moved) + given_up(counts, target) == given_up(held, target)
 
     if counts[giver] <= target[giver] { continue }
-    limited = next_short(counts, target, limited, hop => is_limited(scope, hop))
-    other = next_short(counts, target, other, hop => not is_limited(scope, hop))
+    proof another_is_under(counts, target, scope, giver)
+    limited = next_short(counts, target, limited, scope, is_limited: true)
+    other = next_short(counts, target, other, scope, is_limited: false)
     taker = if scope.roles[giver] is :leaver and limited < counts.size { limited } else { other }
 
+    proof rest_can_match(counts, target, scope, giver, taker)
     proof one_more_moved(owners, moved, bucket, taker)
     proof one_less_to_give(counts, target, giver, taker)
     moved[bucket] = taker
@@ -182,13 +189,22 @@ fn moved_to_match(owners: [Int], held: [Int], target: [Int], scope: Scope) -> Li
   moved
 }
 
-fn is_limited(scope: Scope, hop: Int) -> Bool {
-  not scope.is_open and scope.roles[hop] is not :joiner
-}
+// Returns the first hop of that kind from `start` on that's under its target, or else the number of
+// hops.
+fn next_short(counts: [Int], target: [Int], start: Int, scope: Scope, is_limited: Bool) -> Int {
+  proved require 0 <= start <= counts.size,
+    target.size == counts.size,
+    scope.roles.size == counts.size
+  claim never panics
+  claim start <= result <= counts.size and every hop in start..min(result + 1, counts.size) {
+    (hop == result)
+      == (counts[hop] < target[hop] and only_takes_from_leavers(scope, hop) == is_limited)
+  }
 
-// Returns the first wanted hop from `start` on that's under its target, or else the number of hops.
-fn next_short(counts: [Int], target: [Int], start: Int, is_wanted: fn(Int) -> Bool) -> Int {
-  var hop = start
-  while hop < counts.size and not (counts[hop] < target[hop] and is_wanted(hop)) { hop += 1 }
-  hop
+  for hop in start..counts.size {
+    needs_leaver = not scope.is_open and scope.roles[hop] is not :joiner
+    if counts[hop] < target[hop] and needs_leaver == is_limited { return hop }
+  }
+
+  counts.size
 }

@@ -27,19 +27,59 @@ pub fn Change.edits(self) -> List<Edit> {
 
 // Returns the slots after the edits, or fails with the first edit that makes no sense.
 fn edited_slots(slots: [Hop?], edits: [Edit]) -> List<Hop?> {
-  var hops = Map<HopName, Hop>()
-  for slot in slots {
-    if slot is some(hop) { hops[hop.name] = hop }
+  proved require has_unique_names(slots), slots.size <= max_hops
+  claim never panics
+  claim succeeds == can_edit(slots, edits)
+  claim if fails Refusal(refusal) { is_first_fault(slots, edits, refusal) }
+  claim if succeeds {
+    is_edited(slots, result, edits)
+      and keeps_positions(slots, result)
+      and has_unique_names(result)
+      and result.size <= max_hops
   }
 
+  var hops = by_name(slots)
   for index, step in edits {
+    invariant is_by_name(hops) and can_edit(slots, edits[..index])
+    invariant hops.size == hop_count(slots, edits[..index]) and hops.size <= max_hops
+    invariant every name: HopName { hops.get(name) == edited(slots, edits[..index], name) }
+
     apply_edit(edit hops, step) catch fault { fail Refusal.bad_edit(number: index + 1, fault) }
   }
 
   laid_out(hops, slots)
 }
 
+fn by_name(slots: [Hop?]) -> Map<HopName, Hop> {
+  proved require has_unique_names(slots), slots.size <= max_hops
+  claim never panics
+  claim is_by_name(result) and result.size == slots.count(slot => slot is not none)
+  claim every name: HopName { result.get(name) == hop_named(slots, name) }
+
+  var hops = Map<HopName, Hop>()
+  for at, slot in slots {
+    invariant is_by_name(hops) and hops.size == slots[..at].count(each => each is not none)
+    invariant every name: HopName {
+      hops.has(name) == any done in 0..at { is_named(slots[done], name) }
+    }
+
+    invariant every done in 0..at {
+      if slots[done] is some(hop) { hops.get(hop.name) == slots[done] }
+    }
+
+    if slot is some(hop) { hops[hop.name] = hop }
+  }
+
+  hops
+}
+
 fn apply_edit(edit hops: Map<HopName, Hop>, step: Edit) {
+  proved require is_by_name(hops)
+  claim if succeeds {
+    is_by_name(hops)
+      and every name: HopName { hops.get(name) == changed((old hops).get(name), step, name) }
+  }
+
   match step {
     :add(name, weight) => {
       if hops.has(name) { fail EditFault.name_taken }
@@ -60,12 +100,55 @@ fn find_hop(hops: Map<HopName, Hop>, name: HopName) -> Hop {
 // Gives each hop the slot that its name had, and the new ones empty slots, in order of their names.
 // Positions break ties when buckets are shared out, so they mustn't depend on the order of edits.
 fn laid_out(take hops: Map<HopName, Hop>, before: [Hop?]) -> List<Hop?> {
+  proved require is_by_name(hops), hops.size <= max_hops
+  proved require has_unique_names(before), before.size <= max_hops
+  claim never panics
+  claim has_unique_names(result) and keeps_positions(before, result) and result.size <= max_hops
+  claim every slot in result {
+    if slot is some(hop) { (old hops).get(hop.name) == slot }
+  }
+
+  claim every _, hop in old hops { result.has(some(hop)) }
+
+  spec all = hops
   var slots = List<Hop?>()
-  for slot in before {
+  for at, slot in before {
+    invariant slots.size == at and slots.count(each => each is not none) + hops.size == all.size
+    invariant every done in 0..at {
+      slots[done] == if before[done] is some(hop) { all.get(hop.name) } else { none }
+    }
+
+    invariant every name: HopName {
+      hops.get(name)
+        == if any done in 0..at { is_named(before[done], name) } { none } else { all.get(name) }
+    }
+
     slots.push(if slot is some(hop) { hops.swap_remove(hop.name) } else { none })
   }
 
-  for hop in hops.values().sorted_by(hop => hop.name[..]) {
+  with_new_hops(slots, hops.values().sorted_by(hop => hop.name[..]))
+}
+
+fn with_new_hops(take slots: List<Hop?>, new_hops: [Hop]) -> List<Hop?> {
+  proved require has_unique_names(slots), slots.size <= max_hops
+  proved require slots.count(slot => slot is not none) + new_hops.size <= max_hops
+  proved require every i, hop in new_hops {
+    (every slot in slots { not is_named(slot, hop.name) })
+      and every j in 0..i { new_hops[j].name != hop.name }
+  }
+
+  claim never panics
+  claim has_unique_names(result)
+    and result.size <= max_hops
+    and is_filled(old slots, result, new_hops)
+
+  for at, hop in new_hops {
+    invariant has_unique_names(slots)
+      and slots.size <= max_hops
+      and is_filled(old slots, slots, new_hops[..at])
+    invariant slots.count(slot => slot is not none)
+      == (old slots).count(slot => slot is not none) + at
+
     match slots.find_where(slot => slot is none) {
       some(position) => slots[position] = hop
       none => slots.push(hop)

@@ -132,6 +132,10 @@ pub fn HopTable.after(self, change: Change) -> HopTable {
   claim succeeds
     == (can_edit(@slots, edits_of(change))
       and any name: HopName { share_weight(edited(@slots, edits_of(change), name)) > 0 })
+  claim if fails Refusal(refusal) and not can_edit(@slots, edits_of(change)) {
+    is_first_fault(@slots, edits_of(change), refusal)
+  }
+
   claim if succeeds {
     is_edited(@slots, result.slots, edits_of(change)) and result.bucket_count() == @bucket_count()
   }
@@ -152,40 +156,40 @@ pub fn HopTable.after(self, change: Change) -> HopTable {
   }
 
   // A hop that joins gets its share, even if the table can't be balanced.
-  claim if succeeds and change is :add(name, _) | :resume(name) and result.slots != @slots {
+  claim if succeeds {
     every position, slot in result.slots {
-      if is_named(slot, name) {
+      if slot is some(hop) and not hop.is_drained and not @is_active(hop.name) {
         is_within(1, result.owners, share_weights(result.slots), position)
       }
     }
   }
 
-  // The table is balanced if the change's scope allows that, and no fewer moves would balance it.
-  // Otherwise, it's as near to balanced as the scope allows.
+  // Whatever the change, only a new weight or a rebalance moves a flow between hops that stay.
+  claim if succeeds and change is not :rebalance and not @is_reweighted_in(result) {
+    @keeps_stayers_in(result)
+  }
+
+  // The buckets that move are the best that the change's scope allows.
   claim if succeeds and (result.slots != @slots or change is :rebalance) {
-    any scope: Scope {
-      (start, weights) = (@pooled_owners(result.slots), share_weights(result.slots) + [0])
-      is_scope_of(scope, change, @slots, result.slots)
-        and moves_within(scope, start, result.owners)
-        and moves_one_way(start, result.owners)
-        and is_best(start, result.owners, weights, scope)
-        and is_nearest(start, result.owners, weights, scope)
-        and (not scope.is_open or is_fair(result.owners, share_weights(result.slots)))
+    keeps_positions(@slots, result.slots) and any scope: Scope {
+      is_scope_of(scope, @slots, result.slots, change is :rebalance)
+        and @is_best_plan(result.slots, result.owners, scope)
     }
   }
 
-  // With large shares, the scope always allows it.
+  // With large shares, a change to one hop always leaves a balanced table balanced.
   claim if succeeds
-      and change is not :batch(_)
+      and (change is not :batch(_) or differ_in_one_hop(@slots, result.slots))
       and (@slots == [none] or is_fair(@owners, share_weights(@slots)))
       and has_large_shares(share_weights(@slots), @bucket_count())
       and has_large_shares(share_weights(result.slots), @bucket_count()) {
     is_fair(result.owners, share_weights(result.slots))
   }
 
-  // With any shares, one change takes no hop of a balanced table two buckets from its share.
+  // With any shares, a change to one hop takes no hop of a balanced table two buckets from its
+  // share.
   claim if succeeds
-      and change is not :batch(_)
+      and (change is not :batch(_) or differ_in_one_hop(@slots, result.slots))
       and (@slots == [none] or is_fair(@owners, share_weights(@slots))) {
     every position in 0..result.slots.size {
       is_within(2, result.owners, share_weights(result.slots), position)
@@ -209,31 +213,65 @@ pub fn HopTable.after(self, change: Change) -> HopTable {
   }
 
   // A request that alters no hop moves nothing.
-  claim if succeeds and result.slots == @slots and change is not :rebalance {
-    result.owners == @owners
+  claim if succeeds and change is not :rebalance and alters_nothing(@slots, edits_of(change)) {
+    result == self
   }
 
   slots = edited_slots(@slots, change.edits())
 
   // Every bucket has to name a hop, so the last active one can't leave.
+  proof weight_means_active_hop(@slots, slots, edits_of(change))
   if active_weights(slots).sum() == 0 { fail Refusal.no_active_hop }
+  proof if alters_nothing(@slots, edits_of(change)) {
+    same_hops_keep_slots(@slots, slots, edits_of(change))
+  }
+
+  proof if edits_of(change) is [step] { one_edit_changes_one_slot(@slots, slots, step) }
   if slots == @slots and change is not :rebalance { return self }
-  HopTable { slots, owners: @owners_for(slots, is_rebalance: change is :rebalance) }
+
+  scope = scope_between(@slots, slots, is_rebalance: change is :rebalance)
+  next = HopTable { slots, owners: @owners_for(slots, scope) }
+  proof stayers_keep_paths(self, next, change, scope)
+  proof if edits_of(change) is [step] { one_edit_keeps_paths(self, next, step, scope) }
+  proof if change is :set_weight(name, weight) {
+    new_weight_spares_others(self, next, name, weight, scope)
+  }
+
+  proof if (scope.is_open or differ_in_one_hop(@slots, next.slots))
+      and (@slots == [none] or is_fair(@owners, share_weights(@slots))) {
+    one_hop_keeps_balance(self, next, scope)
+  }
+
+  next
 }
 
 // Returns the owners once the hops are `slots`, in which each hop that stays has kept its position.
-fn HopTable.owners_for(self, slots: [Hop?], is_rebalance: Bool) -> List<Int> {
-  roles = List.filled_by(slots.size, at => role_of(@slots.get(at) else none, slots[at]))
-  weights = active_weights(slots)
+fn HopTable.owners_for(self, slots: [Hop?], scope: Scope) -> List<Int> {
+  proved require @slots.size <= slots.size <= max_hops, share_weights(slots).sum() > 0
+  proved require has_roles(scope, @slots, slots)
+  claim never panics
+  claim @is_plan(slots, result, scope)
 
   // A joiner may have taken a leaver's slot, so all the leavers' buckets are pooled, as if they
   // were held by one more hop, which comes last.
-  pool = slots.size
-  start =
-    @owners.map(owner => if weights[owner] > 0 and roles[owner] != :joiner { owner } else { pool })
+  (weights, pool) = (active_weights(slots), slots.size)
+  start = @owners.map(owner => {
+    if weights[owner] > 0 and scope.roles[owner] != :joiner { owner } else { pool }
+  })
 
-  scope = Scope { roles: roles + [:leaver], is_open: is_rebalance or roles.has(:reweighted) }
-  buckets.reassigned(start, weights + [0], scope)
+  prove start == @pooled_owners(slots)
+  prove every hop, role in scope.roles { role != :joiner or start.count_of(hop) == 0 }
+  owners = buckets.reassigned(start, weights + [0], scope)
+  proof buckets.spare_hop_is_ignored(owners, share_weights(slots))
+  owners
+}
+
+// The scope's last position is for the leavers' pool.
+fn scope_between(before: [Hop?], after: [Hop?], is_rebalance: Bool) -> Scope {
+  claim is_scope_of(result, before, after, is_rebalance)
+
+  roles = List.filled_by(after.size, at => role_of(before.get(at) else none, after[at]))
+  Scope { roles: roles + [:leaver], is_open: is_rebalance or roles.has(:reweighted) }
 }
 
 // Returns the role of the hop that a slot ends up with. One that isn't active is a bystander.

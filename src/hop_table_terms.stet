@@ -85,18 +85,50 @@ spec fn edited(slots: [Hop?], edits: [Edit], name: Str) -> Hop? {
 
 // The edits did what they say to the hops that they name, and nothing to the others.
 spec fn is_edited(before: [Hop?], after: [Hop?], edits: [Edit]) -> Bool {
-  every name: HopName { hop_named(after, name) == edited(before, edits, name) }
+  (every slot in after {
+    slot is none or (slot is some(hop) and slot == edited(before, edits, hop.name))
+  })
+    and every name: HopName {
+      edited(before, edits, name) is none or after.has(edited(before, edits, name))
+    }
+}
+
+spec fn alters_nothing(slots: [Hop?], edits: [Edit]) -> Bool {
+  every name: HopName { edited(slots, edits, name) == hop_named(slots, name) }
+}
+
+// A name that's there before and after has the same position, and slots are only added for hops.
+spec fn keeps_positions(before: [Hop?], after: [Hop?]) -> Bool {
+  before.size <= after.size and every at, slot in after {
+    (at < before.size or slot is not none)
+      and every other, was in before { other == at or slot is none or slot?.name != was?.name }
+  }
+}
+
+// The slots differ at most at one position, where no hop has taken the place of another.
+spec fn differ_only_at(before: [Hop?], after: [Hop?], mover: Int) -> Bool {
+  every at, slot in after {
+    was = before.get(at) else none
+    slot == was or (at == mover and (slot is none or was is none or slot?.name == was?.name))
+  }
+}
+
+spec fn differ_in_one_hop(before: [Hop?], after: [Hop?]) -> Bool {
+  any mover in 0..after.size { differ_only_at(before, after, mover) }
+}
+
+// How many hops there are after the edits, if they all made sense.
+spec fn hop_count(slots: [Hop?], edits: [Edit]) -> Int {
+  slots.count(slot => slot is not none)
+    + edits.count(step => step is :add(_, _))
+    - edits.count(step => step is :remove(_))
 }
 
 // What's wrong with an edit that follows `earlier`, if they all made sense.
 spec fn fault_of(slots: [Hop?], earlier: [Edit], step: Edit) -> EditFault? {
-  hop_count = slots.count(slot => slot is not none)
-    + earlier.count(each => each is :add(_, _))
-    - earlier.count(each => each is :remove(_))
-
   match step {
     :add(name, _) if edited(slots, earlier, name) is not none => :name_taken
-    :add(_, _) => if hop_count >= max_hops { :too_many_hops } else { none }
+    :add(_, _) => if hop_count(slots, earlier) >= max_hops { :too_many_hops } else { none }
     :remove(name) | :drain(name) | :resume(name) | :set_weight(name, _) => if edited(
       slots, earlier, name,
     ) is none {
@@ -109,6 +141,14 @@ spec fn fault_of(slots: [Hop?], earlier: [Edit], step: Edit) -> EditFault? {
 
 spec fn can_edit(slots: [Hop?], edits: [Edit]) -> Bool {
   every at, step in edits { fault_of(slots, edits[..at], step) is none }
+}
+
+// The refusal names the first edit that makes no sense, and says what's wrong with it.
+spec fn is_first_fault(slots: [Hop?], edits: [Edit], refusal: Refusal) -> Bool {
+  refusal is :bad_edit(number, fault)
+    and 1 <= number <= edits.size
+    and can_edit(slots, edits[..number - 1])
+    and fault_of(slots, edits[..number - 1], edits[number - 1]) == some(fault)
 }
 
 // The slot has the same hop before and after, and it's active in both.
@@ -125,15 +165,41 @@ spec fn HopTable.pooled_owners(self, after: [Hop?]) -> [Int] {
   @owners.map(owner => if stays_active(@slots, after, owner) { owner } else { after.size })
 }
 
-// Whether `scope` is the one that a change calls for. Its last position is the leavers'.
-spec fn is_scope_of(scope: Scope, change: Change, before: [Hop?], after: [Hop?]) -> Bool {
+// The scope gives each slot its role, and its last position is the leavers'.
+spec fn has_roles(scope: Scope, before: [Hop?], after: [Hop?]) -> Bool {
   scope.roles.size == after.size + 1
     and scope.role(after.size) == :leaver
-    and scope.is_open == (change is :rebalance or scope.roles.has(:reweighted))
     and every at, slot in after {
       stays = stays_active(before, after, at)
       scope.role(at) != :leaver
         and (scope.role(at) == :joiner) == (not stays and share_weight(slot) > 0)
         and (scope.role(at) == :reweighted) == (stays and before.get(at) != some(slot))
+        and (scope.role(at) != :reweighted or scope.is_open)
     }
+}
+
+// Whether `scope` is the one that a change calls for.
+spec fn is_scope_of(scope: Scope, before: [Hop?], after: [Hop?], is_rebalance: Bool) -> Bool {
+  has_roles(scope, before, after)
+    and scope.is_open == (is_rebalance or scope.roles.has(:reweighted))
+}
+
+// The table is balanced if the scope allows that. No fewer moves would balance it, and no other way
+// would disturb the bystanders less. Otherwise, it's as near to balanced as the scope allows.
+spec fn HopTable.is_best_plan(self, slots: [Hop?], owners: [Int], scope: Scope) -> Bool {
+  (start, weights) = (@pooled_owners(slots), share_weights(slots) + [0])
+  moves_within(scope, start, owners)
+    and moves_one_way(start, owners)
+    and is_best(start, owners, weights, scope)
+    and is_nearest(start, owners, weights, scope)
+    and (not scope.is_open or is_fair(owners, share_weights(slots)))
+}
+
+// No flow moves between two hops that are active in both tables.
+pub spec fn HopTable.keeps_stayers_in(self, other: HopTable) -> Bool {
+  every bucket in 0..@owners.size {
+    if @name_at(bucket) is some(from) and other.name_at(bucket) is some(to) {
+      from == to or not other.is_active(from) or not @is_active(to)
+    }
+  }
 }

@@ -198,10 +198,30 @@ pub fn target_counts(held: [Int], weights: [Int], scope: Scope) -> List<Int> {
   surplus = List.filled_by(held.size, hop => held[hop] * one_bucket - bucket_count * weights[hop])
   var givers = Side.of(surplus, scope), takers = Side.of(surplus.map(each => -each), scope)
   var counts = copy held
+  proof starts_on_course(held, weights, scope)
   loop {
-    (giver, taker) = next_move(givers, takers, one_bucket, scope) else return counts
+    invariant is_on_course(held, counts, weights, scope)
+    invariant is_even(held, counts, weights, scope)
+    invariant spares_others(held, counts, weights, scope)
+    invariant givers.is_split_by(scope) and takers.is_split_by(scope)
+    invariant are_distances(givers.distances(), takers.distances(), held, counts, weights)
+    decreases total_left(givers.distances())
+
+    spec (over, under) = (givers.distances(), takers.distances())
+    (giver, taker) = next_move(givers, takers, one_bucket, scope) else {
+      proof stops_when_settled(held, counts, weights, scope, over, under)
+      return counts
+    }
+
+    proof next_move_is_sound(held, counts, weights, scope, over, under, giver, taker)
+    proof move_stays_on_course(held, counts, weights, scope, giver, taker)
+    proof move_stays_even(held, counts, weights, scope, giver, taker)
+    proof move_spares_others(held, counts, weights, scope, giver, taker)
+    proof parts_are_within_sum(counts)
     givers.advance(scope.roles[giver], one_bucket)
     takers.advance(scope.roles[taker], one_bucket)
+    prove givers.distances() == over.with_item_at(giver, over[giver] - one_bucket)
+    prove takers.distances() == under.with_item_at(taker, under[taker] - one_bucket)
     counts[giver] -= 1
     counts[taker] += 1
   }
@@ -209,10 +229,20 @@ pub fn target_counts(held: [Int], weights: [Int], scope: Scope) -> List<Int> {
 
 // Returns the next giver and taker, or none if no move that the scope allows is needed.
 fn next_move(givers: Side, takers: Side, one_bucket: Int, scope: Scope) -> (Int, Int)? {
+  proved require givers.is_split_by(scope), takers.is_split_by(scope), one_bucket > 0
+  claim never panics
+  claim if result is some((giver, taker)) {
+    is_next_move(givers.distances(), takers.distances(), one_bucket, scope, giver, taker)
+      and givers.is_first(scope.role(giver), giver)
+      and takers.is_first(scope.role(taker), taker)
+  } else {
+    needs_no_move(givers.distances(), takers.distances(), one_bucket, scope)
+  }
+
   // In a closed scope, a bystander can only take from a leaver, and only give to a joiner.
   may_take = scope.is_open or givers.changed.first() is not none
   taker = try takers.next(one_bucket, with_bystanders: may_take)
-  may_give = scope.is_open or scope.roles[taker.hop] is :joiner
+  may_give = scope.is_open or scope.roles[taker.hop] is not :bystander
   giver = try givers.next(one_bucket, with_bystanders: may_give)
   if max(giver.distance, taker.distance) >= one_bucket { (giver.hop, taker.hop) } else { none }
 }
@@ -221,6 +251,10 @@ fn next_move(givers: Side, takers: Side, one_bucket: Int, scope: Scope) -> (Int,
 data Side { changed: Queue, bystanders: Queue }
 
 fn Side.of(distances: [Int], scope: Scope) -> Side {
+  proved require distances.size == scope.roles.size
+  claim never panics
+  claim result.is_split_by(scope) and result.distances() == distances
+
   changed = List.filled_by(distances.size, hop => {
     if scope.roles[hop] is :bystander { 0 } else { distances[hop] }
   })
@@ -244,5 +278,8 @@ fn Side.next(self, one_bucket: Int, with_bystanders: Bool) -> Turn? {
 
 // Passes the turn of the next hop, which has this role.
 fn Side.advance(edit self, role: Role, one_bucket: Int) {
+  proved require one_bucket > 0
+  proved require (if role == :bystander { @bystanders } else { @changed }).first() is not none
+
   if role is :bystander { @bystanders.advance(one_bucket) } else { @changed.advance(one_bucket) }
 }

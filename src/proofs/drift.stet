@@ -6,6 +6,20 @@
 // joined, which drifts by less than one.
 part of shares
 
+// The weights differ only in that `mover` has lost its weight, or has gained one.
+pub spec fn Scope.explains(self, before: [Int], after: [Int], mover: Int) -> Bool {
+  not @is_open
+    and differ_at(before, after, mover)
+    and match @role(mover) {
+      :leaver => before[mover] > 0 and after[mover] == 0
+      :joiner => before[mover] == 0 and after[mover] > 0
+      :bystander | :reweighted => false
+    }
+    and every hop, weight in after {
+      hop == mover or @role(hop) == :bystander or (@role(hop) == :leaver and weight == 0)
+    }
+}
+
 pub spec fn differ_at(before: [Int], after: [Int], mover: Int) -> Bool {
   before.size == after.size
     and 0 <= mover < after.size
@@ -97,4 +111,51 @@ proof fn no_hop_is_far(
   two_terms(drift, mover, far)
   drift_bounds(was[mover], was_one, now[mover], now_one)
   drift_bounds(was[far], was_one, now[far], now_one)
+}
+
+pub proof fn stays_within_two(
+  held: [Int],
+  before: [Int],
+  counts: [Int],
+  after: [Int],
+  scope: Scope,
+  mover: Int,
+) {
+  require scope.explains(before, after, mover), before.sum() > 0, after.sum() > 0
+  require within_one(held, before), counts.sum() == held.sum(), held.sum() >= 0
+  require is_nearest(held, counts, after, scope)
+  require every hop, count in counts {
+    hop == mover
+      or if scope.role(mover) == :leaver { count >= held[hop] } else { count <= held[hop] }
+  }
+
+  claim every surplus in surpluses(counts, after) { -2 * after.sum() < surplus < 2 * after.sum() }
+
+  (was, now) = (surpluses(held, before), surpluses(counts, after))
+  prove every hop in 0..now.size { before[hop] > 0 or held[hop] == 0 }
+  prove every hop in 0..now.size { scope.role(hop) != :leaver or now[hop] == 0 }
+  if scope.role(mover) == :leaver {
+    prove every hop in 0..now.size { -2 * after.sum() < now[hop] < after.sum() } by {
+      if hop != mover and now[hop] <= -2 * after.sum() {
+        no_hop_is_far(held, before, counts, after, mover, hop)
+      }
+
+      if hop != mover and counts[hop] == held[hop] {
+        prove after == before.with_item_at(mover, 0)
+        share_grows(held[hop], held.sum() * before[hop], before.sum(), after.sum())
+        drift_bounds(now[hop], after.sum(), was[hop], before.sum())
+      }
+    }
+  } else {
+    prove every hop in 0..now.size { -after.sum() < now[hop] < 2 * after.sum() } by {
+      if hop != mover and now[hop] >= 2 * after.sum() {
+        no_hop_is_far(counts, after, held, before, mover, hop)
+      }
+
+      if hop != mover and counts[hop] == held[hop] {
+        prove before == after.with_item_at(mover, 0)
+        share_grows(held[hop], held.sum() * before[hop], after.sum(), before.sum())
+      }
+    }
+  }
 }
