@@ -245,6 +245,13 @@ pub fn HopTable.after(self, change: Change) -> HopTable {
   next
 }
 
+// A batch of one edit moves the very same buckets as that edit does by itself.
+pub proof fn batch_of_one_is_same(hops: HopTable, alone: Change, batch: Change) {
+  require alone is not :batch(_), batch is :batch(_), edits_of(alone).size == 1
+  require edits_of(batch) == edits_of(alone)
+  claim if hops.after(alone) returns one and hops.after(batch) returns other { one == other }
+}
+
 // Returns the owners once the hops are `slots`, in which each hop that stays has kept its position.
 fn HopTable.owners_for(self, slots: [Hop?], scope: Scope) -> List<Int> {
   proved require @slots.size <= slots.size <= max_hops, share_weights(slots).sum() > 0
