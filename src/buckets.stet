@@ -133,7 +133,6 @@ pub fn reassigned(owners: [Int], weights: [Int], scope: Scope) -> List<Int> {
     matching_is_best(owners, moved, weights, scope)
   }
 
-  proof counts_add_up(moved, weights.size)
   moved
 }
 
@@ -157,6 +156,7 @@ fn moved_to_match(owners: [Int], held: [Int], target: [Int], scope: Scope) -> Li
   // The first hop that's still short, of those that only a leaver may give to, and of the others.
   var limited = 0, other = 0
   for bucket, giver in owners {
+    // The leavers still have enough for the hops that only they may give to.
     invariant can_match(counts, target, scope)
     invariant are_searched(counts, target, scope, limited, other)
     invariant every hop, count in counts { count == moved.count_of(hop) }

@@ -63,10 +63,6 @@ fn by_name(slots: [Hop?]) -> Map<HopName, Hop> {
       hops.has(name) == any done in 0..at { is_named(slots[done], name) }
     }
 
-    invariant every done in 0..at {
-      if slots[done] is some(hop) { hops.get(hop.name) == slots[done] }
-    }
-
     if slot is some(hop) { hops[hop.name] = hop }
   }
 

@@ -25,9 +25,6 @@ pub fn Queue.of(distances: [Int]) -> Queue {
 
   var turns = Heap<Turn>()
   for hop, distance in distances {
-    invariant is_heap(turns.items(), is_before) and are_turns(turns.items(), distances[..hop])
-    invariant turns.size <= hop
-
     if distance > 0 { turns.push(Turn { hop, distance }, is_before) }
   }
 
@@ -66,10 +63,4 @@ proof fn pop_keeps_turns(before: [Turn], after: [Turn], distances: [Int], first:
   require are_turns(before, distances), is_permutation(after + [first], before)
   claim 0 <= first.hop < distances.size and are_turns(after, distances.with_item_at(first.hop, 0))
   claim every turn in after { turn.hop != first.hop }
-
-  prove before.has(first)
-  prove every hop in 0..distances.size {
-    after.count(turn => turn.hop == hop) + Int(first.hop == hop)
-      == before.count(turn => turn.hop == hop)
-  }
 }

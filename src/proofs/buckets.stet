@@ -97,9 +97,7 @@ proof fn another_is_under(counts: [Int], target: [Int], scope: Scope, giver: Int
   require can_match(counts, target, scope), 0 <= giver < counts.size, counts[giver] > target[giver]
   claim any hop in 0..counts.size { counts[hop] < target[hop] and scope.lets_move(giver, hop) }
 
-  if scope.is_open or scope.role(giver) == :leaver {
-    if every hop, count in counts { count >= target[hop] } { none_over_means_equal(target, counts) }
-  } else if every hop, count in counts { scope.role(hop) == :bystander or count >= target[hop] } {
+  if every hop, count in counts { scope.role(hop) == :bystander or count >= target[hop] } {
     joiner_is_short(counts, target, scope, giver)
   }
 }
@@ -203,9 +201,7 @@ proof fn other_is_no_better(
 
   (held, others) = (counts_of(owners, weights.size), counts_of(other, weights.size))
   counts_add_up(owners, weights.size)
-  counts_add_up(other, weights.size)
   fair_means_within_one(other, weights)
-  fair_means_within_one(moved, weights)
   shares.none_is_better(held, counts_of(moved, weights.size), others, weights, scope)
   losses_are_moves(owners, other, weights.size)
   if moves_within(scope, owners, other) and not scope.is_open {
@@ -228,11 +224,6 @@ proof fn matching_is_best(owners: [Int], moved: [Int], weights: [Int], scope: Sc
   } by {
     other_is_no_better(owners, moved, other, weights, scope)
   }
-}
-
-proof fn product_is_large(n: Int, a: Int, b: Int, total: Int) {
-  require n >= 0, a > 0, b > 0, n * a * a >= total * total, n * b * b >= total * total
-  claim n * a * b >= total * total
 }
 
 // When a hop of weight `other` leaves or joins, this hop's share changes by at least a bucket,
@@ -293,9 +284,7 @@ proof fn large_leave_has_room(
   prove every hop, weight in after {
     hop == leaver or owners.count_of(hop) * after.sum() <= owners.size * weight
   } by {
-    if hop != leaver and weight == 0 { weightless_holds_none(owners, before, hop) }
     if hop != leaver and weight != 0 {
-      product_is_large(owners.size, weight, before[leaver], before.sum())
       share_outruns_rounding(
         owners.count_of(hop),
         owners.size,
@@ -327,7 +316,6 @@ proof fn large_join_has_room(
     hop == joiner or owners.count_of(hop) * after.sum() >= owners.size * weight
   } by {
     if hop != joiner and weight != 0 {
-      product_is_large(owners.size, weight, after[joiner], after.sum())
       share_outruns_rounding(owners.count_of(hop), owners.size, weight, after[joiner], after.sum())
     }
   }
@@ -353,7 +341,6 @@ pub proof fn large_shares_stay_fair(
   }
 
   counts_add_up(owners, after.size)
-  counts_add_up(moved, after.size)
   shares.room_is_enough(counts_of(owners, after.size), counts_of(moved, after.size), after, scope)
   fair_means_within_one(moved, after)
 }
@@ -381,7 +368,6 @@ pub proof fn stays_within_two(
 
   fair_means_within_one(owners, before)
   counts_add_up(owners, after.size)
-  counts_add_up(moved, after.size)
   (held, counts) = (counts_of(owners, after.size), counts_of(moved, after.size))
   prove every owner in owners { before[owner] != 0 } by {
     if before[owner] == 0 { weightless_holds_none(owners, before, owner) }
@@ -400,9 +386,6 @@ pub proof fn stays_within_two(
   }
 
   shares.stays_within_two(held, before, counts, after, scope, mover)
-  prove every hop, weight in after {
-    shares.surpluses(counts, after)[hop] == moved.count_of(hop) * after.sum() - moved.size * weight
-  }
 }
 
 // A last hop that has no weight and no bucket makes no difference to the others.
@@ -414,8 +397,6 @@ pub proof fn spare_hop_is_ignored(owners: [Int], weights: [Int]) {
       and is_within(1, owners, weights + [0], hop) == is_within(1, owners, weights, hop)
       and is_within(2, owners, weights + [0], hop) == is_within(2, owners, weights, hop)
   }
-
-  prove (weights + [0]).sum() == weights.sum() and owners.count_of(weights.size) == 0
 }
 
 pub proof fn spares_for(owners: [Int], moved: [Int], weights: [Int], scope: Scope, first: Int) {

@@ -141,7 +141,6 @@ pub proof fn stays_within_two(
       }
 
       if hop != mover and counts[hop] == held[hop] {
-        prove after == before.with_item_at(mover, 0)
         share_grows(held[hop], held.sum() * before[hop], before.sum(), after.sum())
         drift_bounds(now[hop], after.sum(), was[hop], before.sum())
       }

@@ -36,24 +36,11 @@ spec fn are_edited(before: [Hop?], after: [Hop?], edits: [Edit]) -> Bool {
     and keeps_positions(before, after)
 }
 
-proof fn names_find_their_hops(slots: [Hop?]) {
-  require has_unique_names(slots)
-  claim every slot in slots {
-    if slot is some(hop) { hop_named(slots, hop.name) == slot }
-  }
-}
-
 proof fn weight_means_active_hop(before: [Hop?], after: [Hop?], edits: [Edit]) {
   require is_edited(before, after, edits)
   claim share_weights(after).sum() >= 0
   claim (share_weights(after).sum() > 0)
     == any name: HopName { share_weight(edited(before, edits, name)) > 0 }
-
-  prove (share_weights(after).sum() > 0) == any slot in after { share_weight(slot) > 0 }
-
-  if after.first_where(slot => share_weight(slot) > 0) is some(some(hop)) {
-    prove share_weight(edited(before, edits, hop.name)) > 0
-  }
 }
 
 // A hop that the edits leave as it was is in the slot that it had, and in no other.
@@ -68,19 +55,11 @@ proof fn same_hop_keeps_slot(before: [Hop?], after: [Hop?], edits: [Edit], at: I
       and edited(before, edits, hop.name) == hop_named(before, hop.name) {
     before.get(at) == some(after[at])
   }
-
-  names_find_their_hops(before)
 }
 
 proof fn same_hops_keep_slots(before: [Hop?], after: [Hop?], edits: [Edit]) {
   require are_edited(before, after, edits), alters_nothing(before, edits)
   claim after == before
-
-  prove every at in 0..after.size { before.get(at) == some(after[at]) } by {
-    same_hop_keeps_slot(before, after, edits, at)
-  }
-
-  prove after.size == 0 or before.get(after.size - 1) is not none
 }
 
 spec fn name_in(step: Edit) -> HopName {
@@ -107,13 +86,7 @@ proof fn one_edit_changes_one_slot(before: [Hop?], after: [Hop?], step: Edit) {
   claim is_one_edit(before, after, step) and differ_in_one_hop(before, after)
 
   name = name_in(step)
-  names_find_their_hops(before)
-  prove every other: HopName {
-    edited(before, [step], other) == changed(hop_named(before, other), step, other)
-  }
 
-  prove fault_of(before, [], step) is none
-  prove (hop_named(before, name) is none) == (step is :add(_, _))
   prove every at, slot in after {
     was = before.get(at) else none
     slot == was or ((was is none or is_named(was, name)) and (slot is none or is_named(slot, name)))
@@ -121,7 +94,6 @@ proof fn one_edit_changes_one_slot(before: [Hop?], after: [Hop?], step: Edit) {
     same_hop_keeps_slot(before, after, [step], at)
   }
 
-  prove is_one_edit(before, after, step)
   mover = before.find_where(slot => is_named(slot, name))
     else after.find_where(slot => is_named(slot, name))
     else 0
@@ -145,11 +117,6 @@ proof fn moves_are_allowed(was: HopTable, next: HopTable, scope: Scope) {
       or not stays_active(was.slots, next.slots, from)
       or not stays_active(was.slots, next.slots, to)
   }
-
-  prove every bucket, from in was.owners {
-    was.pooled_owners(next.slots)[bucket]
-      == if stays_active(was.slots, next.slots, from) { from } else { next.slots.size }
-  }
 }
 
 proof fn stayers_keep_paths(was: HopTable, next: HopTable, change: Change, scope: Scope) {
@@ -161,25 +128,6 @@ proof fn stayers_keep_paths(was: HopTable, next: HopTable, change: Change, scope
   claim every position, slot in next.slots {
     if slot is some(hop) and not hop.is_drained and not was.is_active(hop.name) {
       is_within(1, next.owners, share_weights(next.slots), position)
-    }
-  }
-
-  if scope.roles.find_where(role => role == :reweighted) is some(at) {
-    prove stays_active(was.slots, next.slots, at)
-      and share_weight(was.slots[at]) != share_weight(next.slots[at])
-    prove was.is_reweighted_in(next)
-  } else if not scope.is_open {
-    moves_are_allowed(was, next, scope)
-    prove every at, slot in next.slots {
-      if slot is some(hop) and not hop.is_drained and was.is_active(hop.name) {
-        stays_active(was.slots, next.slots, at)
-      }
-    }
-
-    prove every at, slot in was.slots {
-      if slot is some(hop) and not hop.is_drained and next.is_active(hop.name) {
-        stays_active(was.slots, next.slots, at)
-      }
     }
   }
 }
@@ -202,8 +150,6 @@ proof fn one_edit_keeps_paths(was: HopTable, next: HopTable, step: Edit, scope: 
 
   if step is :set_weight(_, _) { return }
   prove fault_of(was.slots, [], step) is none
-  prove step is not :add(_, _) or every slot in was.slots { not is_named(slot, name_in(step)) }
-  prove every at in 0..next.slots.size { scope.role(at) != :reweighted }
   moves_are_allowed(was, next, scope)
 }
 
@@ -233,33 +179,11 @@ proof fn new_weight_spares_others(
       and (scope.role(at) == :bystander or (scope.role(at) == :reweighted and is_named(slot, name)))
   }
 
-  prove share_weight(next.slots[next.owners[0]]) > 0 and was.slots != [none]
   prove was.pooled_owners(next.slots) == was.owners
   if scope.roles.find_where(role => role == :reweighted) is some(first) {
-    prove every at, slot in next.slots { is_named(slot, name) == (at == first) }
     buckets.spares_for(was.owners, next.owners, weights + [0], scope, first)
-    buckets.spare_hop_is_ignored(next.owners, weights)
-    prove spares_others(was.owners, next.owners, weights, first)
   } else {
     prove next.owners == was.owners
-  }
-}
-
-// Only `leaver`'s buckets have gone to the pool.
-proof fn pooling_moves_one_count(owners: [Int], pooled: [Int], leaver: Int, pool: Int) {
-  require pooled.size == owners.size, are_hops(owners, pool), 0 <= leaver < pool
-  require every bucket, owner in owners {
-    pooled[bucket] == if owner == leaver { pool } else { owner }
-  }
-
-  claim pooled.count_of(pool) == owners.count_of(leaver) and pooled.count_of(leaver) == 0
-  claim every hop in 0..pool {
-    hop == leaver or pooled.count_of(hop) == owners.count_of(hop)
-  }
-
-  last = owners.size - 1
-  if last >= 0 {
-    pooling_moves_one_count(owners[..last], pooled[..last], leaver, pool)
   }
 }
 
@@ -299,10 +223,6 @@ proof fn first_hop_is_fair(was: HopTable, next: HopTable, scope: Scope) {
 
   weights = share_weights(next.slots)
   prove weights[next.owners[0]] > 0 and weights.sum() > 0
-  prove every at, weight in weights { is_within(1, next.owners, weights, at) } by {
-    prove weight > 0 or next.owners.count_of(at) == 0
-    prove weight == 0 or scope.role(at) == :joiner
-  }
 }
 
 // The weights before a change, for the slots that there are after it and the pool.
@@ -317,8 +237,6 @@ proof fn padding_is_fair(was: HopTable, size: Size) {
 
   (before, padded) = (share_weights(was.slots), padded_weights(was.slots, size))
   prove padded[..before.size] == before and padded[before.size..].sum() == 0
-  prove padded.sum() == before.sum()
-  prove every at in before.size..=size { was.owners.count_of(at) == 0 and padded[at] == 0 }
 }
 
 proof fn mover_keeps_balance(was: HopTable, next: HopTable, scope: Scope, mover: Int) {
@@ -353,10 +271,8 @@ proof fn mover_keeps_balance(was: HopTable, next: HopTable, scope: Scope, mover:
     or (has_large_shares(padded, was.owners.size) and has_large_shares(after, was.owners.size))
   if padded[mover] == after[mover] {
     prove start == was.owners and padded == after
-    prove is_fair(next.owners, weights)
   } else if padded[mover] == 0 {
     prove start == was.owners
-    prove buckets.follows_one_mover(start, padded, next.owners, after, scope, mover)
     buckets.stays_within_two(start, padded, next.owners, after, scope, mover)
     if is_large {
       buckets.large_shares_stay_fair(start, padded, next.owners, after, scope, mover)
@@ -364,7 +280,6 @@ proof fn mover_keeps_balance(was: HopTable, next: HopTable, scope: Scope, mover:
   } else {
     before = padded.with_item_at(mover, 0).with_item_at(pool, padded[mover])
     pooling_stays_fair(was.owners, start, padded, mover, pool)
-    prove buckets.follows_one_mover(start, before, next.owners, after, scope, pool)
     buckets.stays_within_two(start, before, next.owners, after, scope, pool)
     if is_large {
       buckets.large_shares_stay_fair(start, before, next.owners, after, scope, pool)
@@ -388,8 +303,6 @@ proof fn pooling_stays_fair(owners: [Int], pooled: [Int], weights: [Int], leaver
       owners.size,
     )
   }
-
-  pooling_moves_one_count(owners, pooled, leaver, pool)
 }
 
 // Names are unique, so the buckets that hold a hop's position are those that go to its name.

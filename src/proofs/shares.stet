@@ -241,8 +241,6 @@ proof fn surplus_bounds(counts: [Int], weights: [Int]) {
 proof fn starts_on_course(held: [Int], weights: [Int], scope: Scope) {
   require held.size == weights.size, every count in held { count >= 0 }
   claim is_on_course(held, held, weights, scope)
-
-  prove handed_over(held, held, scope) == 0
 }
 
 proof fn next_move_is_sound(
@@ -425,8 +423,8 @@ proof fn none_moves_less(held: [Int], counts: [Int], other: [Int], weights: [Int
   if any hop in 0..held.size { counts[hop] < held[hop] and surplus[hop] < 0 } {
     sum_le(hops, hop => max(counts[hop] - held[hop], 0), hop => max(other[hop] - held[hop], 0))
     gains_equal_losses(held, counts)
-    gains_equal_losses(held, other)
   } else {
+    // No hop is rounded down, so each lost no more than it has to.
     sum_le(hops, hop => max(held[hop] - counts[hop], 0), hop => max(held[hop] - other[hop], 0))
   }
 }
@@ -469,6 +467,7 @@ proof fn none_disturbs_less(
   } {
     disturbs_no_more(held, counts, other, scope, -1)
   } else {
+    // No bystander is rounded either way, so each gained or lost no more than it has to.
     disturbs_no_more(held, counts, other, scope, 0)
   }
 }
@@ -515,10 +514,8 @@ proof fn balances_if_allowed(
   compare_with_balanced(counts, other, weights)
   surplus_bounds(counts, weights)
   if surplus.find_where(each => each >= one_bucket) is some(far) {
-    prove scope.role(far) == :bystander and handed_over(held, counts, scope) == 0
     hands_over_more(held, counts, other, scope, 1, far)
   } else if surplus.find_where(each => each <= -one_bucket) is some(far) {
-    prove scope.role(far) == :bystander and handed_over(held, counts, scope) == 0
     hands_over_more(held, counts, other, scope, 0, far)
   }
 }
@@ -566,11 +563,7 @@ pub proof fn room_is_enough(held: [Int], counts: [Int], weights: [Int], scope: S
   prove every hop in 0..counts.size {
     (counts[hop] > held[hop] or now[hop] <= first[hop])
       and (counts[hop] < held[hop] or now[hop] >= first[hop])
-  } by {
-    surplus_follows_count(counts, held, weights, hop)
-    surplus_follows_count(held, counts, weights, hop)
   }
 
   prove every hop, each in now { scope.role(hop) != :leaver or each == 0 }
-  prove every hop, each in first { scope.role(hop) != :joiner or each <= 0 }
 }
