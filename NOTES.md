@@ -20,8 +20,8 @@
 12. Replacing the admin changes no key, no hop and no flow's bucket or path, and isn't recorded as a
     change of the table.
 13. A batch happens whole or not at all. No lookup, reader or restart ever sees part of one.
-14. A preview changes nothing, and the same edits, sent while `last_change` is the same, move exactly
-    the buckets that it showed.
+14. A preview changes nothing, and the same edits, sent while `last_change` is the same, move
+    exactly the buckets that it showed.
 
 ## Other rules
 - Paths come before shares. Where a leave or a join can't bring every hop within one bucket of its
@@ -57,9 +57,9 @@
 - The log names the hop or the key of each change or revocation that succeeds, and who asked for it.
 - The admin's session manages keys and nothing else. A key works until it's revoked, and there can
   be 10,000 of each kind.
-- A start that adds an admin shuts out every earlier admin, in the same save. Their sessions get 401,
-  and their password gets the same 401 as a wrong one. Their keys go on working, and the new admin
-  can list and revoke them.
+- A start that adds an admin shuts out every earlier admin, in the same save. Their sessions get
+  401, and their password gets the same 401 as a wrong one. Their keys go on working, and the new
+  admin can list and revoke them.
 - A start that adds nobody shuts out nobody, and serves as usual. It adds nobody if there's no
   `ADMIN_NAME`, the password is missing or unacceptable, or the name has been used before. So if
   older data has several admins, they all stay until a start adds a new one.

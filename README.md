@@ -33,6 +33,41 @@ Add two hops, look a flow up, and then drain a hop and see what moved:
     curl -X POST $url/hops/10.0.0.1/drain --oauth2-bearer $operator
     curl $url/last-change --oauth2-bearer $operator
 
+## Changing several hops at once
+
+A batch makes its edits in order, and then moves buckets once, for their net effect. So replacing a
+hop moves only its own buckets, and multiplying every weight by 10 moves none. To replace 10.0.0.2
+with 10.0.0.3, first preview the batch, which changes nothing:
+
+    edits='[{"action": "remove", "hop": "10.0.0.2"}, {"action": "add", "hop": "10.0.0.3", "weight": 3}]'
+    preview=$(curl -s $url/changes/preview --oauth2-bearer $operator --json "{\"edits\": $edits}")
+    echo "$preview" | field hops
+    echo "$preview" | field buckets_moved
+
+If that's what you want, send the same edits with the preview's `last_change`. They move exactly the
+buckets that it showed, or get 409 `table_changed` if another change came first.
+
+    seen=$(echo "$preview" | field last_change)
+    curl $url/changes --oauth2-bearer $operator --json "{\"edits\": $edits, \"if_last_change\": $seen}"
+
+A batch has 1 to 2,048 edits, in a body of up to 1 MiB. Each is `{action, hop, weight?}`, where
+`action` is `add`, `remove`, `drain`, `resume` or `set_weight`. A `weight` is required for
+`set_weight`, defaults to 1 for `add`, and is refused otherwise. A batch or a preview gets the first
+of these refusals that applies, and then nothing changes:
+
+1. 400 if it's malformed.
+2. 409 `table_changed` if `if_last_change` is given and isn't the present `last_change`.
+3. 404, or 409 `name_taken` or `too_many_hops`, for the first edit that its own route would refuse
+   in that way. The message says "edit N", counting from 1.
+4. 409 `no_active_hop` if no hop is active at the end.
+
+Hops are matched by name, so one that's removed and added again keeps its buckets. A bucket only
+moves from a hop that leaves or to one that joins, unless a hop that's active both before and after
+has a new weight. A batch that leaves every hop as it was succeeds, and isn't recorded.
+
+A release from before batches can't open data that has recorded one, so back up before the first
+batch if you may need to go back.
+
 ## Recovering from a stolen or forgotten password
 
 Replace the admin. Do the same when an admin leaves the team. It changes no key, hop or flow's path.
@@ -77,7 +112,9 @@ that time, so repeat these steps if you restore one.
 | `POST /hops/:name/resume` | operator | Lets a drained hop join again |
 | `DELETE /hops/:name` | operator | Removes a hop |
 | `POST /rebalance` | operator | Balances a table that isn't, with the fewest moves (see below) |
-| `GET /last-change` | operator | Returns the last change, with its `moves`, each a list of `buckets` that went `from` one hop `to` another |
+| `POST /changes` `{edits, if_last_change?}` | operator | Makes a batch of edits as one change |
+| `POST /changes/preview` `{edits, if_last_change?}` | operator | Returns what `GET /hops` would after that batch, with its `buckets_moved` and `moves`, and the present `last_change` |
+| `GET /last-change` | operator | Returns the last change, with its `moves`, each a list of `buckets` that went `from` one hop `to` another. A batch has the `action` `batch`, and its `edits` in place of a `hop` |
 | `POST /login` `{name, password}`, `POST /logout` | admin | Begins or ends a session |
 | `PUT /password` `{password, new_password}` | admin | Changes the admin's password |
 | `POST /keys` `{kind, label, password?}` | admin | Issues a key. It needs the password from ten minutes after logging in |
@@ -91,15 +128,16 @@ to 1,000,000.
 
 On a full disk, a drain is refused with 507, as is any other change to the hops, since one that
 wasn't saved would be undone by the next restart. Lookups go on, so a dead hop keeps its flows until
-you make room and drain it again.
+you make room and drain it again. Previews go on too.
 
 ## Paths and shares
 
 When some hops have very small shares, a leave or a join may be unable to bring every hop within one
 bucket of its share without moving other hops' flows. The flows then stay where they are, and
-`is_balanced` is false until a later change or `POST /rebalance` mends it. That never happens to a
-balanced table if every active hop's share, both before and after the change, is at least the square
-root of the table's size. With 65,536 buckets, that means at least 1/256 of the total weight.
+`is_balanced` is false until a later change or `POST /rebalance` mends it. A change to one hop never
+does that to a balanced table if every active hop's share, both before and after the change, is at
+least the square root of the table's size. With 65,536 buckets, that means at least 1/256 of the
+total weight.
 
 For example, take 8 buckets, one hop of weight 8 and eight hops of weight 1. The large hop holds 4
 buckets, and four of the small ones hold none. Remove those four, and no bucket moves, though the
@@ -115,29 +153,37 @@ large hop's share is now 5⅓.
 - The hash key and the number of buckets never change. These two rules, and that the number goes up
   with each change, are also checked at each save as the server runs.
 
-**Of a change, for any hops and weights:**
+**Of a change or a batch, for any hops and weights:**
 - When a hop is drained or removed, all of its buckets move and no others do. When one is added or
   resumed, buckets move only to it. A new weight for a drained hop moves nothing.
-- After any of those, every hop is less than one bucket from its share, if that can be done with just
-  those moves. It always can if the table was balanced and the shares are as large as described
-  above, both before and after.
+- A batch moves no bucket between two hops that are active both before and after, unless one such
+  hop has a new weight. No bucket is left with a hop that isn't active.
+- After any of those, every hop is less than one bucket from its share, if that can be done with
+  just those moves. For a change to one hop, it always can if the table was balanced and the shares
+  are as large as described above, both before and after.
 - Even when it can't:
-  - A hop that joins is less than one bucket from its share.
+  - Each hop that joins is less than one bucket from its share.
   - A hop that gains buckets ends up less than one over its share, and one that loses some ends up
     less than one under.
-  - A leaver's buckets go to the hops that are furthest under their shares. A joiner's come from
-    those that are furthest over, and while any is a whole bucket over, the joiner's share is
+  - Of the hops that stay as they were, those that gain are the furthest under their shares, and
+    those that lose are the furthest over. While any is a whole bucket over, every joiner's share is
     rounded up.
-  - If the table was balanced before, every hop is less than two buckets from its share. A series of
-    changes that each leave it unbalanced can take a hop hundreds of buckets from its share.
-- After a rebalance, or a new weight for an active hop, every hop is less than one bucket from its
-  share.
-- A new weight takes no other hop under its share while the hop that it names is over its own, and
-  pushes none over while that hop is under.
-- No change moves more buckets than it would take to reach the nearest balanced table.
-- A change does what it says to the hop that it names, and leaves the others' weights and states
-  alone. It's refused only for a name that's unknown or in use, for a full list of hops, or because
-  no hop would be active.
+  - If the table was balanced before and only one hop changes, every hop is less than two buckets
+    from its share. A series of changes that each leave it unbalanced can take a hop hundreds of
+    buckets from its share.
+- After a rebalance, or a new weight for a hop that stays active, every hop is less than one bucket
+  from its share.
+- No change moves more buckets than it would take to reach the nearest balanced table, and no hop
+  both gives and takes.
+- If a change balances the table, no other balanced table would have the hops that stay as they were
+  gain and lose fewer buckets in all. A new weight takes no other hop under its share while the hop
+  that it names is over its own, and pushes none over while that hop is under.
+- The edits do what they say to the hops that they name, in order, and leave the others' weights and
+  states alone. They're refused only for a name that's unknown or in use, or for a full list of
+  hops, and then the refusal has the first such edit's number, or else because no hop would be
+  active at the end.
+- A batch of one edit gives the same table as that edit alone. Edits that leave every hop as it was
+  leave the table as it was.
 - Working out the new table, its counts and its moves never overflows or panics.
 
 **Of the answers:**
@@ -147,9 +193,13 @@ large hop's share is now 5⅓.
   it. `is_balanced` is true just when every hop is less than one bucket from its share, or there are
   no hops yet.
 - The last change has the record's number and moves, and `buckets_moved` is their total.
-- With another hash key, the list of hops, the last change, and what a change saves or why it's
-  refused would all be the same. So would a lookup, if the flow's bucket were.
-- A change is only made in a request that has passed the check for an operator's key.
+- A preview lists the hops of the very table that its edits would save, and every bucket that they
+  would move, with the present change's number. It's refused just when they would be, leaving aside
+  `if_last_change`.
+- With another hash key, the list of hops, the last change, a preview, and what a change saves or
+  why it's refused would all be the same. So would a lookup, if the flow's bucket were.
+- A change or a preview is only made in a request that has passed the check for an operator's
+  key.
 
 **Of adding an admin:**
 - The step that shuts admins out is run on every other admin in the store's list who isn't shut out
@@ -163,9 +213,14 @@ rows, and say nothing of time or memory.
 
 - That each route passes on the flow or the change that was asked for, and sends the answer that it
   gets. Generated changes compare the operators' counts and moves with the routers' lookups.
-- The hash, and that it depends only on the flow and the key. `GET /lookup` has to give fixed buckets
-  for a known key, so that a release can't move the flows of a saved table.
-- The last change's `action`, `hop` and `made_at`, how its moves are grouped, and the order of hops.
+- The hash, and that it depends only on the flow and the key. `GET /lookup` has to give fixed
+  buckets for a known key, so that a release can't move the flows of a saved table.
+- Reading a batch's body, the check of `if_last_change`, the order and wording of refusals, and that
+  a preview saves nothing and works on a full disk.
+- That batches with the same net effect move the same buckets, and that a change to one hop moves
+  the same ones as it did before there were batches.
+- The last change's `action`, `hop`, `edits` and `made_at`, how its moves are grouped, the order of
+  hops, and what the log says of a change.
 - That the hash key stays out of whole replies, which are compared under two keys for every route
   and kind of caller. The log is only searched for the key in hex, base64 and decimal.
 - That keys, sessions and passwords stay out of the log, even if they're sent in the wrong place.
@@ -176,4 +231,4 @@ rows, and say nothing of time or memory.
 - That a retry isn't done twice, and that what's kept for it doesn't grow with the table.
 - Callers who overlap, and what survives a restart, a power loss or a disk fault.
 - That the heaviest changes fit the server's limits, which a script tries on the built server with
-  the most buckets and hops.
+  the most buckets, hops and edits.
