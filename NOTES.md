@@ -1,5 +1,11 @@
 # Notes
 
+## Open question
+- Should `since` keep an open connection on a hop that the last change drained? The ticket that
+  added it asks for the bucket's earlier hop, with no exception, but that would break rule 4, which
+  it doesn't mention. So for now, if the earlier hop was drained or removed, the lookup gives the
+  present one. Otherwise, draining a dead hop wouldn't rescue its open connections.
+
 ## Rules that must always hold
 1. When a hop leaves or is drained, only its buckets move. When one joins, buckets move only to it.
    No batch without a new weight for an active hop moves a flow between two hops that stay active.
@@ -8,7 +14,7 @@
    loses ends a whole bucket under. A change to one hop takes no hop of a balanced table two buckets
    from its share.
 3. A change moves no more buckets than it has to.
-4. No flow is sent to a hop that was drained or removed.
+4. No flow is sent to a hop that was drained or removed, whatever its lookup's `since` is.
 5. A flow's bucket depends only on its addresses, its ports and the secret key, which never changes
    and is never shown.
 6. A restart changes nothing, and a change that was acknowledged is never lost.
@@ -22,6 +28,11 @@
 13. A batch happens whole or not at all. No lookup, reader or restart ever sees part of one.
 14. A preview changes nothing, and the same edits, sent while `last_change` is the same, move
     exactly the buckets that it showed.
+15. A lookup whose `since` is less than the present `last_change` gets the hop that its bucket had
+    just before the last change, if it had one and rule 4 allows it. Any other gets the present hop.
+16. `since` never alters a flow's bucket, and a lookup changes nothing.
+17. Between changes, the same lookup always gives the same answer, even across a restart.
+18. A lookup's `last_change` belongs to the same table as its `hop`.
 
 ## Other rules
 - Paths come before shares. Where a leave or a join can't bring every hop within one bucket of its
@@ -30,8 +41,12 @@
 - A drain on a full disk is refused with 507, like any other change to the hops, while lookups go
   on. A drain that wasn't saved would be undone by the next restart.
 - "Within one" means less than one: a hop holds its exact share, rounded down or up.
-- Draining takes effect at once. It doesn't wait for flows to end, since a lookup may not change
-  between changes. A resumed hop gets its share back, but maybe not the same buckets.
+- Draining takes effect at once, even for a lookup with `since`. It doesn't wait for flows to end,
+  since a lookup may not change between changes. A resumed hop gets its share back, but maybe not
+  the same buckets.
+- `since` is written in digits alone, and has no upper limit. An empty one gets 400.
+- A change that moves no bucket, such as a new weight for a drained hop, is still the last change.
+  So `since` no longer carries a connection through the one before it.
 - The last active hop can't be drained or removed (409 `no_active_hop`), since each bucket has to
   name a hop. Until the first hop is added, a lookup gets that error too, and `GET /last-change`
   gets 404.
