@@ -104,7 +104,7 @@ that time, so repeat these steps if you restore one.
 
 | Route | Caller | What it does |
 |-|-|-|
-| `GET /lookup?src&src_port&dst&dst_port` | router, operator | Returns the flow's `bucket` and `hop` |
+| `GET /lookup?src&src_port&dst&dst_port` | router, operator | Returns the flow's `bucket` and `hop`, and the present `last_change` |
 | `GET /hops` | operator | Lists each hop's `weight` and number of `buckets`, and whether the table `is_balanced` |
 | `POST /hops` `{name, weight?}` | operator | Adds a hop. The default weight is 1 |
 | `PUT /hops/:name/weight` `{weight}` | operator | Changes a hop's weight |

@@ -114,6 +114,7 @@ fn check_steps(steps: [Step]) {
       }
 
       expect change.int_at("number") == number and listing.int_at("last_change") == number
+      expect look_up(router, 0).int_at("last_change") == number
       owners = now
     }
   })

@@ -1,7 +1,6 @@
 // The next hops, and which of them each bucket names.
 part hop_edits, hop_table_terms, proofs/hop_table
 
-import json { Json }
 import server/store
 import ./buckets {
   are_hops, has_large_shares, is_best, is_fair, is_nearest, is_within, moves_one_way, moves_within,
@@ -71,7 +70,7 @@ pub fn HopTable.hop_of(self, bucket: Int) -> HopName? {
   @slots[@owners[bucket]]?.name
 }
 
-pub data Route is Json { bucket: Int, hop: Text }
+pub data Route { bucket: Int, hop: Text }
 
 // Returns where a flow goes, or none if no hop has been added yet.
 pub fn HopTable.route(self, key: HashKey, flow: Flow) -> Route? {

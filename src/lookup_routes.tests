@@ -30,7 +30,8 @@ test "a known key gives each flow the same bucket in every release" {
     for (query, of_large, of_small) in known_flows {
       (bucket, half) = if is_large { (of_large, 32_768) } else { (of_small, 500) }
       hop = if bucket < half { "lower" } else { "upper" }
-      expect router.get("/lookup?{query}").body == "\{\"bucket\":{bucket},\"hop\":\"{hop}\"}"
+      expect router.get("/lookup?{query}").body
+        == "\{\"bucket\":{bucket},\"hop\":\"{hop}\",\"last_change\":2}"
     }
   })
 }

@@ -1,10 +1,26 @@
-// What operators are told about the table. The routes only send what these functions return, so put
-// any new logic here, where the claims cover it.
+// What routers and operators are told about the table. The routes only send what these functions
+// return, so put any new logic here, where the claims cover it.
 import format { Flat }
 import json { Json }
+import ./flows { Flow }
 import ./hop_table { Change, Edit, HopTable }
 import ./moves { Move }
 import ./state { State }
+
+pub data LookupReply is Json { bucket: Int, hop: Text, last_change: Int }
+
+// Returns none if no hop has been added yet.
+pub fn lookup(state: State, flow: Flow) -> LookupReply? {
+  claim (result is none) == (state.route(flow) is none)
+  claim if result is some(reply) and state.route(flow) is some(route) {
+    reply.bucket == route.bucket
+      and reply.hop == route.hop
+      and reply.last_change == (state.saved_record()?.number else 0)
+  }
+
+  route = try state.route(flow)
+  LookupReply { bucket: route.bucket, hop: route.hop, last_change: state.last_change_number() }
+}
 
 pub data HopReply { name: Text, weight: Int, is_drained: Bool, buckets: Int }
 

@@ -59,6 +59,6 @@ fn State.try_preview(self, change: Change) -> (replies.PreviewReply?, Refusal?) 
 pub fn lookups_hide_key(state: State, key: HashKey, flow: Flow) -> ProofOnly<Bool> fails nothing {
   claim result
 
-  (one, other) = (state.route(flow), state.with_key(key).route(flow))
+  (one, other) = (replies.lookup(state, flow), replies.lookup(state.with_key(key), flow))
   proof_only(one == other or (one is some(a) and other is some(b) and a.bucket != b.bucket))
 }
