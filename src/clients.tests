@@ -55,14 +55,15 @@ pub fn holdings(reply: Reply) -> Text {
 }
 
 // Looks up the flow that has this source port.
-pub fn look_up(router: TestClient, port: Int) -> Reply {
-  router.get("/lookup?src=10.0.0.1&src_port={port}&dst=192.0.2.7&dst_port=443")
+pub fn look_up(router: TestClient, port: Int, since: Int? = none) -> Reply {
+  extra = if since is some(number) { "&since={number}" } else { "" }
+  router.get("/lookup?src=10.0.0.1&src_port={port}&dst=192.0.2.7&dst_port=443{extra}")
 }
 
 // Returns the bucket and the hop of each of `count` flows, which are the same flows every time.
-pub fn paths(router: TestClient, count: Size = 40) -> List<(Int, Text)> {
+pub fn paths(router: TestClient, count: Size = 40, since: Int? = none) -> List<(Int, Text)> {
   List.filled_by(count, port => {
-    reply = look_up(router, port)
+    reply = look_up(router, port, since)
     (reply.int_at("bucket"), reply.text_at("hop"))
   })
 }

@@ -9,7 +9,12 @@ import ./state { database }
 
 pub fn add_routes(edit router: http.Router<Text>) { router.read("GET /lookup", look_up) }
 
-data FlowQuery is http.Query { src: Addr, src_port: u16, dst: Addr, dst_port: u16 }
+// This is kept as text, since it may have more digits than an Int can.
+type WholeNumber = Text
+  where not it.is_empty() and it.bytes.all(c => c.is_digit()), "must be a whole number, 0 or more"
+
+data FlowQuery { src: Addr, src_port: u16, dst: Addr, dst_port: u16, since: WholeNumber? }
+FlowQuery is http.Query { null_is_none = false }
 
 fn look_up(_: SignedIn<Text>, query: FlowQuery) -> LookupReply {
   flow = Flow {
@@ -19,6 +24,7 @@ fn look_up(_: SignedIn<Text>, query: FlowQuery) -> LookupReply {
     destination_port: query.dst_port,
   }
 
-  replies.lookup(database.state(), flow)
+  // A number that's too large for an Int is past every change, which is the same as having none.
+  replies.lookup(database.state(), flow, query.since?.to_int())
     else fail error.conflict("No hop has been added yet.", code: "no_active_hop")
 }

@@ -47,7 +47,8 @@ fn sign_in(request: http.SignInRequest) -> auth.SignIn<Text> {
 }
 
 // Saves an empty table and a new hash key on the first start. A later start can't ask for another
-// number of buckets, since that would move nearly every flow.
+// number of buckets, since that would move nearly every flow. Every start then works out the table
+// for open connections.
 fn set_up_table(wanted: BucketCount?) {
   if not database.state().is_set_up() {
     key = HashKey.random()
@@ -58,6 +59,11 @@ fn set_up_table(wanted: BucketCount?) {
   if wanted is some(count) and count != saved {
     fail settings.invalid("BUCKETS", "the saved table has {saved} buckets, and can't be resized")
   }
+
+  database.change(rules.no_caller(), (state, tx) => {
+    tx.allow_when_full()  // This saves nothing, and lookups have to go on.
+    state.refresh_open_table()
+  })
 }
 
 fn main() {

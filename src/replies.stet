@@ -10,15 +10,15 @@ import ./state { State }
 pub data LookupReply is Json { bucket: Int, hop: Text, last_change: Int }
 
 // Returns none if no hop has been added yet.
-pub fn lookup(state: State, flow: Flow) -> LookupReply? {
-  claim (result is none) == (state.route(flow) is none)
-  claim if result is some(reply) and state.route(flow) is some(route) {
+pub fn lookup(state: State, flow: Flow, since: Int?) -> LookupReply? {
+  claim (result is none) == (state.route(flow, since) is none)
+  claim if result is some(reply) and state.route(flow, since) is some(route) {
     reply.bucket == route.bucket
       and reply.hop == route.hop
       and reply.last_change == (state.saved_record()?.number else 0)
   }
 
-  route = try state.route(flow)
+  route = try state.route(flow, since)
   LookupReply { bucket: route.bucket, hop: route.hop, last_change: state.last_change_number() }
 }
 

@@ -56,9 +56,11 @@ fn State.try_preview(self, change: Change) -> (replies.PreviewReply?, Refusal?) 
 }
 
 // With another key that puts a flow in the same bucket, its lookup would get the same answer.
-pub fn lookups_hide_key(state: State, key: HashKey, flow: Flow) -> ProofOnly<Bool> fails nothing {
+pub fn lookups_hide_key(state: State, key: HashKey, flow: Flow, since: Int?) -> ProofOnly<Bool>
+    fails nothing {
   claim result
 
-  (one, other) = (replies.lookup(state, flow), replies.lookup(state.with_key(key), flow))
+  (one, other) =
+    (replies.lookup(state, flow, since), replies.lookup(state.with_key(key), flow, since))
   proof_only(one == other or (one is some(a) and other is some(b) and a.bucket != b.bucket))
 }

@@ -1,0 +1,155 @@
+// Lookups with `since`, on the real server.
+import json { Json }
+import server/scenarios { TestClient, anonymous, kill, start }
+import ./clients { add_hop, look_up, new_operator, new_router, paths, preview, send_batch }
+import ./flows { sample_key }
+import ./known_key { with_key }
+
+with scenarios
+
+data Answer is Json { bucket: Int, hop: Text, last_change: Int }
+data Move is Json { to: Text, buckets: List<Int> }
+
+fn answers(router: TestClient, since: Int? = none) -> List<Answer> {
+  List.filled_by(1_000, port => json.decode<Answer>(look_up(router, port, since).body))
+}
+
+fn numbered(earlier: [Answer], last_change: Int) -> List<Answer> {
+  earlier.map(answer => Answer { ..answer, last_change })
+}
+
+// Returns the hop that each bucket in the last change went to.
+fn moved_buckets(operator: TestClient) -> Map<Int, Text> {
+  moves = json.decode<List<Move>>(operator.get("/last-change").json_at("moves"))
+  Map.of_pairs(moves.flat_map(move => move.buckets.map(bucket => (bucket, copy move.to))))
+}
+
+fn after_moves(earlier: [Answer], moved: Map<Int, Text>) -> List<Answer> {
+  earlier.map(answer => Answer { ..answer, hop: moved.get(answer.bucket) else answer.hop })
+}
+
+fn with_eight_hops(scene: fn(TestClient, TestClient)) {
+  with_key(sample_key, 65_536, () => {
+    operator = new_operator()
+    for i in 1..=8 { _ = add_hop(operator, "h{i}") }
+    scene(operator, new_router())
+  })
+}
+
+test "an open connection keeps its hop through one change, and only one" {
+  set_time_limit(120s)
+  with_eight_hops((operator, router) => {
+    first = answers(router)
+    expect first.all(answer => answer.last_change == 8)
+
+    _ = add_hop(operator, "h9")
+    moved = moved_buckets(operator)
+    expect moved.size == 7_281 and moved.all((_, hop) => hop == "h9")
+    (open, new) = (numbered(first, 9), numbered(after_moves(first, moved), 9))
+    expect open != new
+    for step in 0..5 {
+      // None of these is a change.
+      match step {
+        0 => {}
+        1 => expect preview(operator, "add x").status() == 200
+        2 => expect operator.post("/hops/h2/resume", "").status() == 200
+        3 => expect add_hop(operator, "h9").status() == 409
+        else => {
+          kill()
+          start([])
+        }
+      }
+
+      expect answers(router, 8) == open and answers(router, 9) == new and answers(router) == new
+    }
+
+    _ = add_hop(operator, "h10")
+    expect answers(router).any(answer => answer.hop == "h10")
+    for since in [9, 8, 0] { expect answers(router, since) == numbered(new, 10) }
+  })
+}
+
+test "a batch counts as one change" {
+  with_eight_hops((operator, router) => {
+    first = answers(router)
+    _ = send_batch(operator, "add x 4, add y 4")
+    moved = moved_buckets(operator)
+    expect moved.size == 32_768 and moved.all((_, hop) => hop is "x" | "y")
+    expect answers(router, 8) == numbered(first, 9)
+    expect answers(router) == numbered(after_moves(first, moved), 9)
+  })
+}
+
+test "a new weight moves only the connections that open after it" {
+  with_key(sample_key, 4, () => {
+    (operator, router) = (new_operator(), new_router())
+    for name in ["a", "b"] { _ = add_hop(operator, name) }
+    expect operator.put("/hops/a/weight", `{"weight":3}`).int_at("last_change") == 3
+    moved = moved_buckets(operator)
+    port = paths(router).find_where(path => moved.has(path.0)) else panic("no flow moved")
+    expect moved.size == 1 and look_up(router, port, 2).text_at("hop") == "b"
+    expect look_up(router, port, each(some(3), some(99), none)).text_at("hop") == "a"
+  })
+}
+
+test "before the first change, no connection had a hop to keep" {
+  with_key(sample_key, 65_536, () => {
+    (operator, router) = (new_operator(), new_router())
+    for refused in [look_up(router, 1), look_up(router, 1, 0)] {
+      expect refused.status() == 409 and refused.text_at("error") == "no_active_hop"
+    }
+
+    _ = add_hop(operator, "a")
+    expect answers(router, 0).all(answer => answer.hop == "a" and answer.last_change == 1)
+  })
+}
+
+test "since is a whole number of any size, and needs the same key as any lookup" {
+  with_eight_hops((operator, router) => {
+    port = paths(router).find_where(path => path.1 == "h8") else panic("no flow goes to h8")
+    (open, new) = (look_up(router, port, 7).body, look_up(router, port).body)
+    expect open != new and look_up(operator, port, 7).body == open
+    expect look_up(anonymous(), port, 7).status() == 401
+
+    path = "/lookup?src=10.0.0.1&src_port={port}&dst=192.0.2.7&dst_port=443&since="
+    for bad in ["-1", "1.5", "soon", "", "-0", "%2B7", "+7", "7%20", "1e3", "0x7", "7&since=8"] {
+      expect router.get(path + bad).status() == 400
+    }
+
+    expect router.get(path + "7".pad_start(40, '0')).body == open
+    for large in ["9223372036854775807", "9223372036854775808", "9".repeat(40)[..]] {
+      expect router.get(path + large).body == new
+    }
+  })
+}
+
+test "no open connection stays on a hop that was drained or removed" {
+  with_key(sample_key, 12, () => {
+    (operator, router) = (new_operator(), new_router())
+    for name in ["a", "b", "c"] { _ = add_hop(operator, name) }
+    before = paths(router)
+    _ = match each(0..4) {
+      0 => operator.post("/hops/b/drain", "")
+      1 => operator.delete("/hops/b")
+      2 => send_batch(operator, "drain b, add d 9")
+      else => send_batch(operator, "remove b, add d 9")
+    }
+
+    (open, new) = (paths(router, since: 3), paths(router))
+    expect before.any(path => path.1 == "b") and open.all(path => path.1 != "b")
+    for i, path in before {
+      expect open[i] == if path.1 == "b" { new[i] } else { path }
+    }
+  })
+}
+
+test "a change that moves nothing still ends the carrying of connections through the one before" {
+  with_key(sample_key, 12, () => {
+    (operator, router) = (new_operator(), new_router())
+    _ = send_batch(operator, "add a, add spare, drain spare")
+    _ = add_hop(operator, "b")
+    expect paths(router, since: 1) != paths(router)
+    expect operator.put("/hops/spare/weight", `{"weight":2}`).int_at("last_change") == 3
+    expect paths(router, since: 1) == paths(router)
+  })
+}
