@@ -190,6 +190,7 @@ fn send_misplaced(secret: Str, router: TestClient, operator: TestClient) {
     for (target, body) in [
       (path + sample.query, copy sample.body),
       ("{path}/{in_url}", ""),
+      ("{path}?since={in_url}", ""),
       ("{path}?src={in_url}&{in_url}=1", json.object().put(secret, secret).finish()),
     ] {
       if not target.contains(in_url) { continue }

@@ -83,12 +83,32 @@ fn check_moves_lead(change: Reply, before: [Text], after: [Text]) {
   expect followed == after and change.int_at("buckets_moved") == count
 }
 
+// `before` and `after` have each bucket's hop, on either side of the change that `listing` shows.
+fn check_open_flows(
+  router: TestClient,
+  ports: [Int],
+  listing: Reply,
+  before: [Text],
+  after: [Text],
+) {
+  (active, number) = (active_weights(listing), listing.int_at("last_change"))
+  for bucket, port in ports {
+    kept = if active.has(before[bucket]) { before[bucket] } else { after[bucket] }
+    for (since, hop) in [(0, kept), (number - 1, kept), (number, after[bucket])] {
+      reply = look_up(router, port, since)
+      expect reply.int_at("bucket") == bucket and reply.text_at("hop") == hop
+      expect reply.int_at("last_change") == number
+    }
+  }
+}
+
 fn check_steps(steps: [Step]) {
   with_key(sample_key, bucket_count, () => {
     (operator, router) = (new_operator(), new_router())
     for name in ["a", "b"] { _ = add_hop(operator, name) }
     ports = port_of_each_bucket(router)
     var owners = ports.map(port => look_up(router, port).text_at("hop")), number = 2
+    var previous = List.filled(bucket_count, Text("a"))  // The owners before the last change.
     for step in steps {
       wait(1m)
       earlier = operator.get("/last-change").body
@@ -111,10 +131,12 @@ fn check_steps(steps: [Step]) {
         expect reply.status() < 400
         expect time.parse(change.text_at("made_at")) is some(at) and sent_at <= at < sent_at + 1s
         check_moves(change, step, owners, now)
+        previous = owners
       }
 
       expect change.int_at("number") == number and listing.int_at("last_change") == number
       expect look_up(router, 0).int_at("last_change") == number
+      check_open_flows(router, ports, listing, previous, now)
       owners = now
     }
   })
@@ -174,6 +196,7 @@ test "a batch moves the flows that its preview showed, and none between hops tha
       expect reply.int_at("last_change") == shown.int_at("last_change") + Int(is_new)
       if is_new {
         expect operator.get("/last-change").json_at("moves") == shown.json_at("moves")
+        check_open_flows(router, ports, reply, owners, now)
       }
 
       (earlier, owners) = (reply, now)

@@ -4,6 +4,7 @@ import error
 import server/http { SignedIn }
 import server/verbs { Verbs }
 import ./flows { Flow }
+import ./open_table_cache
 import ./replies { LookupReply }
 import ./state { database }
 
@@ -25,6 +26,8 @@ fn look_up(_: SignedIn<Text>, query: FlowQuery) -> LookupReply {
   }
 
   // A number that's too large for an Int is past every change, which is the same as having none.
-  replies.lookup(database.state(), flow, query.since?.to_int())
+  since = query.since?.to_int()
+  state = database.state()
+  replies.lookup(state, open_table_cache.table_for(state), flow, since)
     else fail error.conflict("No hop has been added yet.", code: "no_active_hop")
 }

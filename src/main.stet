@@ -17,6 +17,7 @@ import ./flows { HashKey }
 import ./hop_routes
 import ./hop_table { max_buckets, BucketCount }
 import ./lookup_routes
+import ./open_table_cache { LatestTable, OpenTableCache }
 import ./replies
 import ./state { database }
 
@@ -47,8 +48,7 @@ fn sign_in(request: http.SignInRequest) -> auth.SignIn<Text> {
 }
 
 // Saves an empty table and a new hash key on the first start. A later start can't ask for another
-// number of buckets, since that would move nearly every flow. Every start then works out the table
-// for open connections.
+// number of buckets, since that would move nearly every flow.
 fn set_up_table(wanted: BucketCount?) {
   if not database.state().is_set_up() {
     key = HashKey.random()
@@ -59,11 +59,6 @@ fn set_up_table(wanted: BucketCount?) {
   if wanted is some(count) and count != saved {
     fail settings.invalid("BUCKETS", "the saved table has {saved} buckets, and can't be resized")
   }
-
-  database.change(rules.no_caller(), (state, tx) => {
-    tx.allow_when_full()  // This saves nothing, and lookups have to go on.
-    state.refresh_open_table()
-  })
 }
 
 fn main() {
@@ -85,16 +80,18 @@ fn main() {
   with saved_state.Store = database.open() {
     set_up_table(bucket_count)
     admins.add_from_settings()
-    cores.each(config.core_count(port), _ => {
-      http.serve(
-        host,
-        port,
-        http_config,
-        sign_in,
-        http.coded_errors,
-        add_routes,
-        store: database.upkeep(),
-      )
-    })
+    with OpenTableCache = LatestTable.new() {
+      cores.each(config.core_count(port), _ => {
+        http.serve(
+          host,
+          port,
+          http_config,
+          sign_in,
+          http.coded_errors,
+          add_routes,
+          store: database.upkeep(),
+        )
+      })
+    }
   }
 }

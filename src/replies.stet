@@ -9,17 +9,26 @@ import ./state { State }
 
 pub data LookupReply is Json { bucket: Int, hop: Text, last_change: Int }
 
-// Returns none if no hop has been added yet.
-pub fn lookup(state: State, flow: Flow, since: Int?) -> LookupReply? {
-  claim (result is none) == (state.route(flow, since) is none)
-  claim if result is some(reply) and state.route(flow, since) is some(route) {
-    reply.bucket == route.bucket
-      and reply.hop == route.hop
-      and reply.last_change == (state.saved_record()?.number else 0)
-  }
+// `open` is `state.open_table()`, and `since` is the last change's number when the flow's
+// connection opened. Returns none if no hop has been added yet.
+pub fn lookup(state: State, open: HopTable, flow: Flow, since: Int?) -> LookupReply? {
+  spec present = state.saved_record()?.number else 0
+  claim state.saved_key() is some(key)
+    and (if since is some(opened) and opened < present { some(open) } else { state.saved_table() })
+      is some(used)
+    and if used.route(key, flow) is some(expected) {
+      result is some(reply)
+        and reply.bucket == expected.bucket
+        and reply.hop == expected.hop
+        and reply.last_change == present
+    } else {
+      result is none
+    }
 
-  route = try state.route(flow, since)
-  LookupReply { bucket: route.bucket, hop: route.hop, last_change: state.last_change_number() }
+  last_change = state.last_change_number()
+  was_open = since is some(number) and number < last_change
+  route = try if was_open { state.route_in(open, flow) } else { state.route(flow) }
+  LookupReply { bucket: route.bucket, hop: route.hop, last_change }
 }
 
 pub data HopReply { name: Text, weight: Int, is_drained: Bool, buckets: Int }

@@ -139,6 +139,64 @@ test "a lookup during a change gets the old path or the new one" {
   })
 }
 
+test "a lookup with since during a change gets its hop and its last_change from one table" {
+  with_two_hops((operator, router) => {
+    port = paths(router).find_where(path => path.1 == "b") else panic("no flow goes to b")
+    since = each(1, 2)
+    before = look_up(router, port, since)
+    (_, during) = simulate(only: [], () => {
+      tasks.all(() => add_hop(operator, "c", 1_000), () => look_up(router, port, since))
+    })
+
+    after = look_up(router, port, since)
+    expect before.text_at("hop") == if since == 1 { "a" } else { "b" }
+    expect after.text_at("hop") == "b" and after.int_at("last_change") == 3
+    expect during.body == before.body or during.body == after.body
+  })
+}
+
+test "whatever fails, open connections are carried through the last change that was saved" {
+  with_two_hops((operator, router) => {
+    (open, new) = (paths(router, 6, since: 1), paths(router, 6))
+    expect open != new
+    _ = simulate(() => add_hop(operator, "c", 1_000))
+
+    is_saved = operator.get("/hops").int_at("last_change") == 3
+    expect paths(router, 6, since: 1) == if is_saved { new } else { open }
+    expect paths(router, 6, since: 2) == new
+  })
+}
+
+test "open connections keep their hops when the disk fails a change" {
+  with_two_hops((operator, router) => {
+    open = paths(router, since: 1)
+    set_disk_fault(:error)
+    expect add_hop(operator, "c").status() == 503
+    wait(1m)
+    expect paths(router, since: 1) == open
+  })
+}
+
+test "open connections keep their hops on a full disk, and after a start on one" {
+  with_two_hops((operator, router) => {
+    open = paths(router, since: 1)
+    set_disk_fault(:full)
+    expect add_hop(operator, "c").status() == 507
+    expect paths(router, since: 1) == open
+
+    kill()
+    start([])
+    expect paths(router, since: 1) == open
+  })
+}
+
+test "a lookup saves nothing, with since or without" {
+  with_two_hops((_, router) => {
+    rows = stored_rows()
+    expect paths(router, since: 1) != paths(router) and stored_rows() == rows
+  })
+}
+
 fn replace_a(operator: TestClient) -> Reply {
   send_batch(operator.with_header("idempotency-key", "k"), "remove a, add c, add d", 2)
 }

@@ -60,7 +60,8 @@ pub fn lookups_hide_key(state: State, key: HashKey, flow: Flow, since: Int?) -> 
     fails nothing {
   claim result
 
-  (one, other) =
-    (replies.lookup(state, flow, since), replies.lookup(state.with_key(key), flow, since))
+  rekeyed = state.with_key(key)
+  one = replies.lookup(state, state.open_table(), flow, since)
+  other = replies.lookup(rekeyed, rekeyed.open_table(), flow, since)
   proof_only(one == other or (one is some(a) and other is some(b) and a.bucket != b.bucket))
 }

@@ -18,9 +18,6 @@ pub type State {
   hash_key: store.Table<Int, HashKey> = store.Table(),
   hop_table: store.Table<Int, HopTable> = store.Table(),
   change_record: store.Table<Int, ChangeRecord> = store.Table(),
-  // The table for connections that were open before the last change, so that a lookup needn't
-  // search that change's moves. Each start and each change works it out from the two rows above.
-  open_table: store.Table<Int, HopTable, store.Unsaved> = store.Table(),
 }
 
 pub State is store.Tables
@@ -34,8 +31,6 @@ pub spec fn State.saved_table(self) -> HopTable? { @hop_table.row(only_row) }
 
 pub spec fn State.saved_record(self) -> ChangeRecord? { @change_record.row(only_row) }
 
-pub spec fn State.cached_open_table(self) -> HopTable? { @open_table.row(only_row) }
-
 pub fn State.is_set_up(self) -> Bool { @hop_table.has(only_row) }
 
 pub fn State.set_up(edit self, bucket_count: BucketCount, key: HashKey) {
@@ -48,26 +43,28 @@ fn not_set_up() -> never { panic("main sets the state up before it serves") }
 // Returns a copy of the table.
 pub fn State.current_table(self) -> HopTable { @hop_table.get(only_row) else not_set_up() }
 
-pub fn State.refresh_open_table(edit self) {
-  current = @current_table()
-  open = @change_record.read(only_row, record => current.for_open_flows(record.moves)) else current
-  @open_table.put(only_row, open)
-}
-
-// Returns where a flow goes, or none if no hop has been added yet. `since` is the number of the
-// last change before its connection opened, if that's known. It doesn't copy a table.
-pub fn State.route(self, flow: Flow, since: Int?) -> Route? {
-  spec was_open = since is some(opened) and opened < (@saved_record()?.number else 0)
+// Returns where a flow goes, or none if no hop has been added yet. It doesn't copy the table.
+pub fn State.route(self, flow: Flow) -> Route? {
   claim @saved_key() is some(secret)
-    and (if was_open { @cached_open_table() } else { @saved_table() }) is some(used)
-    and result == used.route(secret, flow)
+    and @saved_table() is some(saved)
+    and result == saved.route(secret, flow)
 
   key = @hash_key.get(only_row) else not_set_up()
-  if since is some(number) and number < @last_change_number() {
-    return @open_table.read(only_row, open => open.route(key, flow)) else not_set_up()
-  }
-
   @hop_table.read(only_row, current => current.route(key, flow)) else not_set_up()
+}
+
+// Returns the table for connections that were open before the last change. It visits each bucket
+// that moved, so lookups get it from open_table_cache.
+pub fn State.open_table(self) -> HopTable {
+  current = @current_table()
+  @change_record.read(only_row, record => current.for_open_flows(record.moves)) else current
+}
+
+// Returns where a flow goes in the table that `open_table` gave.
+pub fn State.route_in(self, open: HopTable, flow: Flow) -> Route? {
+  claim @saved_key() is some(secret) and result == open.route(secret, flow)
+
+  open.route(@hash_key.get(only_row) else not_set_up(), flow)
 }
 
 pub fn State.last_change(self) -> ChangeRecord? { @change_record.get(only_row) }
@@ -100,7 +97,6 @@ pub fn State.apply(edit self, change: Change, now: Moment) {
 
   @change_record.put(only_row, record)
   @hop_table.put(only_row, after)
-  @refresh_open_table()
 }
 
 pub State is saved_state.Stored {
@@ -108,7 +104,7 @@ pub State is saved_state.Stored {
 
   fn rules(before: State, after: State, edit tx: Tx) {
     // A new table won't compile until it's listed here.
-    State { hash_key, hop_table, change_record: _, open_table: _ } = after
+    State { hash_key, hop_table, change_record: _ } = after
 
     same_key = hash_key.all_old_rows(before.hash_key, _ => false)
     kept_same_key = tx.keeps_rule("the hash key never changes", same_key)
