@@ -11,13 +11,13 @@ const hop_count = 1_024
 const password = "a long password"
 
 data Hop is Json { name: Text, weight: Int, is_drained: Bool, buckets: Int }
-data Hops is Json { is_balanced: Bool, hops: List<Hop> }
+data Hops is Json { last_change: Int, is_balanced: Bool, hops: List<Hop> }
 data Move is Json { from: Text?, to: Text, buckets: List<Int> }
 data LastChange is Json { action: Text, hop: Text?, moves: List<Move> }
 data Preview is Json { last_change: Int, moves: List<Move> }
 data Edit { action: Text, hop: Text, weight: Int? }
 data Batch is Json { edits: List<Edit>, if_last_change: Int? = none }
-data Route is Json { bucket: Int, hop: Text }
+data Route is Json { bucket: Int, hop: Text, last_change: Int }
 data Session is Json { token: Text }
 data Key is Json { key: Text }
 
@@ -85,17 +85,37 @@ fn check_counts(api: web.Client, owners: [Text?]) {
 }
 
 // Returns the routes of some flows, which have to agree with `owners`.
-fn checked_routes(api: web.Client, owners: [Text?]) -> List<Route> {
+fn checked_routes(api: web.Client, owners: [Text?], since: Int? = none) -> List<Route> {
   List.filled_by(200, port => {
-    route = api.get_json<Route>("/lookup?src=10.0.0.1&src_port={port}&dst=10.0.0.2&dst_port=443")
+    flow: Url = "/lookup?src=10.0.0.1&src_port={port}&dst=10.0.0.2&dst_port=443"
+    route = api.get_json<Route>(if since is some(number) { "{flow}&since={number}" } else { flow })
     ensure(owners[route.bucket] == route.hop, "a lookup names its bucket's hop")
     route
   })
 }
 
+// Checks lookups for connections that were open before the last change, which led from `before`.
+fn check_open_routes(api: web.Client, before: [Text?], owners: [Text?]) {
+  listed = api.get_json<Hops>("/hops")
+  active = Set.of(listed.hops.filter(hop => not hop.is_drained).map(hop => hop.name))
+  kept = List.filled_by(bucket_count, bucket => {
+    if before[bucket] is some(name) and active.has(name) { before[bucket] } else { owners[bucket] }
+  })
+
+  routes = checked_routes(api, kept, listed.last_change - 1)
+  ensure(routes.all(route => route.last_change == listed.last_change), "a lookup has the number")
+}
+
 // Returns an edit for each of `count` hops, whose numbers start at `first`.
 fn edits_of(action: Str, first: Int, count: Size, weight: Int? = none) -> List<Edit> {
   List.filled_by(count, i => Edit { action, hop: longest_name(first + i), weight })
+}
+
+fn follow_and_check(api: web.Client, edit owners: List<Text?>) {
+  before = copy owners
+  follow(api, edit owners)
+  check_counts(api, owners)
+  check_open_routes(api, before, owners)
 }
 
 // Previews a batch, and then makes it.
@@ -107,8 +127,7 @@ fn make_batch(api: web.Client, edits: List<Edit>, edit owners: List<Text?>) {
   }))
 
   ensure(api.get_json<LastChange>("/last-change").moves == shown.moves, "a preview is right")
-  follow(api, edit owners)
-  check_counts(api, owners)
+  follow_and_check(api, edit owners)
 }
 
 fn main() {
@@ -136,8 +155,7 @@ fn main() {
 
   for (method, path, body) in changes {
     _ = api.request(path, web.Request { method, body })
-    follow(api, edit owners)
-    check_counts(api, owners)
+    follow_and_check(api, edit owners)
   }
 
   // These replace every hop, drain half, swap the halves, and give every hop a new weight.
@@ -153,10 +171,20 @@ fn main() {
     make_batch(api, edits, edit owners)
   }
 
+  // Open connections are carried through this, which moves most buckets from hops that stay.
+  earlier = copy owners
+  make_batch(
+    api,
+    edits_of("set_weight", 2_000, 64, weight: 1_000_000)
+      + edits_of("set_weight", 2_064, hop_count - 64, weight: 1),
+    edit owners,
+  )
+
   before = checked_routes(api, owners)
   _ = exec.stop(server, :kill, 0s)
   server = start()
   ensure(checked_routes(api, owners) == before, "a restart changes no flow's path")
+  check_open_routes(api, earlier, owners)
   check_counts(api, owners)
   ensure(exec.stop(server, :term, 10s) is :exited(0), "the server stops cleanly")
 
