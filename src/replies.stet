@@ -25,6 +25,19 @@ pub fn lookup(state: State, open: HopTable, flow: Flow, since: Int?) -> LookupRe
       result is none
     }
 
+  // Whatever `since` is, a flow keeps its bucket, and is never left without a hop or sent to one
+  // that was drained or removed. `State.open_table` claims what this supposes of `open`.
+  claim if state.saved_table() is some(now)
+      and open.slots == now.slots
+      and open.bucket_count() == now.bucket_count() {
+    if result is some(reply) {
+      state.saved_key()?.bucket_of(flow, now.bucket_count()) == some(reply.bucket)
+        and now.is_active(reply.hop)
+    } else {
+      now.slots == [none]
+    }
+  }
+
   last_change = state.last_change_number()
   was_open = since is some(number) and number < last_change
   route = try if was_open { state.route_in(open, flow) } else { state.route(flow) }

@@ -56,6 +56,21 @@ pub fn State.route(self, flow: Flow) -> Route? {
 // Returns the table for connections that were open before the last change. It visits each bucket
 // that moved, so lookups get it from open_table_cache.
 pub fn State.open_table(self) -> HopTable {
+  claim @saved_table() is some(now)
+    and result.slots == now.slots
+    and result.bucket_count() == now.bucket_count()
+
+  // After any save that `State.rules` allows and that changes the table, this carries the flows of
+  // the table that it replaced.
+  claim every before: State {
+    if @follows(before)
+        and before.saved_table() is some(was)
+        and @saved_table() is some(now)
+        and now != was {
+      result.carries_flows(was, now)
+    }
+  }
+
   current = @current_table()
   @change_record.read(only_row, record => current.for_open_flows(record.moves)) else current
 }
