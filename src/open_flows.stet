@@ -15,7 +15,6 @@ pub fn HopTable.for_open_flows(self, moved: [Move]) -> HopTable {
   positions = active_positions(@slots)
   var owners = copy @owners
   for done, move in moved {
-    invariant owners.size == @owners.size
     invariant every bucket, owner in owners {
       is_put_back(moved[..done], positions, bucket, @owners[bucket], owner)
     }
@@ -23,7 +22,6 @@ pub fn HopTable.for_open_flows(self, moved: [Move]) -> HopTable {
     position = positions.get(move.from else continue) else continue
     spec earlier = owners
     for at, bucket in move.buckets {
-      invariant owners.size == earlier.size
       invariant every other, owner in owners {
         owner == if move.buckets[..at].has(other) { position } else { earlier[other] }
       }
