@@ -45,8 +45,6 @@
   since a lookup may not change between changes. A resumed hop gets its share back, but maybe not
   the same buckets.
 - `since` is written in digits alone, and has no upper limit. An empty one gets 400.
-- A change that moves no bucket, such as a new weight for a drained hop, is still the last change.
-  So `since` no longer carries a connection through the one before it.
 - The last active hop can't be drained or removed (409 `no_active_hop`), since each bucket has to
   name a hop. Until the first hop is added, a lookup gets that error too, and `GET /last-change`
   gets 404.

@@ -68,6 +68,29 @@ has a new weight. A batch that leaves every hop as it was succeeds, and isn't re
 A release from before batches can't open data that has recorded one, so back up before the first
 batch if you may need to go back.
 
+## Keeping open connections on their hops
+
+Each lookup returns `last_change`, the number of the last change. A router keeps the number that it
+got when a connection opened, and sends it as `since` in that connection's later lookups. Here,
+10.0.0.4 joins and takes nearly every bucket, but the open connection stays where it was:
+
+    flow="$url/lookup?src=192.0.2.1&src_port=40000&dst=198.51.100.7&dst_port=443"
+    opened=$(curl -s "$flow" --oauth2-bearer $router | field last_change)
+    curl $url/hops --oauth2-bearer $operator --json '{"name": "10.0.0.4", "weight": 1000}'
+    curl "$flow&since=$opened" --oauth2-bearer $router   # still 10.0.0.3
+    curl "$flow" --oauth2-bearer $router                 # a new connection, most likely 10.0.0.4
+
+If `since` is less than the present `last_change`, `hop` is the one that the flow's bucket had just
+before the last change. Otherwise, or if the bucket had no hop then, it's the present one. `since`
+is a whole number, 0 or more, and anything else gets 400.
+
+- **A connection is carried through one change only,** since only the last is kept. An older `since`
+  gets the same answer as the number just before the present one. So a second change, even one that
+  moves nothing, puts a connection on the hop that the first gave its bucket. A batch counts as one
+  change, and a preview, a refusal or a request that alters nothing counts as none.
+- **No connection stays on a hop that was drained or removed.** If the last change did that to a
+  bucket's earlier hop, its flows get the present one, whatever `since` is.
+
 ## Recovering from a stolen or forgotten password
 
 Replace the admin. Do the same when an admin leaves the team. It changes no key, hop or flow's path.
@@ -104,7 +127,7 @@ that time, so repeat these steps if you restore one.
 
 | Route | Caller | What it does |
 |-|-|-|
-| `GET /lookup?src&src_port&dst&dst_port` | router, operator | Returns the flow's `bucket` and `hop`, and the present `last_change` |
+| `GET /lookup?src&src_port&dst&dst_port&since?` | router, operator | Returns the flow's `bucket` and `hop`, and the present `last_change`. With `since`, an open connection keeps its hop through the last change |
 | `GET /hops` | operator | Lists each hop's `weight` and number of `buckets`, and whether the table `is_balanced` |
 | `POST /hops` `{name, weight?}` | operator | Adds a hop. The default weight is 1 |
 | `PUT /hops/:name/weight` `{weight}` | operator | Changes a hop's weight |
@@ -187,8 +210,14 @@ large hop's share is now 5⅓.
 - Working out the new table, its counts and its moves never overflows or panics.
 
 **Of the answers:**
-- A lookup hashes the flow with the saved key, and names that bucket's hop in the saved table. It
-  never names a drained or removed hop, and always has an answer once there's a hop.
+- A lookup hashes the flow with the saved key, and has the saved record's number. Unless its `since`
+  is less than that, it names that bucket's hop in the saved table.
+- If `since` is less, it names the bucket's hop in the table for open connections. There, each
+  bucket has the hop that it had just before the last change if that hop is still active, and
+  otherwise its present one. That the cache hands a lookup the right such table is only tested.
+- Given that table, `since` never alters a flow's bucket, and a lookup never names a drained or
+  removed hop, and has an answer whenever there's a hop. That working out the table never panics is
+  only tested.
 - The list of hops has each hop once, with its weight, its state and the number of buckets that name
   it. `is_balanced` is true just when every hop is less than one bucket from its share, or there are
   no hops yet.
@@ -213,6 +242,9 @@ rows, and say nothing of time or memory.
 
 - That each route passes on the flow or the change that was asked for, and sends the answer that it
   gets. Generated changes compare the operators' counts and moves with the routers' lookups.
+- Reading `since`, that a lookup saves nothing, and that the cached table for open connections is
+  worked out again after each change or restart. Generated changes and batches compare lookups that
+  have `since` with those from before the change.
 - The hash, and that it depends only on the flow and the key. `GET /lookup` has to give fixed
   buckets for a known key, so that a release can't move the flows of a saved table.
 - Reading a batch's body, the check of `if_last_change`, the order and wording of refusals, and that
