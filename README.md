@@ -168,71 +168,82 @@ large hop's share is now 5⅓.
 
 ## What's proved
 
+A hop is *active* unless it's drained or removed. It *joins* when it's added or resumed, and
+*leaves* when it's drained or removed. Its *share* is its part of the buckets by weight, among the
+active hops. A table is *balanced* if every hop is less than one bucket from its share.
+
 **Of every save, whichever route makes it:**
 - The table starts empty. After that it's only ever replaced by the result of one change, so all
   that's proved of a change below holds of what's saved.
-- That change is recorded in the same save, under the next number, with every bucket that changed
-  its hop, listed once, and no other. The record is never altered otherwise.
+- The same save records that change under the next number, and lists each bucket that changed its
+  hop once, and no other. The record is never altered otherwise.
 - The hash key and the number of buckets never change. These two rules, and that the number goes up
   with each change, are also checked at each save as the server runs.
 
-**Of a change or a batch, for any hops and weights:**
-- When a hop is drained or removed, all of its buckets move and no others do. When one is added or
-  resumed, buckets move only to it. A new weight for a drained hop moves nothing.
-- A batch moves no bucket between two hops that are active both before and after, unless one such
-  hop has a new weight. No bucket is left with a hop that isn't active.
-- After any of those, every hop is less than one bucket from its share, if that can be done with
-  just those moves. For a change to one hop, it always can if the table was balanced and the shares
-  are as large as described above, both before and after.
-- Even when it can't:
-  - Each hop that joins is less than one bucket from its share.
-  - A hop that gains buckets ends up less than one over its share, and one that loses some ends up
-    less than one under.
-  - Of the hops that stay as they were, those that gain are the furthest under their shares, and
-    those that lose are the furthest over. While any is a whole bucket over, every joiner's share is
-    rounded up.
-  - If the table was balanced before and only one hop changes, every hop is less than two buckets
-    from its share. A series of changes that each leave it unbalanced can take a hop hundreds of
-    buckets from its share.
-- After a rebalance, or a new weight for a hop that stays active, every hop is less than one bucket
-  from its share.
+**Of which buckets move, for any hops and weights:**
+- When one hop leaves and nothing else changes, all of its buckets move and no others do. When one
+  joins and nothing else changes, buckets move only to it. A new weight for a drained hop moves
+  nothing.
+- A batch moves no bucket between two hops that are active both before and after, unless some hop
+  that stays active has a new weight. No bucket is left with a hop that isn't active.
 - No change moves more buckets than it would take to reach the nearest balanced table, and no hop
   both gives and takes.
-- If a change balances the table, no other balanced table would have the hops that stay as they were
-  gain and lose fewer buckets in all. A new weight takes no other hop under its share while the hop
-  that it names is over its own, and pushes none over while that hop is under.
-- The edits do what they say to the hops that they name, in order, and leave the others' weights and
-  states alone. They're refused only for a name that's unknown or in use, or for a full list of
-  hops, and then the refusal has the first such edit's number, or else because no hop would be
+- When a change balances the table, the hops that it didn't alter gain and lose as few buckets in
+  all as any balanced table allows.
+- When a change only gives one hop a new weight, no other hop is taken under its share while that
+  one is over its own, or pushed over while that one is under.
+
+**Of shares:**
+- A rebalance, or a new weight for a hop that stays active, always leaves the table balanced.
+- Any other change leaves it balanced if the moves allowed above can do that. They always can if the
+  table was balanced, only one hop changes, and the shares are as large as "Paths and shares" says.
+- Even when they can't:
+  - Each hop that joins is less than one bucket from its share. It gets its share rounded up if any
+    hop is still a whole bucket over.
+  - A hop that gains buckets ends up less than one over its share, and one that loses some ends up
+    less than one under.
+  - Of the hops that the change didn't alter, those that gain are the furthest under their shares,
+    and those that lose are the furthest over.
+  - If the table was balanced and only one hop changes, every hop is less than two buckets from its
+    share. There's no such limit otherwise: a single batch, or a series of changes, can take a hop
+    hundreds of buckets from its share.
+
+**Of edits:**
+- They do what they say to the hops that they name, in order, and leave the other hops' weights and
+  states alone.
+- An edit is refused only if its name is unknown or in use, or the list of hops is full, and the
+  refusal has the first such edit's number. Otherwise, a change is refused only if no hop would be
   active at the end.
 - A batch of one edit gives the same table as that edit alone. Edits that leave every hop as it was
   leave the table as it was.
 - Working out the new table, its counts and its moves never overflows or panics.
 
-**Of the answers:**
-- A lookup hashes the flow with the saved key, and has the saved record's number. Unless its `since`
-  is less than that, it names that bucket's hop in the saved table.
-- If `since` is less, it names the bucket's hop in the table for open connections. There, each
-  bucket has the hop that it had just before the last change if that hop is still active, and
-  otherwise its present one. That the cache hands a lookup the right such table is only tested.
-- Given that table, `since` never alters a flow's bucket, and a lookup never names a drained or
-  removed hop, and has an answer whenever there's a hop. That working out the table never panics is
-  only tested.
+**Of lookups:**
+- A lookup finds the flow's bucket with the saved key, and returns the present `last_change`. Unless
+  its `since` is less than that, it gets the bucket's hop in the saved table.
+- If `since` is less, it gets the hop that the bucket had just before the last change if that hop is
+  still active, and otherwise the present one.
+- `since` never alters a flow's bucket. A lookup never names a drained or removed hop, and has an
+  answer whenever there's a hop.
+- The earlier hops are worked out once for each change, and kept in a cache. The rules for `since`
+  are proved if the cache is up to date. That it is, and that filling it never panics, are only
+  tested.
+
+**Of what operators read, and who may act:**
 - The list of hops has each hop once, with its weight, its state and the number of buckets that name
-  it. `is_balanced` is true just when every hop is less than one bucket from its share, or there are
-  no hops yet.
-- The last change has the record's number and moves, and `buckets_moved` is their total.
+  it. `is_balanced` is true just when the table is balanced, or there are no hops yet.
+- The last change has the number and the moves that were saved, and `buckets_moved` is their total.
 - A preview lists the hops of the very table that its edits would save, and every bucket that they
-  would move, with the present change's number. It's refused just when they would be, leaving aside
+  would move, with the present `last_change`. It's refused just when they would be, leaving aside
   `if_last_change`.
 - With another hash key, the list of hops, the last change, a preview, and what a change saves or
-  why it's refused would all be the same. So would a lookup, if the flow's bucket were.
+  why it's refused would all be the same. So would a lookup, if its flow fell in the same bucket.
 - A change or a preview is only made in a request that has passed the check for an operator's
   key.
 
 **Of adding an admin:**
-- The step that shuts admins out is run on every other admin in the store's list who isn't shut out
-  already, and never on the new one. What that step does to a password or a session is only tested.
+- Every other admin is chosen to be shut out, unless they already are, and the new one never is.
+  That this really ends their password and sessions is only tested.
 
 The proofs stop at the functions that the routes call, in src/state.stet and src/replies.stet, and
 at the one that chooses whom to shut out, in src/admins.stet. They take the store's word for its
@@ -242,9 +253,9 @@ rows, and say nothing of time or memory.
 
 - That each route passes on the flow or the change that was asked for, and sends the answer that it
   gets. Generated changes compare the operators' counts and moves with the routers' lookups.
-- Reading `since`, that a lookup saves nothing, and that the cached table for open connections is
-  worked out again after each change or restart. Generated changes and batches compare lookups that
-  have `since` with those from before the change.
+- Reading `since`, that a lookup saves nothing, and that the cache of earlier hops is filled again
+  after each change or restart. Generated changes and batches compare lookups that have `since` with
+  those from before the change.
 - The hash, and that it depends only on the flow and the key. `GET /lookup` has to give fixed
   buckets for a known key, so that a release can't move the flows of a saved table.
 - Reading a batch's body, the check of `if_last_change`, the order and wording of refusals, and that
