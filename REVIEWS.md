@@ -51,3 +51,61 @@ equal hops, and count among 3,000 open connections.
   one hop of weight 130,049 and 1,023 of weight 1, and remove the 512 that hold nothing. The large
   hop is then 254 buckets under its share. That follows the choice that paths come before shares:
   `is_balanced` is false, and `POST /rebalance` mends it.
+
+## 2027-01-07, of a9fddeb
+
+A second look at the same code, where the review above didn't go. Two more small bugs, and the two
+above are still open. I found no wrong hop, lost change or panic, and no way past a key.
+
+### What I tried, on the built server
+- Data written by four older commits, after a stop and after a kill. Hops, keys, sessions, retries
+  and lookups carried over, and `since` worked at once. Going back worked for the three that record
+  their saved types, until a batch was saved. The older build then refused to start, harmlessly.
+- A full disk, imitated by failing each write that needed a new block, while running and at a start.
+  Drains got 507, while lookups, previews, logins, revocations and replacing the admin worked. A
+  failed sync got 503, no lookup showed its change, and the next change worked without a restart.
+- 1,500 changes to 1,024 hops, under memory limits down to 32 MB. Memory and the data folder stayed
+  small. The log had every line of twenty batches of 2,048 edits.
+- Lookups and drains during floods of wrong keys, wrong passwords and large previews, and beside
+  3,000 half-sent requests. All succeeded, in 0.03 s at most.
+- An idempotency key reused for another hop, route or body, and after a preview, a refusal or a
+  request that altered nothing. Repeated fields, malformed bodies of up to 1 MB, and odd settings.
+  Secrets in headers, labels and field names, none of which were logged.
+- README.md's recovery steps after a thief has issued every key allowed, and restoring a backup.
+
+### Bugs, worst first
+1. **Three things that README.md says of batches aren't always true.** It says that "replacing a hop
+   moves only its own buckets", that "multiplying every weight by 10 moves none", and that a hop
+   "that's removed and added again keeps its buckets". An operator who trusts that, and skips the
+   preview, moves live flows.
+   - Input, and what it did: take the unbalanced table of 8 buckets in "Paths and shares".
+     Multiplying every weight by 10 moved a small hop's bucket. So did replacing the large hop with
+     another of weight 8. On the table above that's 254 buckets from its shares, previews of the
+     same replacement and of doubling every weight each took 254 buckets from the small hops.
+   - Balanced tables too: with 65,536 buckets and eight hops of weight 5, removing `h1` and adding
+     it again with no `weight` moved 6,371 of its 8,192. A preview of replacing it with a hop of
+     weight 10 took 6,371 from the other seven.
+   - Right answer: these moves follow SPEC.md and NOTES.md, so it's the promises that are wrong.
+     They need the weights to match, and the first two also need a balanced table.
+2. **Revoking a thief's keys can take minutes.** Those not yet revoked go on working meanwhile.
+   - Input: as a thief with the admin's password, issue keys until there are 10,000 of each kind,
+     with labels of 200 emoji. Replace the admin, and revoke them, as README.md's step 4 says.
+   - Right answer: a few seconds. With 1,000 such keys, revoking them all takes 0.3 s.
+   - What it did: every revocation succeeded, but they took 227 s in all, and 161 s with 16 callers
+     at once. Even 10,000 keys with short labels took 12 to 29 s. Lookups weren't held up.
+
+### For the owner to decide
+- **The log isn't enough to undo a thief's changes,** which README.md's step 5 asks for. It has
+  `set_weight h3` and `remove h4`, but never a weight, so the earlier weights are in no reply and no
+  log line. A request that altered nothing gets the same line as a real change.
+- **A restored backup uses change numbers again.** I previewed a drain at change 9, which showed
+  4,096 moves, restored a backup from change 8, and added a hop. The drain then passed its
+  `if_last_change` of 9, and moved 7,281. Routers that still held `since=9` weren't carried through
+  the adding of that hop. README.md mentions restoring, but warns only of the admin and the keys.
+- **An operator's key can run out of idempotency keys.** After 100,000 in a day, even on requests
+  that alter nothing, a drain that sends one gets 429 `too_many`. A controller that repeats its
+  wishes twice a second gets there in 14 hours. A drain without the header, or by another key, still
+  works. It's the server library's limit, and README.md doesn't give it.
+- **A retry on a large table looks like a new success.** With 200 hops, drain one, resume it, and
+  retry the drain. That rightly changes nothing, and gets 200 with the hop active. But it lacks the
+  `x-already-done` header that the same retry has on a small table.
