@@ -54,10 +54,7 @@ test "an open connection keeps its hop through one change, and only one" {
         1 => expect preview(operator, "add x").status() == 200
         2 => expect operator.post("/hops/h2/resume", "").status() == 200
         3 => expect add_hop(operator, "h9").status() == 409
-        else => {
-          kill()
-          start([])
-        }
+        else => restart()
       }
 
       expect answers(router, 8) == open and answers(router, 9) == new and answers(router) == new
@@ -85,9 +82,8 @@ test "a new weight moves only the connections that open after it" {
     (operator, router) = (new_operator(), new_router())
     for name in ["a", "b"] { _ = add_hop(operator, name) }
     expect operator.put("/hops/a/weight", `{"weight":3}`).int_at("last_change") == 3
-    moved = moved_buckets(operator)
-    port = paths(router).find_where(path => moved.has(path.0)) else panic("no flow moved")
-    expect moved.size == 1 and look_up(router, port, 2).text_at("hop") == "b"
+    port = moved_flow(operator, router)
+    expect moved_buckets(operator).size == 1 and look_up(router, port, 2).text_at("hop") == "b"
     expect look_up(router, port, each(some(3), some(99), none)).text_at("hop") == "a"
   })
 }
@@ -143,13 +139,84 @@ test "no open connection stays on a hop that was drained or removed" {
   })
 }
 
-test "a change that moves nothing still ends the carrying of connections through the one before" {
-  with_key(sample_key, 12, () => {
+test "removing a drained hop moves no open connection" {
+  with_eight_hops((operator, router) => {
+    _ = operator.post("/hops/h8/drain", "")
+    opened = answers(router)
+    _ = add_hop(operator, "h9")
+    expect preview(operator, "remove h8").int_at("buckets_moved") == 0
+    expect operator.delete("/hops/h8").int_at("last_change") == 11
+    expect answers(router).any(answer => answer.hop == "h9")
+    is_kept = answers(router, 9) == numbered(opened, 11)
+    expect is_kept
+  })
+}
+
+// Returns the source port of a flow whose bucket the last change moved.
+fn moved_flow(operator: TestClient, router: TestClient) -> Int {
+  moved = moved_buckets(operator)
+  paths(router).find_where(path => moved.has(path.0)) else panic("no flow moved")
+}
+
+fn restart() {
+  kill()
+  start([])
+}
+
+test "connections are carried through changes that move nothing, until one moves a bucket" {
+  with_key(sample_key, 4, () => {
     (operator, router) = (new_operator(), new_router())
     _ = send_batch(operator, "add a, add spare, drain spare")
     _ = add_hop(operator, "b")
-    expect paths(router, since: 1) != paths(router)
-    expect operator.put("/hops/spare/weight", `{"weight":2}`).int_at("last_change") == 3
-    expect paths(router, since: 1) == paths(router)
+    expect moved_buckets(operator).size == 2
+    port = moved_flow(operator, router)
+    for step in 0..4 {
+      match step {
+        0 => {}
+        1 => expect operator.put("/hops/spare/weight", `{"weight":2}`).int_at("last_change") == 3
+        2 => expect operator.delete("/hops/spare").int_at("last_change") == 4
+        else => restart()
+      }
+
+      expect look_up(router, port, 1).text_at("hop") == "a"
+      for since in [some(2), some(3), none] {
+        expect look_up(router, port, since).text_at("hop") == "b"
+      }
+    }
+
+    expect look_up(router, port, 1).int_at("last_change") == 4
+    change = operator.get("/last-change")
+    expect change.int_at("number") == 4 and change.text_at("action") == "remove"
+    expect change.json_at("moves") == "[]" and change.int_at("buckets_moved") == 0
+
+    expect add_hop(operator, "c", 2).int_at("last_change") == 5
+    expect look_up(router, port, 1).text_at("hop") == "b"
+  })
+}
+
+test "a connection leaves a hop that holds no bucket when that hop leaves, and doesn't go back" {
+  with_key(sample_key, 2, () => {
+    (operator, router) = (new_operator(), new_router())
+    for (name, weight) in [("a", 1), ("b", 1), ("c", 2)] { _ = add_hop(operator, name, weight) }
+    port = moved_flow(operator, router)
+    expect look_up(router, port, 2).text_at("hop") == "a"
+
+    is_drain = each(true, false)
+    for step in 0..3 {
+      match step {
+        0 => _ = if is_drain {
+          operator.post("/hops/a/drain", "")
+        } else {
+          operator.delete("/hops/a")
+        }
+        1 => _ = if is_drain { operator.post("/hops/a/resume", "") } else { add_hop(operator, "a") }
+        else => restart()
+      }
+
+      expect moved_buckets(operator).is_empty()
+      expect look_up(router, port, 2).text_at("hop") == "c"
+    }
+
+    expect look_up(router, port, 2).int_at("last_change") == 5
   })
 }
