@@ -83,21 +83,29 @@ fn check_moves_lead(change: Reply, before: [Text], after: [Text]) {
   expect followed == after and change.int_at("buckets_moved") == count
 }
 
+// The hop that each bucket's lookups should get, for each `since` from 0 to the last change's
+// number.
+data OpenFlows { by_since: List<List<Text>> }
+
 // `before` and `after` have each bucket's hop, on either side of the change that `listing` shows.
-fn check_open_flows(
-  router: TestClient,
-  ports: [Int],
-  listing: Reply,
-  before: [Text],
-  after: [Text],
-) {
-  (active, number) = (active_weights(listing), listing.int_at("last_change"))
-  for bucket, port in ports {
-    kept = if active.has(before[bucket]) { before[bucket] } else { after[bucket] }
-    for (since, hop) in [(0, kept), (number - 1, kept), (number, after[bucket])] {
+fn OpenFlows.follow(edit self, listing: Reply, before: [Text], after: [Text]) {
+  active = active_weights(listing)
+  for edit hops in @by_since {
+    if before != after { hops = copy before }
+    for bucket, present in after {
+      if not active.has(hops[bucket]) { hops[bucket] = present }
+    }
+  }
+
+  @by_since.push(copy after)
+}
+
+fn OpenFlows.check(self, router: TestClient, ports: [Int]) {
+  for since, hops in @by_since {
+    for bucket, port in ports {
       reply = look_up(router, port, since)
-      expect reply.int_at("bucket") == bucket and reply.text_at("hop") == hop
-      expect reply.int_at("last_change") == number
+      expect reply.int_at("bucket") == bucket and reply.text_at("hop") == hops[bucket]
+      expect reply.int_at("last_change") == @by_since.size - 1
     }
   }
 }
@@ -108,7 +116,8 @@ fn check_steps(steps: [Step]) {
     for name in ["a", "b"] { _ = add_hop(operator, name) }
     ports = port_of_each_bucket(router)
     var owners = ports.map(port => look_up(router, port).text_at("hop")), number = 2
-    var previous = List.filled(bucket_count, Text("a"))  // The owners before the last change.
+    only_a = List.filled(bucket_count, Text("a"))
+    var open = OpenFlows { by_since: [only_a, only_a, owners] }
     for step in steps {
       wait(1m)
       earlier = operator.get("/last-change").body
@@ -131,12 +140,12 @@ fn check_steps(steps: [Step]) {
         expect reply.status() < 400
         expect time.parse(change.text_at("made_at")) is some(at) and sent_at <= at < sent_at + 1s
         check_moves(change, step, owners, now)
-        previous = owners
+        open.follow(listing, owners, now)
       }
 
       expect change.int_at("number") == number and listing.int_at("last_change") == number
       expect look_up(router, 0).int_at("last_change") == number
-      check_open_flows(router, ports, listing, previous, now)
+      open.check(router, ports)
       owners = now
     }
   })
@@ -177,6 +186,7 @@ test "a batch moves the flows that its preview showed, and none between hops tha
     var earlier = send_batch(operator, "add a, add b, add c")
     ports = port_of_each_bucket(router)
     var owners = ports.map(port => look_up(router, port).text_at("hop"))
+    var open = OpenFlows { by_since: [owners, owners] }
     for batch in batches {
       edits = batch.map(each => each.words()).join(", ")
       shown = preview(operator, edits)
@@ -196,9 +206,10 @@ test "a batch moves the flows that its preview showed, and none between hops tha
       expect reply.int_at("last_change") == shown.int_at("last_change") + Int(is_new)
       if is_new {
         expect operator.get("/last-change").json_at("moves") == shown.json_at("moves")
-        check_open_flows(router, ports, reply, owners, now)
+        open.follow(reply, owners, now)
       }
 
+      open.check(router, ports)
       (earlier, owners) = (reply, now)
     }
   })

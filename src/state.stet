@@ -1,6 +1,6 @@
 // The stored data, and the rules that it follows. Each change is synced to disk before its response
 // is sent.
-part saves, secrecy
+part connections, saves, secrecy
 
 import server/saved_state { Tx }
 import server/store
