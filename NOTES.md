@@ -1,11 +1,5 @@
 # Notes
 
-## Open question
-- Should `since` keep an open connection on a hop that the last change drained? The ticket that
-  added it asks for the bucket's earlier hop, with no exception, but that would break rule 4, which
-  it doesn't mention. So for now, if the earlier hop was drained or removed, the lookup gives the
-  present one. Otherwise, draining a dead hop wouldn't rescue its open connections.
-
 ## Rules that must always hold
 1. When a hop leaves or is drained, only its buckets move. When one joins, buckets move only to it.
    No batch without a new weight for an active hop moves a flow between two hops that stay active.
@@ -28,11 +22,14 @@
 13. A batch happens whole or not at all. No lookup, reader or restart ever sees part of one.
 14. A preview changes nothing, and the same edits, sent while `last_change` is the same, move
     exactly the buckets that it showed.
-15. A lookup whose `since` is less than the present `last_change` gets the hop that its bucket had
-    just before the last change, if it had one and rule 4 allows it. Any other gets the present hop.
+15. A lookup whose `since` is less than the number of the last change that moved a bucket gets the
+    hop that its bucket had just before that change, if it had one and that hop has stayed active
+    ever since. Any other gets the present hop.
 16. `since` never alters a flow's bucket, and a lookup changes nothing.
 17. Between changes, the same lookup always gives the same answer, even across a restart.
 18. A lookup's `last_change` belongs to the same table as its `hop`.
+19. A change that moves no bucket moves no open connection, unless it drains or removes that
+    connection's hop. A restart makes no difference to that.
 
 ## Other rules
 - Paths come before shares. Where a leave or a join can't bring every hop within one bucket of its
@@ -44,6 +41,10 @@
 - Draining takes effect at once, even for a lookup with `since`. It doesn't wait for flows to end,
   since a lookup may not change between changes. A resumed hop gets its share back, but maybe not
   the same buckets.
+- A batch that drains or removes a hop and brings it back leaves that hop's open connections on it,
+  since only its net effect counts.
+- An upgrade alters no lookup. So if an earlier release's last change moved no bucket, the
+  connections that it moved aren't put back.
 - `since` is written in digits alone, and has no upper limit. An empty one gets 400.
 - The last active hop can't be drained or removed (409 `no_active_hop`), since each bucket has to
   name a hop. Until the first hop is added, a lookup gets that error too, and `GET /last-change`

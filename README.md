@@ -80,16 +80,20 @@ got when a connection opened, and sends it as `since` in that connection's later
     curl "$flow&since=$opened" --oauth2-bearer $router   # still 10.0.0.3
     curl "$flow" --oauth2-bearer $router                 # a new connection, most likely 10.0.0.4
 
-If `since` is less than the present `last_change`, `hop` is the one that the flow's bucket had just
-before the last change. Otherwise, or if the bucket had no hop then, it's the present one. `since`
-is a whole number, 0 or more, and anything else gets 400.
+If `since` is less than the number of the last change that moved a bucket, `hop` is the one that the
+flow's bucket had just before that change. Otherwise, or if the bucket had no hop then, it's the
+present one. `since` is a whole number, 0 or more, and anything else gets 400.
 
-- **A connection is carried through one change only,** since only the last is kept. An older `since`
-  gets the same answer as the number just before the present one. So a second change, even one that
-  moves nothing, puts a connection on the hop that the first gave its bucket. A batch counts as one
-  change, and a preview, a refusal or a request that alters nothing counts as none.
-- **No connection stays on a hop that was drained or removed.** If the last change did that to a
-  bucket's earlier hop, its flows get the present one, whatever `since` is.
+- **A connection is carried through only one change that moves buckets.** A second one, even an
+  undo, puts it on the hop that the first gave its bucket. A batch counts as one change, and a
+  preview, a refusal or a request that alters nothing counts as none.
+- **A change that moves no bucket leaves every lookup's `hop` as it was,** unless it drains or
+  removes that hop. It still has a number, and is what `GET /last-change` shows.
+- **No connection stays on a hop that was drained or removed.** It gets its bucket's present hop,
+  whatever `since` is, and isn't put back if its earlier hop is resumed or added again.
+
+A release that didn't carry connections past a change that moves no bucket can't open data that has
+recorded one since the upgrade, so back up first if you may need to go back.
 
 ## Recovering from a stolen or forgotten password
 
@@ -127,7 +131,7 @@ that time, so repeat these steps if you restore one.
 
 | Route | Caller | What it does |
 |-|-|-|
-| `GET /lookup?src&src_port&dst&dst_port&since?` | router, operator | Returns the flow's `bucket` and `hop`, and the present `last_change`. With `since`, an open connection keeps its hop through the last change |
+| `GET /lookup?src&src_port&dst&dst_port&since?` | router, operator | Returns the flow's `bucket` and `hop`, and the present `last_change`. With `since`, an open connection keeps its hop through the last change that moved a bucket |
 | `GET /hops` | operator | Lists each hop's `weight` and number of `buckets`, and whether the table `is_balanced` |
 | `POST /hops` `{name, weight?}` | operator | Adds a hop. The default weight is 1 |
 | `PUT /hops/:name/weight` `{weight}` | operator | Changes a hop's weight |
@@ -219,9 +223,11 @@ active hops. A table is *balanced* if every hop is less than one bucket from its
 - Working out the new table, its counts and its moves never overflows or panics.
 
 **Of lookups:**
-- A lookup finds the flow's bucket with the saved key, and returns the present `last_change`. Unless
-  its `since` is less than that, it gets the bucket's hop in the saved table.
-- If `since` is less, it gets the hop that the bucket had just before the last change if that hop is
+- A lookup finds the flow's bucket with the saved key, and returns the present `last_change`.
+  Without `since`, it gets the bucket's hop in the saved table.
+- After a save that moves a bucket, a lookup whose `since` is less than `last_change` gets the hop
+  that its bucket had just before, if that hop is still active. Any other gets the present one.
+- After a save that moves no bucket, every lookup gets the hop that it got before, if that hop is
   still active, and otherwise the present one.
 - `since` never alters a flow's bucket. A lookup never names a drained or removed hop, and has an
   answer whenever there's a hop.

@@ -1,4 +1,4 @@
-// Where the flows go whose connections were open before the last change.
+// Where the flows go whose connections were open before buckets last moved.
 part of hop_table
 
 import ./moves { Move }

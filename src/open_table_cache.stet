@@ -1,5 +1,5 @@
 // Keeps the table for open connections from one lookup to the next, so that a lookup needn't search
-// the last change's moves. It's kept outside the store, which takes no edit after a start on a full
+// the saved moves. It's kept outside the store, which takes no edit after a start on a full
 // disk.
 import ./hop_table { HopTable }
 import ./state { State }

@@ -14,8 +14,11 @@ pub data LookupReply is Json { bucket: Int, hop: Text, last_change: Int }
 pub fn lookup(state: State, open: HopTable, flow: Flow, since: Int?) -> LookupReply? {
   spec present = state.saved_record()?.number else 0
   claim state.saved_key() is some(key)
-    and (if since is some(opened) and opened < present { some(open) } else { state.saved_table() })
-      is some(used)
+    and (if since is some(opened) and opened < state.carried_through() {
+      some(open)
+    } else {
+      state.saved_table()
+    }) is some(used)
     and if used.route(key, flow) is some(expected) {
       result is some(reply)
         and reply.bucket == expected.bucket
@@ -38,10 +41,9 @@ pub fn lookup(state: State, open: HopTable, flow: Flow, since: Int?) -> LookupRe
     }
   }
 
-  last_change = state.last_change_number()
-  was_open = since is some(number) and number < last_change
+  was_open = since is some(number) and number < state.carried_through()
   route = try if was_open { state.route_in(open, flow) } else { state.route(flow) }
-  LookupReply { bucket: route.bucket, hop: route.hop, last_change }
+  LookupReply { bucket: route.bucket, hop: route.hop, last_change: state.last_change_number() }
 }
 
 pub data HopReply { name: Text, weight: Int, is_drained: Bool, buckets: Int }

@@ -167,6 +167,16 @@ test "whatever fails, open connections are carried through the last change that 
   })
 }
 
+test "whatever fails, a change that moves no bucket moves no open connection" {
+  with_two_hops((operator, router) => {
+    open = paths(router, 6, since: 1)
+    expect open != paths(router, 6)
+    _ = simulate(() => send_batch(operator, "add spare, drain spare"))
+
+    expect paths(router, 6, since: 1) == open and paths(router, 6, since: 2) == paths(router, 6)
+  })
+}
+
 test "open connections keep their hops when the disk fails a change" {
   with_two_hops((operator, router) => {
     open = paths(router, since: 1)

@@ -3,7 +3,8 @@ part of state
 
 // The first save has an empty table. After that, the table is only ever replaced by what
 // `HopTable.after` makes of it, so that function's claims hold of every change that's saved. The
-// record is replaced at the same time, and says truly what happened.
+// record is replaced at the same time, and says truly what happened. If no bucket moved, it also
+// says where the open connections were.
 spec fn State.follows(self, before: State) -> Bool {
   same_record = identical(@saved_record(), before.saved_record())
   was = before.saved_table()
@@ -16,6 +17,13 @@ spec fn State.follows(self, before: State) -> Bool {
     and now == expected
     and record.number == (before.saved_record()?.number else 0) + 1
     and moves.are_exact(record.moves, was, now)
+    and if record.carried is some(carried) {
+      record.moves.is_empty()
+        and carried.number == before.carried_through()
+        and moves.are_exact(carried.moves, before.open_table(), now)
+    } else {
+      not record.moves.is_empty()
+    }
 }
 
 // The harm that must never happen: a save takes a bucket's flows off their path, and the change

@@ -11,8 +11,19 @@ import ./moves { Move }
 // The service has one bucket table, so each of the store's tables has one row, under this key.
 const only_row = 0
 
-// Changes are numbered from 1, so a reader can tell whether they've missed one.
-pub data ChangeRecord { number: Int, made_at: Moment, change: Change, moves: List<Move> }
+// Changes are numbered from 1, so a reader can tell whether they've missed one. Without `carried`,
+// open connections are carried through this change itself.
+pub data ChangeRecord {
+  number: Int,
+  made_at: Moment,
+  change: Change,
+  moves: List<Move>,
+  carried: Carried? = none,
+}
+
+// What a change that moves no bucket keeps from earlier ones: the number of the change that open
+// connections are carried through, and the moves that would take them to their buckets' hops.
+pub data Carried { number: Int, moves: List<Move> }
 
 pub type State {
   hash_key: store.Table<Int, HashKey> = store.Table(),
@@ -53,26 +64,34 @@ pub fn State.route(self, flow: Flow) -> Route? {
   @hop_table.read(only_row, current => current.route(key, flow)) else not_set_up()
 }
 
-// Returns the table for connections that were open before the last change. It visits each bucket
-// that moved, so lookups get it from open_table_cache.
+// Returns the table for connections that were open before change `carried_through`. It visits each
+// bucket that moved, so lookups get it from open_table_cache.
 pub fn State.open_table(self) -> HopTable {
   claim @saved_table() is some(now)
     and result.slots == now.slots
     and result.bucket_count() == now.bucket_count()
 
-  // After any save that `State.rules` allows and that changes the table, this carries the flows of
-  // the table that it replaced.
-  claim every before: State {
-    if @follows(before)
-        and before.saved_table() is some(was)
-        and @saved_table() is some(now)
-        and now != was {
-      result.carries_flows(was, now)
+  // It carries the flows of the table that the saved moves lead from.
+  claim every earlier: HopTable {
+    if @saved_table() is some(now)
+        and @saved_record() is some(record)
+        and moves.are_exact(record.carried?.moves else record.moves, earlier, now) {
+      result.carries_flows(earlier, now)
     }
   }
 
   current = @current_table()
-  @change_record.read(only_row, record => current.for_open_flows(record.moves)) else current
+  @change_record.read(only_row, record => {
+    current.for_open_flows(
+      if record.carried is some(carried) { carried.moves } else { record.moves }
+    )
+  }) else current
+}
+
+// Returns the number of the change that open connections are carried through, which is the last one
+// that moved a bucket. Returns 0 if there has been no change yet.
+pub fn State.carried_through(self) -> Int {
+  @change_record.read(only_row, record => record.carried?.number else record.number) else 0
 }
 
 // Returns where a flow goes in the table that `open_table` gave.
@@ -103,11 +122,21 @@ pub fn State.apply(edit self, change: Change, now: Moment) {
   after = before.after(change)
   if after == before { return }
 
+  // A hop that leaves loses its connections in `open_table`, so they aren't among the moves that
+  // the next change carries on, even if that brings the hop back.
+  moved = moves.between(before, after)
+  carried = if moved.is_empty() {
+    some(Carried { number: @carried_through(), moves: moves.between(@open_table(), after) })
+  } else {
+    none
+  }
+
   record = ChangeRecord {
     number: @last_change_number() + 1,
     made_at: now,
     change,
-    moves: moves.between(before, after),
+    moves: moved,
+    carried,
   }
 
   @change_record.put(only_row, record)

@@ -40,3 +40,18 @@ test "the table can't change without a record" {
   after.hop_table.put(only_row, before.current_table().after(:add("a", 1)))
   expect not is_allowed(before, after)
 }
+
+// Earlier releases saved no `carried`, and carried no connection past a change that moved nothing.
+test "a record from an earlier release carries connections through its own change alone" {
+  var state = State {}
+  state.set_up(4, HashKey.random())
+  state.apply(:batch([:add("a", 1), :add("spare", 1), :drain("spare")]), Moment.epoch())
+  state.apply(:add("b", 1), Moment.epoch())
+  expect state.last_change()?.carried is none and state.open_table() != state.current_table()
+
+  state.apply(:set_weight("spare", 2), Moment.epoch())
+  expect state.change_record.update(only_row, record => { record.carried = none })
+  expect state.open_table() == state.current_table()
+  state.apply(:remove("spare"), Moment.epoch())
+  expect state.open_table() == state.current_table()
+}

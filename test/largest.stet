@@ -94,15 +94,16 @@ fn checked_routes(api: web.Client, owners: [Text?], since: Int? = none) -> List<
   })
 }
 
-// Checks lookups for connections that were open before the last change, which led from `before`.
-fn check_open_routes(api: web.Client, before: [Text?], owners: [Text?]) {
+// Checks lookups for connections that were open before buckets last moved, away from `before`. That
+// was `changes_ago` changes ago, counting the one that moved them.
+fn check_open_routes(api: web.Client, before: [Text?], owners: [Text?], changes_ago: Int = 1) {
   listed = api.get_json<Hops>("/hops")
   active = Set.of(listed.hops.filter(hop => not hop.is_drained).map(hop => hop.name))
   kept = List.filled_by(bucket_count, bucket => {
     if before[bucket] is some(name) and active.has(name) { before[bucket] } else { owners[bucket] }
   })
 
-  routes = checked_routes(api, kept, listed.last_change - 1)
+  routes = checked_routes(api, kept, listed.last_change - changes_ago)
   ensure(routes.all(route => route.last_change == listed.last_change), "a lookup has the number")
 }
 
@@ -180,11 +181,17 @@ fn main() {
     edit owners,
   )
 
+  // They're carried on through this, which moves none.
+  idle = edits_of("set_weight", 2_064, 1, weight: 2)
+  _ = api.post_json<Hops>("/changes", json.encode(Batch { edits: idle }))
+  ensure(api.get_json<LastChange>("/last-change").moves.is_empty(), "a tiny weight moves nothing")
+  check_open_routes(api, earlier, owners, changes_ago: 2)
+
   before = checked_routes(api, owners)
   _ = exec.stop(server, :kill, 0s)
   server = start()
   ensure(checked_routes(api, owners) == before, "a restart changes no flow's path")
-  check_open_routes(api, earlier, owners)
+  check_open_routes(api, earlier, owners, changes_ago: 2)
   check_counts(api, owners)
   ensure(exec.stop(server, :term, 10s) is :exited(0), "the server stops cleanly")
 
