@@ -105,6 +105,49 @@ test "each route works for its own callers, and refuses all others" {
   })
 }
 
+// Returns bodies that each have more than `body`, which is a JSON object or empty.
+fn with_more(body: Str) -> List<Text> {
+  fields = [`"if_last_change":0`, `"preview":true`, `"x":null`, `"":{}`]
+  if body.is_empty() {
+    others: List<Text> = ["junk", " ", "null", "0", "[]", `""`, `{`, `{}{}`, `{"stet_version":1}`]
+    return others + fields.map(field => "\{{field}}")
+  }
+
+  // A field goes in each object in turn, such as a batch's edits.
+  var bodies: List<Text> = [body + body, body + "junk"]
+  for at, byte in body.bytes {
+    if byte == '}' {
+      bodies.append(fields.map(field => "{body[..at]},{field}{body[at..]}"))
+    }
+  }
+
+  bodies
+}
+
+test "no change or preview is carried out with part of its query or body ignored" {
+  with_key(sample_key, 12, () => {
+    (operator, router) = (new_operator(), new_router())
+    _ = add_hop(operator, "a")
+    for sample in samples.filter(each => each.callers == [:operator] and each.method != "GET") {
+      path = sample.route.replace(":name", "b")
+      queries = ["if_last_change=0", "preview=true", "weight=2", "name=b", "x", "x=", "=1", "&x"]
+      requests = queries.map(query => ("{path}?{query}", Text(sample.body)))
+        + with_more(sample.body).map(body => (copy path, copy body))
+
+      rows = stored_rows()
+      for (target, body) in requests {
+        for (client, status) in [(anonymous(), 401), (copy router, 403), (copy operator, 400)] {
+          body_type = if body == "junk" { scenarios.BodyType.text } else { :json }
+          expect client.call(sample.method, target, body, body_type).status() == status
+        }
+      }
+
+      expect stored_rows() == rows
+      expect operator.call(sample.method, path, sample.body).status() < 300
+    }
+  })
+}
+
 // Returns the replies to the samples, and to requests that are refused since there's no hop yet.
 // It ends with a start that's refused and one that isn't, for the sake of what they log.
 fn use_everything() -> List<Reply> {
