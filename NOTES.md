@@ -30,6 +30,7 @@
 18. A lookup's `last_change` belongs to the same table as its `hop`.
 19. A change that moves no bucket moves no open connection, unless it drains or removes that
     connection's hop. A restart makes no difference to that.
+20. A request to change hops is never carried out with part of its query or body ignored.
 
 ## Other rules
 - Paths come before shares. Where a leave or a join can't bring every hop within one bucket of its
@@ -60,6 +61,7 @@
   leaves as they were gain and lose the fewest buckets.
 - A batch is malformed (400) if any `hop` isn't a valid name, whatever its action, or if `weight` or
   `if_last_change` is null. Any integer but the present number gets `table_changed`.
+- A `?` with nothing after it counts as no query. A body of only spaces isn't empty, and gets 400.
 - A batch that ends with no active hop is refused, even on a table that has no hops yet.
 - A batch is recorded as `batch` even if it has one edit, and with all its edits, even those that
   cancel out. The log has a line for each edit. A preview isn't logged.

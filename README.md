@@ -148,6 +148,12 @@ that time, so repeat these steps if you restore one.
 | `GET /keys`, `DELETE /keys/:id` | admin | Lists the keys, or revokes one |
 | `GET /healthz` | anyone | Says whether the server is ready |
 
+A route that changes hops, or previews a change, refuses any query parameter with 400, and any field
+that it doesn't know. A drain, a resume, a removal and a rebalance take an empty body or `{}`, and
+refuse any other. So to guard one edit with `if_last_change`, send it as a batch. A missing or wrong
+key gets its 401 or 403 first. **Lookups and other reads ignore parameters that they don't know,**
+so a lookup with a misspelled `since` gets the present hop.
+
 A change to the hops responds as `GET /hops` does, once it's on disk. Send an `idempotency-key`
 header to make it safe to retry for a day. A retry changes nothing, and gets the first reply, or the
 hops as they are now if that reply was over 4 KB. A table has up to 1,024 hops, with weights from 1
@@ -266,6 +272,7 @@ rows, and say nothing of time or memory.
   buckets for a known key, so that a release can't move the flows of a saved table.
 - Reading a batch's body, the check of `if_last_change`, the order and wording of refusals, and that
   a preview saves nothing and works on a full disk.
+- That a change or a preview is refused if it has a query, or more in its body than it takes.
 - That batches with the same net effect move the same buckets, and that a change to one hop moves
   the same ones as it did before there were batches.
 - The last change's `action`, `hop`, `edits` and `made_at`, how its moves are grouped, the order of

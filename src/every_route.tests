@@ -136,8 +136,10 @@ test "no change or preview is carried out with part of its query or body ignored
 
       rows = stored_rows()
       for (target, body) in requests {
-        for (client, status) in [(anonymous(), 401), (copy router, 403), (copy operator, 400)] {
-          body_type = if body == "junk" { scenarios.BodyType.text } else { :json }
+        // A batch does take this field after its edits, and finds that it's stale.
+        refusal = if body.ends_with(`],"if_last_change":0}`) { 409 } else { 400 }
+        body_type = if body == "junk" { scenarios.BodyType.text } else { :json }
+        for (client, status) in [(anonymous(), 401), (copy router, 403), (copy operator, refusal)] {
           expect client.call(sample.method, target, body, body_type).status() == status
         }
       }

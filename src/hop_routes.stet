@@ -1,7 +1,7 @@
 // The routes that operators use.
 import error
 import json { Json }
-import server/http { Request, Response }
+import server/http { Body, Request, Response }
 import server/saved_state { Tx }
 import server/verbs { Verbs }
 import ./access { Operator }
@@ -35,15 +35,18 @@ fn add(operator: Operator, request: Request, new: NewHop) -> Response {
   apply(operator, request, :add(new.name, new.weight), status: 201)
 }
 
-fn remove(operator: Operator, request: Request, name: HopName) -> Response {
+fn remove(operator: Operator, request: Request, name: HopName, body: Body) -> Response {
+  refuse_body(body)
   apply(operator, request, :remove(name))
 }
 
-fn drain(operator: Operator, request: Request, name: HopName) -> Response {
+fn drain(operator: Operator, request: Request, name: HopName, body: Body) -> Response {
+  refuse_body(body)
   apply(operator, request, :drain(name))
 }
 
-fn resume(operator: Operator, request: Request, name: HopName) -> Response {
+fn resume(operator: Operator, request: Request, name: HopName, body: Body) -> Response {
+  refuse_body(body)
   apply(operator, request, :resume(name))
 }
 
@@ -53,7 +56,8 @@ fn set_weight(operator: Operator, request: Request, name: HopName, new: NewWeigh
   apply(operator, request, :set_weight(name, new.weight))
 }
 
-fn rebalance(operator: Operator, request: Request) -> Response {
+fn rebalance(operator: Operator, request: Request, body: Body) -> Response {
+  refuse_body(body)
   apply(operator, request, :rebalance)
 }
 
@@ -62,6 +66,7 @@ fn apply_batch(operator: Operator, request: Request, batch: BatchRequest) -> Res
 }
 
 fn preview_batch(_: Operator, request: Request, batch: BatchRequest) -> PreviewReply {
+  refuse_query(request)
   change = batch.change()
   database.read(request, state => {
     check_last_change(state, batch.if_last_change)
@@ -77,6 +82,7 @@ fn apply(
   status: u16 = 200,
   if_last_change: Int? = none,
 ) -> Response {
+  refuse_query(request)
   database.write(request, operator.caller, (state, tx) => {
     check_last_change(state, if_last_change)
     state.apply(change, tx.now) catch refusal { fail error_for(refusal, change) }
@@ -86,6 +92,24 @@ fn apply(
     // This is a retry, and the first response was too large to keep.
     http.json_of(status, list(operator, request))
   }
+}
+
+// The library ignores a query or a body that a handler doesn't read, but its sender may have meant
+// it as a guard.
+fn refuse_query(request: Request) {
+  if request.target().cut('?').1 is some(query) and not query.is_empty() {
+    fail error.bad_request("This route takes no query parameters.")
+  }
+}
+
+fn refuse_body(body: Body) {
+  if body.bytes.is_empty() or is_empty_object(body.bytes) { return }
+  fail error.bad_request("This route takes no body, other than an empty JSON object.")
+}
+
+fn is_empty_object(bytes: [u8]) -> Bool {
+  sent = json.parse(bytes) catch _ { return false }
+  sent.json() == "\{}"
 }
 
 fn check_last_change(state: State, expected: Int?) {
