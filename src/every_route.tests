@@ -7,6 +7,7 @@ import server/scenarios {
 }
 import ./clients {
   add_hop, admin, admin_settings, create_key, holder_of, log_in, look_up, new_operator, new_router,
+  paths,
 }
 import ./flows { HashKey, sample_key }
 import ./hop_table { BucketCount }
@@ -243,10 +244,20 @@ fn send_misplaced(secret: Str, router: TestClient, operator: TestClient) {
         _ = client.call(sample.method, target, body)
       }
     }
+
+    // It also takes the place of each text in the body.
+    pieces = sample.body.split('"').map(piece => Text(piece))
+    for at in 1..pieces.size by 2 {
+      var changed = copy pieces
+      changed[at] = secret
+      for client in [anonymous(), router, operator, admin()] {
+        _ = client.call(sample.method, path, changed.join(`"`))
+      }
+    }
   }
 }
 
-test "a key, a session or a password isn't logged, even if it's sent in the wrong place" {
+test "a key, a session or a password in the wrong place reaches neither the log nor a router" {
   with_key(sample_key, 12, () => {
     since = checkpoint()
     (router, operator) = (create_key(admin(), "router"), create_key(admin(), "operator"))
@@ -262,6 +273,7 @@ test "a key, a session or a password isn't logged, even if it's sent in the wron
     wait(1m)  // Refusals are logged in batches.
     expect since.log_lines().filter(line => line.contains(secret)) == []
     expect not since.was_logged(secret.percent_encode())
+    expect paths(holder_of(router)).all(path => not path.1.contains(secret))
   })
 }
 

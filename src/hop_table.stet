@@ -27,6 +27,18 @@ fn is_hop_name(name: Str) -> Bool {
     and name.bytes.all(c => c is 'a'..='z' | 'A'..='Z' | '0'..='9' | '.' | ':' | '-' | '_')
 }
 
+// Whether a name has what may be an API key or a session in it. That's no part of HopName's rule,
+// since a saved table may have such a name.
+pub fn may_hold_secret(name: Str) -> Bool {
+  for at in 0..name.size {
+    rest = name.bytes[at..]
+    digits = rest.strip_prefix("key_") else rest.strip_prefix("s_") else continue
+    if digits.size >= 32 and digits[..32].all(c => c.to_digit(16) is not none) { return true }
+  }
+
+  false
+}
+
 // A drained hop keeps its weight for when it's resumed, and holds no buckets meanwhile.
 pub data Hop { name: HopName, weight: Weight, is_drained: Bool = false }
 

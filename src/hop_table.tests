@@ -213,3 +213,19 @@ test "a change to one hop moves the buckets that it always has" {
   expect codec.hex(sha256.sha256(pictures))
     == "8ac415bbc5633719eb6b0158d42dc2f3e203115edeff3140954905e9382a6763"
 }
+
+test "a name may hold a secret just if key_ or s_ comes right before 32 hexadecimal digits" {
+  (start, end) = (each("", "edge-", "key_", "s_1"), each("", "0", "g", "-key_west"))
+  digits = "0123456789abcdefABCDEF0123456789"
+  for prefix in ["key_", "s_"] {
+    expect may_hold_secret("{start}{prefix}{digits}{end}")
+    expect not may_hold_secret("{start}{prefix}{digits[1..]}")
+    for at in 0..32 {
+      expect not may_hold_secret("{start}{prefix}{digits[..at]}g{digits[at + 1..]}{end}")
+    }
+  }
+
+  for other in ["x", "x_", "key", "key-", "ey_", "KEY_", "S_", "key__"] {
+    expect not may_hold_secret("{start}{other}{digits}{end}")
+  }
+}

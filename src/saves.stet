@@ -56,3 +56,13 @@ spec fn is_reason_to_move(
     :batch(_) => not now.is_active(from) or not was.is_active(to) or was.is_reweighted_in(now)
   }
 }
+
+// Routers are told the hops' names, so no save brings in a name that may hold a key or a session.
+spec fn State.adds_no_secret(self, before: State) -> Bool {
+  now = @saved_table() else return true
+  every slot in now.slots {
+    if slot is some(hop) and hop_table.may_hold_secret(hop.name) {
+      before.saved_table() is some(was) and hop_table.hop_named(was.slots, hop.name) is not none
+    }
+  }
+}

@@ -172,6 +172,7 @@ pub State is saved_state.Stored {
     if not tx.skips_proof {
       proved require after.follows(before)
       proved require after.keeps_paths(before)
+      proved require after.adds_no_secret(before)
     }
   }
 }
