@@ -14,7 +14,8 @@
 6. A restart changes nothing, and a change that was acknowledged is never lost.
 7. Only an operator's key can change hops, and nobody can look up a flow without a key.
 8. The counts and moves that operators read are those of the saved table.
-9. A key, a session or a password isn't logged, even if it's pasted into a path by mistake.
+9. A key, a session or a password isn't logged, even if it's pasted into a path by mistake. The one
+   exception is a password that's taken as a hop's name, since the two can't be told apart.
 10. Once a start has added an admin, no earlier admin's password or session ever works again.
 11. Once there has been an admin, there's always one who isn't shut out.
 12. Replacing the admin changes no key, no hop and no flow's bucket or path, and isn't recorded as a
@@ -31,6 +32,7 @@
 19. A change that moves no bucket moves no open connection, unless it drains or removes that
     connection's hop. A restart makes no difference to that.
 20. A request to change hops is never carried out with part of its query or body ignored.
+21. No key or session reaches the log, or a router, as a new hop's name.
 
 ## Other rules
 - Paths come before shares. Where a leave or a join can't bring every hop within one bucket of its
@@ -67,6 +69,9 @@
   cancel out. The log has a line for each edit. A preview isn't logged.
 - A hop's name is 1 to 64 letters, digits, `.`, `:`, `-` or `_`, and doesn't start with `.`. Names
   are compared exactly, even if they're addresses.
+- In a name that's refused for looking like a secret, the digits may be in either case, but `key_`
+  and `s_` are in lower case. Every `add` of such a name gets 400, even if a hop has it already, or
+  the same batch has just removed that hop.
 - A flow has a direction, so its replies may take another hop. An IPv4 address and its IPv6-mapped
   form are the same address.
 - A start whose `BUCKETS` differs from the saved table's is refused.

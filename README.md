@@ -55,7 +55,7 @@ A batch has 1 to 2,048 edits, in a body of up to 1 MiB. Each is `{action, hop, w
 `set_weight`, defaults to 1 for `add`, and is refused otherwise. A batch or a preview gets the first
 of these refusals that applies, and then nothing changes:
 
-1. 400 if it's malformed.
+1. 400 if it's malformed, or adds a hop whose name looks like a secret (see "Routes").
 2. 409 `table_changed` if `if_last_change` is given and isn't the present `last_change`.
 3. 404, or 409 `name_taken` or `too_many_hops`, for the first edit that its own route would refuse
    in that way. The message says "edit N", counting from 1.
@@ -154,6 +154,12 @@ refuse any other. So to guard one edit with `if_last_change`, send it as a batch
 key gets its 401 or 403 first. **Lookups and other reads ignore parameters that they don't know,**
 so a lookup with a misspelled `since` gets the present hop.
 
+A new hop's name gets 400 if it has `key_` or `s_` followed by 32 hexadecimal digits, as keys and
+sessions do. A hop that already has such a name works as any other, and the log calls it `(hidden)`.
+Replies still show that name, to routers too, so revoke the key or end the session. **A password
+can't be told from a name.** One that's sent as a new hop's name may be accepted, logged and given
+to routers, and then has to be changed.
+
 A change to the hops responds as `GET /hops` does, once it's on disk. Send an `idempotency-key`
 header to make it safe to retry for a day. A retry changes nothing, and gets the first reply, or the
 hops as they are now if that reply was over 4 KB. A table has up to 1,024 hops, with weights from 1
@@ -187,6 +193,8 @@ active hops. A table is *balanced* if every hop is less than one bucket from its
   that's proved of a change below holds of what's saved.
 - The same save records that change under the next number, and lists each bucket that changed its
   hop once, and no other. The record is never altered otherwise.
+- No hop is brought in whose name looks like a secret. That this check finds every key and session,
+  and refuses no other kind of name, is only tested.
 - The hash key and the number of buckets never change. These two rules, and that the number goes up
   with each change, are also checked at each save as the server runs.
 
@@ -279,7 +287,8 @@ rows, and say nothing of time or memory.
   hops, and what the log says of a change.
 - That the hash key stays out of whole replies, which are compared under two keys for every route
   and kind of caller. The log is only searched for the key in hex, base64 and decimal.
-- That keys, sessions and passwords stay out of the log, even if they're sent in the wrong place.
+- That keys, sessions and passwords stay out of the log, even if they're sent in the wrong place,
+  apart from a password that's a valid name for a hop.
 - Who may call each route, including that the check for an operator's key is right.
 - That a shut-out admin's password and sessions get 401, that the keys go on working, and which
   starts add an admin. Also that adding one and shutting out the others are saved together or not at

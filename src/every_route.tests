@@ -248,6 +248,7 @@ fn send_misplaced(secret: Str, router: TestClient, operator: TestClient) {
     // It also takes the place of each text in the body.
     pieces = sample.body.split('"').map(piece => Text(piece))
     for at in 1..pieces.size by 2 {
+      if pieces[at] == secret { continue }  // A password does belong here.
       var changed = copy pieces
       changed[at] = secret
       for client in [anonymous(), router, operator, admin()] {

@@ -25,6 +25,12 @@ pub fn Change.edits(self) -> List<Edit> {
   }
 }
 
+// Returns the number of the first edit that adds a hop whose name may hold a secret, if one does.
+pub fn Change.edit_with_secret(self) -> Int? {
+  at = try @edits().find_where(step => step is :add(name, _) and may_hold_secret(name))
+  at + 1
+}
+
 // Returns the slots after the edits, or fails with the first edit that makes no sense.
 fn edited_slots(slots: [Hop?], edits: [Edit]) -> List<Hop?> {
   proved require has_unique_names(slots), slots.size <= max_hops

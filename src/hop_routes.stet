@@ -68,6 +68,7 @@ fn apply_batch(operator: Operator, request: Request, batch: BatchRequest) -> Res
 fn preview_batch(_: Operator, request: Request, batch: BatchRequest) -> PreviewReply {
   refuse_query(request)
   change = batch.change()
+  refuse_secret_names(change)
   database.read(request, state => {
     check_last_change(state, batch.if_last_change)
     replies.preview(state, change) catch refusal { fail error_for(refusal, change) }
@@ -83,6 +84,7 @@ fn apply(
   if_last_change: Int? = none,
 ) -> Response {
   refuse_query(request)
+  refuse_secret_names(change)
   database.write(request, operator.caller, (state, tx) => {
     check_last_change(state, if_last_change)
     state.apply(change, tx.now) catch refusal { fail error_for(refusal, change) }
@@ -112,6 +114,15 @@ fn is_empty_object(bytes: [u8]) -> Bool {
   sent.json() == "\{}"
 }
 
+fn refuse_secret_names(change: Change) {
+  number = change.edit_with_secret() else return
+  if change is :batch(_) {
+    fail error.bad_request("The name in edit {number} looks like it has a key or a session in it.")
+  }
+
+  fail error.bad_request("The name looks like it has a key or a session in it.")
+}
+
 fn check_last_change(state: State, expected: Int?) {
   present = state.last_change_number()
   if expected is some(number) and number != present {
@@ -121,14 +132,19 @@ fn check_last_change(state: State, expected: Int?) {
 
 // A batch gets a line for each edit, since one line for them all could be over 100 KB.
 fn log_change(edit tx: Tx, change: Change) {
-  if change is :batch(edits) {
-    for index, step in edits {
-      EditReply { action, hop, .. } = replies.edit_reply(step)
-      tx.log_after_commit("hops: batch {index + 1}/{edits.size}: {action} {hop} by {tx.caller_id}")
-    }
-  } else {
-    (action, hop) = replies.action_and_hop(change)
-    tx.log_after_commit("hops: {action} {hop else "-"} by {tx.caller_id}")
+  if change is :rebalance {
+    return tx.log_after_commit("hops: rebalance - by {tx.caller_id}")
+  }
+
+  edits = change.edits()
+  for index, step in edits {
+    EditReply { action, hop, .. } = replies.edit_reply(step)
+    var line: LogLine = "hops:"
+    if change is :batch(_) { line.add(" batch {index + 1}/{edits.size}:") }
+
+    // A hop that an earlier release added may have a secret in its name.
+    line.add(if hop_table.may_hold_secret(hop) { " {action} (hidden)" } else { " {action} {hop}" })
+    tx.log_after_commit("{line} by {tx.caller_id}")
   }
 }
 

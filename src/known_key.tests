@@ -8,8 +8,8 @@ import ./hop_table { BucketCount, Change }
 import ./main
 import ./state { database }
 
-// Saves the key and the changes as an earlier start would have, unless that's done already, and then
-// serves.
+// Saves the key and the changes as an earlier start would have, unless that's done already, and
+// then serves.
 fn serve_with(key: HashKey, bucket_count: BucketCount, changes: [Change]) -> u8 {
   with saved_state.Store = database.open() {
     if not database.state().is_set_up() {

@@ -160,7 +160,7 @@ pub fn last_change(state: State) -> ChangeReply? {
   }
 }
 
-pub fn action_and_hop(change: Change) -> (Text, Text?) {
+fn action_and_hop(change: Change) -> (Text, Text?) {
   match change {
     :add(name, _) => ("add", name)
     :remove(name) => ("remove", name)

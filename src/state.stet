@@ -120,6 +120,7 @@ pub fn State.apply(edit self, change: Change, now: Moment) {
 
   before = @current_table()
   after = before.after(change)
+  proof hop_table.new_hops_were_added(before, after, change)
   if after == before { return }
 
   // A hop that leaves loses its connections in `open_table`, so they aren't among the moves that

@@ -333,3 +333,23 @@ spec fn is_put_back(
       not move.buckets.has(bucket) or target_of(move, positions) is none
     })
 }
+
+proof fn new_hop_was_added(slots: [Hop?], edits: [Edit], name: Str) {
+  claim edited(slots, edits, name) is none
+    or hop_named(slots, name) is not none
+    or any step in edits { step is :add(added, _) and added == name }
+
+  if edits.size > 0 { new_hop_was_added(slots, edits[..edits.size - 1], name) }
+}
+
+// Each hop was there before a change, or one of its edits added it.
+pub proof fn new_hops_were_added(before: HopTable, after: HopTable, change: Change) {
+  require is_edited(before.slots, after.slots, edits_of(change))
+  claim every slot in after.slots {
+    if slot is some(hop) and hop_named(before.slots, hop.name) is none {
+      any step in edits_of(change) { step is :add(added, _) and added == hop.name }
+    }
+  } by {
+    if slot is some(hop) { new_hop_was_added(before.slots, edits_of(change), hop.name) }
+  }
+}
