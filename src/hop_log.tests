@@ -1,0 +1,45 @@
+// What the log says of changes to the hops, on the real server.
+import server/scenarios { Checkpoint, TestClient, checkpoint }
+import ./clients { add_hop, admin, create_key, holder_of, send_batch }
+import ./flows { sample_key }
+import ./known_key { with_key }
+
+with scenarios
+
+fn hop_lines(since: Checkpoint) -> List<Text> {
+  since.log_lines().filter(line => line.starts_with("hops: "))
+}
+
+// Runs a server that has the hop a, and passes on an operator and the log's name for them.
+fn with_one_hop(scene: fn(TestClient, Str)) {
+  with_key(sample_key, 12, () => {
+    created = create_key(admin(), "operator")
+    _ = add_hop(holder_of(created), "a")
+    scene(holder_of(created), "key:{created.text_at("id")}")
+  })
+}
+
+test "an edit's line ends with its hop's state before and after" {
+  with_one_hop((operator, caller) => {
+    since = checkpoint()
+    _ = add_hop(operator, "h3", 5)
+    _ = operator.put("/hops/h3/weight", `{"weight":9}`)
+    for _ in 0..2 { _ = operator.post("/hops/h3/drain", "") }
+    _ = operator.delete("/hops/h3")
+    _ = send_batch(operator, "add h4 2, set_weight h4 3, drain h4")
+    _ = operator.post("/hops/h4/resume", "")
+    _ = operator.post("/rebalance", "")
+    expect hop_lines(since) == [
+      "hops: add h3 by {caller} (none -> active 5)",
+      "hops: set_weight h3 by {caller} (active 5 -> active 9)",
+      "hops: drain h3 by {caller} (active 9 -> drained 9)",
+      "hops: drain h3 by {caller} (drained 9 -> drained 9)",
+      "hops: remove h3 by {caller} (drained 9 -> none)",
+      "hops: batch 1/3: add h4 by {caller} (none -> active 2)",
+      "hops: batch 2/3: set_weight h4 by {caller} (active 2 -> active 3)",
+      "hops: batch 3/3: drain h4 by {caller} (active 3 -> drained 3)",
+      "hops: resume h4 by {caller} (drained 3 -> active 3)",
+      "hops: rebalance - by {caller}",
+    ]
+  })
+}
