@@ -1,4 +1,5 @@
 // What the log says of changes to the hops, on the real server.
+import json { Json }
 import server/scenarios { Checkpoint, TestClient, checkpoint }
 import ./clients { add_hop, admin, create_key, holder_of, send_batch }
 import ./flows { sample_key }
@@ -41,5 +42,65 @@ test "an edit's line ends with its hop's state before and after" {
       "hops: resume h4 by {caller} (drained 3 -> active 3)",
       "hops: rebalance - by {caller}",
     ]
+  })
+}
+
+type Letter = a | b | c
+type SmallWeight = Int where 1 <= it <= 9
+type Action = add | remove | drain | resume | set_weight
+data Step { action: Action, hop: Letter, weight: SmallWeight }
+type Batch = List<Step> where 1 <= it.size <= 4
+type Request = alone(Step) | batch(Batch)
+type Requests = List<Request> where it.size <= 12
+
+fn Step.words(self) -> Text {
+  "{@action.name} {@hop.name}" + if @action is :add | :set_weight { " {@weight}" } else { "" }
+}
+
+fn Request.send(self, operator: TestClient) {
+  _ = match self {
+    :batch(steps) => send_batch(operator, steps.map(step => step.words()).join(", "))
+    :alone(Step { action, hop, weight }) => match action {
+      :add => add_hop(operator, hop.name, weight)
+      :remove => operator.delete("/hops/{hop.name}")
+      :drain | :resume => operator.post("/hops/{hop.name}/{action.name}", "")
+      :set_weight => operator.put("/hops/{hop.name}/weight", "\{\"weight\":{weight}}")
+    }
+  }
+}
+
+data ListedHop is Json { name: Text, weight: Int, is_drained: Bool }
+
+// Returns the state of the hop with each letter's name, in the log's words.
+fn states(operator: TestClient) -> Map<Text, Text> {
+  var found = Map.of(Letter.all, letter => (Text(letter.name), Text("none")))
+  for hop in json.decode<List<ListedHop>>(operator.get("/hops").json_at("hops")) {
+    found[hop.name] = "{if hop.is_drained { "drained" } else { "active" }} {hop.weight}"
+  }
+
+  found
+}
+
+// Works back through the lines, as an operator would who had nothing else to go by.
+fn undone(take hops: Map<Text, Text>, lines: [Text]) -> Map<Text, Text> {
+  for line in reverse lines {
+    name = line.cut_text(" by ").0.cut_last(' ').1 else panic("a line names no hop")
+    (was, now) = (line.cut('(').1 else "").trim_suffix(")").cut_text(" -> ")
+    expect now is some(state) and hops[name] == state
+    hops[name] = was
+  }
+
+  hops
+}
+
+test "the log alone leads back to the hops as they were before any request" (requests: Requests) {
+  set_time_limit(120s)
+  with_one_hop((operator, _) => {
+    _ = add_hop(operator, "b", 2)
+    for request in requests {
+      (before, since) = (states(operator), checkpoint())
+      request.send(operator)
+      expect undone(states(operator), hop_lines(since)) == before
+    }
   })
 }
