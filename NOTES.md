@@ -76,6 +76,7 @@
   form are the same address.
 - A start whose `BUCKETS` differs from the saved table's is refused.
 - The log names the hop or the key of each change or revocation that succeeds, and who asked for it.
+  An edit that alters nothing gets a line too, with the same state on both sides.
 - The admin's session manages keys and nothing else. A key works until it's revoked, and there can
   be 10,000 of each kind.
 - A start that adds an admin shuts out every earlier admin, in the same save. Their sessions get

@@ -120,8 +120,11 @@ Replace the admin. Do the same when an admin leaves the team. It changes no key,
        curl -X DELETE $url/keys/ID --oauth2-bearer $admin
 
 5. Issue a new key in place of any of yours that's missing from the list, since a thief can revoke
-   keys too. Then check `GET /hops`, and undo what a thief's key changed. The log names the key that
-   made each change.
+   keys too. Then check `GET /hops`, and undo what a thief's key changed. Each edit's line in the log
+   names the key that made it, and ends with the hop's state just before and just after. A state is
+   `none`, or `active` or `drained` and the weight. Work back from the last line.
+
+       hops: drain h3 by key:ID (active 5 -> drained 5)
 
 An old name that's left in the settings does no harm, and the log warns that `no working admin has
 the admin's name`. A backup from before the replacement still has the earlier admin and the keys of
@@ -234,6 +237,8 @@ active hops. A table is *balanced* if every hop is less than one bucket from its
   active at the end.
 - A batch of one edit gives the same table as that edit alone. Edits that leave every hop as it was
   leave the table as it was.
+- The states that are worked out for the log are those of each edit's hop, just before and just
+  after that edit.
 - Working out the new table, its counts and its moves never overflows or panics.
 
 **Of lookups:**
@@ -265,8 +270,8 @@ active hops. A table is *balanced* if every hop is less than one bucket from its
 - Every other admin is chosen to be shut out, unless they already are, and the new one never is.
   That this really ends their password and sessions is only tested.
 
-The proofs stop at the functions that the routes call, in src/state.stet and src/replies.stet, and
-at the one that chooses whom to shut out, in src/admins.stet. They take the store's word for its
+The proofs stop at the functions that the routes call, in src/state.stet and src/replies.stet, at
+the one that works out an edit's states, in src/hop_edits.stet, and at the one that chooses whom to shut out, in src/admins.stet. They take the store's word for its
 rows, and say nothing of time or memory.
 
 ## What's only tested
@@ -284,7 +289,7 @@ rows, and say nothing of time or memory.
 - That batches with the same net effect move the same buckets, and that a change to one hop moves
   the same ones as it did before there were batches.
 - The last change's `action`, `hop`, `edits` and `made_at`, how its moves are grouped, the order of
-  hops, and what the log says of a change.
+  hops, and what the log says of a change. Generated changes are undone from their lines alone.
 - That the hash key stays out of whole replies, which are compared under two keys for every route
   and kind of caller. The log is only searched for the key in hex, base64 and decimal.
 - That keys, sessions and passwords stay out of the log, even if they're sent in the wrong place,

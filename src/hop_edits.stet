@@ -56,6 +56,34 @@ fn edited_slots(slots: [Hop?], edits: [Edit]) -> List<Hop?> {
   laid_out(hops, slots)
 }
 
+// The hop that an edit names, just before that edit and just after it.
+pub data Effect { before: Hop?, after: Hop? }
+
+// Returns the effect of each edit of a change that `after` accepts.
+pub fn HopTable.effects(self, edits: [Edit]) -> List<Effect> {
+  claim result.size == edits.size
+  claim every at, effect in result { is_effect(effect, @slots, edits, at) }
+
+  var hops = by_name(@slots), effects = List<Effect>()
+  for index, step in edits {
+    invariant is_by_name(hops) and effects.size == index
+    invariant every name: HopName { hops.get(name) == edited(@slots, edits[..index], name) }
+    invariant every at, effect in effects { is_effect(effect, @slots, edits, at) }
+
+    before: Hop? = hops.get(step.hop_name())
+    apply_edit(edit hops, step) catch _ { panic("the change was accepted") }
+    effects.push(Effect { before, after: hops.get(step.hop_name()) })
+  }
+
+  effects
+}
+
+fn Edit.hop_name(self) -> HopName {
+  match self {
+    :add(name, _) | :remove(name) | :drain(name) | :resume(name) | :set_weight(name, _) => name
+  }
+}
+
 fn by_name(slots: [Hop?]) -> Map<HopName, Hop> {
   proved require has_unique_names(slots), slots.size <= max_hops
   claim never panics

@@ -2,12 +2,12 @@
 import error
 import json { Json }
 import server/http { Body, Request, Response }
-import server/saved_state { Tx }
 import server/verbs { Verbs }
 import ./access { Operator }
 import ./batch_request { BatchRequest }
+import ./hop_log
 import ./hop_table { max_hops, Change, EditFault, HopName, Refusal, Weight }
-import ./replies { ChangeReply, EditReply, HopsReply, PreviewReply }
+import ./replies { ChangeReply, HopsReply, PreviewReply }
 import ./state { database, State }
 
 pub fn add_routes(edit router: http.Router<Text>) {
@@ -87,8 +87,9 @@ fn apply(
   refuse_secret_names(change)
   database.write(request, operator.caller, (state, tx) => {
     check_last_change(state, if_last_change)
+    before = state.current_table()
     state.apply(change, tx.now) catch refusal { fail error_for(refusal, change) }
-    log_change(edit tx, change)
+    hop_log.log_change(edit tx, before, change)
     http.json_of(status, replies.hops(state))
   }) catch error.Error { cause: :already_done, .. } {
     // This is a retry, and the first response was too large to keep.
@@ -127,24 +128,6 @@ fn check_last_change(state: State, expected: Int?) {
   present = state.last_change_number()
   if expected is some(number) and number != present {
     fail error.conflict("The last change is number {present}.", code: "table_changed")
-  }
-}
-
-// A batch gets a line for each edit, since one line for them all could be over 100 KB.
-fn log_change(edit tx: Tx, change: Change) {
-  if change is :rebalance {
-    return tx.log_after_commit("hops: rebalance - by {tx.caller_id}")
-  }
-
-  edits = change.edits()
-  for index, step in edits {
-    EditReply { action, hop, .. } = replies.edit_reply(step)
-    var line: LogLine = "hops:"
-    if change is :batch(_) { line.add(" batch {index + 1}/{edits.size}:") }
-
-    // A hop that an earlier release added may have a secret in its name.
-    line.add(if hop_table.may_hold_secret(hop) { " {action} (hidden)" } else { " {action} {hop}" })
-    tx.log_after_commit("{line} by {tx.caller_id}")
   }
 }
 

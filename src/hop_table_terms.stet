@@ -93,6 +93,13 @@ spec fn is_edited(before: [Hop?], after: [Hop?], edits: [Edit]) -> Bool {
     }
 }
 
+// The effect has the hop that an edit names, as the earlier edits left it and as this one does.
+spec fn is_effect(effect: Effect, slots: [Hop?], edits: [Edit], at: Int) -> Bool {
+  step = edits.get(at) else return false
+  effect.before == edited(slots, edits[..at], step.hop_name())
+    and effect.after == edited(slots, edits[..at + 1], step.hop_name())
+}
+
 spec fn alters_nothing(slots: [Hop?], edits: [Edit]) -> Bool {
   every name: HopName { edited(slots, edits, name) == hop_named(slots, name) }
 }
