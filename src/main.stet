@@ -4,6 +4,7 @@
 import cores
 import settings
 import system
+import server/api_keys
 import server/auth
 import server/config
 import server/http
@@ -32,6 +33,9 @@ claim before replies.preview(_, _) inside http.run_route { access.Operator.admit
 claim never uses admins.shut_out except [admins.shut_out_others]
 claim never uses members.disable except [admins.shut_out]
 claim never uses members.set_password except [admins.shut_out]
+
+// There can be 20,000 keys, so only the route that shows them all may list them.
+claim never uses api_keys.list except [admin_routes.list_keys]
 
 fn add_routes(edit router: http.Router<Text>) {
   admin_routes.add_routes(edit router)
