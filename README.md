@@ -302,3 +302,5 @@ rows, and say nothing of time or memory.
 - Callers who overlap, and what survives a restart, a power loss or a disk fault.
 - That the heaviest changes fit the server's limits, which a script tries on the built server with
   the most buckets, hops and edits.
+- That revoking the most keys, one by one, takes under 30 seconds. That's in slow/many_keys.stet,
+  which is run by hand.

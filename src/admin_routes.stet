@@ -5,6 +5,7 @@ import server/account
 import server/api_keys
 import server/http { Anyone, NoLimit, Request, Response, Staff }
 import server/members
+import server/saved_state { Tx }
 import server/verbs { Verbs }
 import ./access { KeyKind }
 import ./state { database }
@@ -67,21 +68,34 @@ fn create_key(admin: Staff<Text>, request: Request, new: NewKey) -> Response {
   )
 }
 
-fn all_keys(everyone: members.Members) -> List<KeyReply> {
-  KeyKind.all.flat_map(kind => {
-    api_keys.list(everyone, :team(kind.team)).map(key => key_reply(kind, key))
-  })
-}
-
 data KeysReply is Json { keys: List<KeyReply> }
 
-fn list_keys(_: Staff<Text>) -> KeysReply { KeysReply { keys: all_keys(database.members()) } }
+fn list_keys(_: Staff<Text>) -> KeysReply {
+  everyone = database.members()
+  keys = KeyKind.all.flat_map(kind => {
+    api_keys.list(everyone, :team(kind.team)).map(key => key_reply(kind, key))
+  })
+
+  KeysReply { keys }
+}
 
 fn revoke_key(admin: Staff<Text>, request: Request, id: Str) -> Response {
   database.write(request, admin, (_, tx) => {
-    kind = error.found(all_keys(tx.members).first_where(key => key.id == id)?.kind)
-    api_keys.revoke(edit tx, :team(kind.team), id)
+    revoke_of_any_kind(edit tx, id)
     tx.log_after_commit("keys: revoke {id} by {tx.caller_id}")
     http.empty(204)
   })
+}
+
+// server/api_keys only says which team a key is in by listing them all, so this tries each kind.
+fn revoke_of_any_kind(edit tx: Tx, id: Str) {
+  for kind in KeyKind.all {
+    api_keys.revoke(edit tx, :team(kind.team), id) catch error.Error { status: 404, .. } {
+      continue
+    }
+
+    return
+  }
+
+  fail error.not_found()
 }

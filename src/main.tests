@@ -95,6 +95,22 @@ test "a key is shown once, and works until it's revoked" {
   })
 }
 
+test "a key of either kind is revoked by its id, and no other is" {
+  with_server(() => {
+    keys = ["router", "operator", "router", "operator"].map(kind => create_key(admin(), kind))
+    _ = add_hop(holder_of(keys[1]), "a")
+    revoked = each(0..4)
+    path = "/keys/{keys[revoked].text_at("id")}"
+    expect admin().delete(path).status() == 204
+    again = admin().delete(path)
+    expect again.status() == 404
+      and again.body == `{"error":"not_found","message":"it wasn't found"}`
+    for at, key in keys {
+      expect look_up(holder_of(key), 1).status() == if at == revoked { 401 } else { 200 }
+    }
+  })
+}
+
 test "a key that's sent in place of its id isn't logged" {
   with_server(() => {
     key = create_key(admin(), "operator").text_at("key")
