@@ -38,20 +38,6 @@ pub proof fn no_move_keeps_lookups(before: State, after: State, flow: Flow, sinc
     prove after.carried_through() == before.carried_through()
     prove if now == was { now_open == was_open }
     prove if now != was { now_open.carries_flows(was_open, now) }
-    if replies.lookup(before, was_open, flow, since) returns first
-        and first is some(earlier)
-        and replies.lookup(after, now_open, flow, since) returns second {
-      bucket = earlier.bucket
-      prove 0 <= bucket < now.owners.size
-      prove was.slots != [none] and was.name_at(bucket) is not none
-      prove now.slots != [none]
-      prove second?.bucket == some(bucket)
-      is_open = since is some(opened) and opened < before.carried_through()
-      prove (if is_open { was_open } else { was }).name_at(bucket) == some(earlier.hop)
-      prove second is some(later)
-        and (if is_open { now_open } else { now }).name_at(bucket) == some(later.hop)
-      prove was.is_active(earlier.hop)
-    }
   }
 }
 

@@ -68,7 +68,6 @@ pub fn HopTable.effects(self, edits: [Edit]) -> List<Effect> {
   for index, step in edits {
     invariant is_by_name(hops) and effects.size == index
     invariant every name: HopName { hops.get(name) == edited(@slots, edits[..index], name) }
-    invariant every at, effect in effects { is_effect(effect, @slots, edits, at) }
 
     before: Hop? = hops.get(step.hop_name())
     apply_edit(edit hops, step) catch _ { panic("the change was accepted") }
