@@ -92,8 +92,8 @@ present one. `since` is a whole number, 0 or more, and anything else gets 400.
 - **No connection stays on a hop that was drained or removed.** It gets its bucket's present hop,
   whatever `since` is, and isn't put back if its earlier hop is resumed or added again.
 
-A release that didn't carry connections past a change that moves no bucket can't open data that has
-recorded one since the upgrade, so back up first if you may need to go back.
+A release that stopped carrying connections at any change can't open data in which this one has
+recorded a change that moves no bucket. So back up before upgrading if you may need to go back.
 
 ## Recovering from a stolen or forgotten password
 
@@ -120,9 +120,9 @@ Replace the admin. Do the same when an admin leaves the team. It changes no key,
        curl -X DELETE $url/keys/ID --oauth2-bearer $admin
 
 5. Issue a new key in place of any of yours that's missing from the list, since a thief can revoke
-   keys too. Then check `GET /hops`, and undo what a thief's key changed. Each edit's line in the log
-   names the key that made it, and ends with the hop's state just before and just after. A state is
-   `none`, or `active` or `drained` and the weight. Work back from the last line.
+   keys too. Then check `GET /hops`, and undo what a thief's key changed, working back from the end
+   of the log. Each edit's line names the key that made it, and ends with the hop's state just
+   before and just after. A state is `none`, or `active` or `drained` and the weight.
 
        hops: drain h3 by key:ID (active 5 -> drained 5)
 
@@ -238,7 +238,7 @@ active hops. A table is *balanced* if every hop is less than one bucket from its
 - A batch of one edit gives the same table as that edit alone. Edits that leave every hop as it was
   leave the table as it was.
 - The states that are worked out for the log are those of each edit's hop, just before and just
-  after that edit.
+  after that edit. That working them out never panics is only tested.
 - Working out the new table, its counts and its moves never overflows or panics.
 
 **Of lookups:**
@@ -271,8 +271,9 @@ active hops. A table is *balanced* if every hop is less than one bucket from its
   That this really ends their password and sessions is only tested.
 
 The proofs stop at the functions that the routes call, in src/state.stet and src/replies.stet, at
-the one that works out an edit's states, in src/hop_edits.stet, and at the one that chooses whom to shut out, in src/admins.stet. They take the store's word for its
-rows, and say nothing of time or memory.
+the one that works out an edit's states, in src/hop_edits.stet, and at the one that chooses whom to
+shut out, in src/admins.stet. They take the store's word for its rows, and say nothing of time or
+memory.
 
 ## What's only tested
 
@@ -280,7 +281,8 @@ rows, and say nothing of time or memory.
   gets. Generated changes compare the operators' counts and moves with the routers' lookups.
 - Reading `since`, that a lookup saves nothing, and that the cache of earlier hops is filled again
   after each change or restart. Generated changes and batches compare lookups that have `since` with
-  those from before the change.
+  a model, through whole series of changes.
+- That a record which an earlier release saved gives the lookups that it did.
 - The hash, and that it depends only on the flow and the key. `GET /lookup` has to give fixed
   buckets for a known key, so that a release can't move the flows of a saved table.
 - Reading a batch's body, the check of `if_last_change`, the order and wording of refusals, and that
