@@ -12,7 +12,7 @@ fewest possible buckets move, and every other flow keeps its path.
 | Setting | Meaning |
 |-|-|
 | `ADMIN_NAME`, `ADMIN_PASSWORD` | Adds an admin, who issues the keys, and shuts out every earlier admin. A name that has been used before adds nobody, and never resets a password |
-| `BUCKETS` | The table's size, from 1 to 65,536, which is the default. It's fixed at the first start |
+| `BUCKETS` | The table's size, from 1 to 65,536, which is the default. It's fixed at the first start, and a later start that asks for another size is refused |
 | `DATA` | The folder for the table, the hash key and the API keys. The default is `data` |
 | `DATA_THERE` | Set it to 1 after the first start. Otherwise a missing folder starts an empty table with a new hash key |
 | `HOST`, `PORT`, `HOSTS` | Where it listens (127.0.0.1:8080), and the names that it answers to |
@@ -93,7 +93,8 @@ present one. `since` is a whole number, 0 or more, and anything else gets 400.
   whatever `since` is, and isn't put back if its earlier hop is resumed or added again.
 
 A release that stopped carrying connections at any change can't open data in which this one has
-recorded a change that moves no bucket. So back up before upgrading if you may need to go back.
+recorded a change that moves no bucket. So back up before upgrading if you may need to go back. An
+upgrade alters no lookup, so connections that such a release has already moved aren't put back.
 
 ## Recovering from a stolen or forgotten password
 
