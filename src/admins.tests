@@ -6,6 +6,7 @@ import server/scenarios {
 }
 import ./clients { add_hop, admin, admin_settings, create_key, holder_of, log_in, paths }
 import ./main
+import ./servers { with_server }
 
 with scenarios
 
@@ -23,9 +24,7 @@ fn set_up() -> Issued {
   Issued { session, operator_key, router_key }
 }
 
-fn with_server(scene: fn(Issued)) {
-  scenarios.run(main.main, settings: admin_settings + ["BUCKETS=12"], () => scene(set_up()))
-}
+fn with_issued_keys(scene: fn(Issued)) { with_server(12, () => scene(set_up())) }
 
 fn restart_with(name: Str, password: Str = first_password) {
   start(["ADMIN_NAME={name}", "ADMIN_PASSWORD={password}"])
@@ -53,7 +52,7 @@ fn password_change(from: Str, to: Str) -> Text {
 }
 
 test "a new admin shuts out a thief who has changed the password" {
-  with_server(issued => {
+  with_issued_keys(issued => {
     changed = issued.session.put("/password", password_change(first_password, other_password))
     stolen = [as_user("thief").with_login(changed), session_of("admin", other_password)]
     expect stolen.all(session => session.get("/keys").status() == 200)
@@ -80,7 +79,7 @@ test "a new admin shuts out a thief who has changed the password" {
 }
 
 test "replacing the admin changes no key, hop or path, and the new admin can revoke any key" {
-  with_server(issued => {
+  with_issued_keys(issued => {
     (operator, router) = (holder_of(issued.operator_key), holder_of(issued.router_key))
     (hops, change) = (operator.get("/hops").body, operator.get("/last-change").body)
     (keys, before) = (issued.session.get("/keys").body, paths(router, 100))
@@ -100,7 +99,7 @@ test "replacing the admin changes no key, hop or path, and the new admin can rev
 }
 
 test "each new admin replaces the last, and the log says so" {
-  with_server(_ => {
+  with_issued_keys(_ => {
     since = checkpoint()
     restart_with("second")
     second = session_of("second")
@@ -115,7 +114,7 @@ test "each new admin replaces the last, and the log says so" {
 const shut_out_warning = "WARNING: no working admin has the admin's name"
 
 test "a shut-out admin's name gets a warning, and neither brings them back nor harms the new one" {
-  with_server(issued => {
+  with_issued_keys(issued => {
     restart_with("second")
     second = session_of("second")
     since = checkpoint()
@@ -132,7 +131,7 @@ test "a shut-out admin's name gets a warning, and neither brings them back nor h
 }
 
 test "a start with a missing or unacceptable password shuts out nobody, and doesn't use the name up" {
-  with_server(issued => {
+  with_issued_keys(issued => {
     since = checkpoint()
     restart_with("second", each("short", "", "password"))
     expect log_in("short", "second").status() == 401
@@ -146,7 +145,7 @@ test "a start with a missing or unacceptable password shuts out nobody, and does
 }
 
 test "a start with the present admin's name changes nothing" {
-  with_server(issued => {
+  with_issued_keys(issued => {
     since = checkpoint()
     restart_with(each("admin", "ADMIN"), other_password)
     expect working_admins() == ["admin"] and issued.session.get("/keys").status() == 200
@@ -158,7 +157,7 @@ test "a start with the present admin's name changes nothing" {
 // This runs many times, with a crash, a power loss or a disk fault at each write and sync in turn.
 test "whatever fails in the start that adds an admin, just one of the two is left" {
   set_time_limit(120s)
-  with_server(issued => {
+  with_issued_keys(issued => {
     router = holder_of(issued.router_key)
     before = paths(router, 6)
     send_sigterm()
@@ -178,7 +177,7 @@ test "whatever fails in the start that adds an admin, just one of the two is lef
 }
 
 test "a power loss straight after the start doesn't bring the earlier admin back" {
-  with_server(issued => {
+  with_issued_keys(issued => {
     restart_with("second")
     power_loss()
     restart_with_no_name()
@@ -187,7 +186,7 @@ test "a power loss straight after the start doesn't bring the earlier admin back
 }
 
 test "a start on a full disk adds nobody, shuts out nobody, and warns" {
-  with_server(issued => {
+  with_issued_keys(issued => {
     send_sigterm()
     set_disk_fault(:full)
     since = checkpoint()
@@ -202,7 +201,7 @@ test "a start on a full disk adds nobody, shuts out nobody, and warns" {
 }
 
 test "nothing that a thief is doing during the restart keeps them in" {
-  with_server(issued => {
+  with_issued_keys(issued => {
     change = password_change(first_password, other_password)
     (changed, logged_in, _) = simulate(only: [], () => {
       tasks.all(

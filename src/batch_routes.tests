@@ -6,18 +6,9 @@ import ./clients {
   add_hop, admin, admin_settings, batch_of, create_key, holder_of, holdings, new_operator, paths,
   preview, send_batch,
 }
-import ./main
+import ./servers { with_eight_hops, with_server }
 
 with scenarios
-
-// Runs a server whose 65,536 buckets are shared by the hops h1 to h8, after 8 changes.
-fn with_eight_hops(scene: fn(TestClient)) {
-  scenarios.run(main.main, settings: admin_settings, () => {
-    operator = new_operator()
-    for i in 1..=8 { _ = add_hop(operator, "h{i}") }
-    scene(operator)
-  })
-}
 
 // Returns an edit for each of the hops from h1 to `last`, whose names take the place of the "*".
 fn for_hops(last: Int, pattern: Str) -> Text {
@@ -84,7 +75,7 @@ test "a hop that replaces another gets just its buckets, in either order" {
 }
 
 test "a hop that replaces another keeps its rounding" {
-  scenarios.run(main.main, settings: admin_settings + ["BUCKETS=10"], () => {
+  with_server(10, () => {
     operator = new_operator()
     for name in ["a", "b", "c"] { _ = add_hop(operator, name) }
     (before, at) = (operator.get("/hops"), each(0..3))
@@ -167,7 +158,7 @@ test "edits that cancel out move nothing" {
 
 // This is the table in README.md.
 test "a batch that can't balance the table without moving bystanders says so" {
-  scenarios.run(main.main, settings: admin_settings + ["BUCKETS=8"], () => {
+  with_server(8, () => {
     operator = new_operator()
     _ = add_hop(operator, "A", 8)
     for i in 0..8 { _ = add_hop(operator, "s{i}") }

@@ -11,7 +11,7 @@ import ./clients {
 }
 import ./flows { HashKey, sample_key }
 import ./hop_table { BucketCount }
-import ./known_key { with_key }
+import ./servers { with_key }
 import ./main
 
 with scenarios

@@ -3,7 +3,7 @@ import json { Json }
 import server/scenarios { Checkpoint, TestClient, checkpoint }
 import ./clients { add_hop, admin, create_key, holder_of, send_batch }
 import ./flows { sample_key }
-import ./known_key { with_key }
+import ./servers { with_key }
 
 with scenarios
 

@@ -5,7 +5,7 @@ import time
 import server/scenarios { Reply, TestClient, kill, start, wait }
 import ./clients { add_hop, look_up, new_operator, new_router, preview, send_batch }
 import ./flows { sample_key }
-import ./known_key { with_key }
+import ./servers { with_key }
 
 with scenarios
 

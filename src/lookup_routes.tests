@@ -1,7 +1,7 @@
 import server/scenarios { kill, start }
 import ./clients { add_hop, new_operator, new_router }
 import ./flows { sample_key }
-import ./known_key { with_key }
+import ./servers { with_key }
 
 with scenarios
 

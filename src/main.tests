@@ -8,12 +8,9 @@ import ./clients {
   look_up, paths, add_hop, holdings, admin, admin_settings, create_key, holder_of, log_in,
   new_operator, new_router,
 }
+import ./servers { with_server }
 
 with scenarios
-
-fn with_server(scene: fn()) {
-  scenarios.run(main, settings: admin_settings + ["BUCKETS=12"], scene)
-}
 
 test "a table has 65,536 buckets unless the first start says otherwise" {
   scenarios.run(main, settings: admin_settings, () => {
@@ -22,7 +19,7 @@ test "a table has 65,536 buckets unless the first start says otherwise" {
 }
 
 test "the number of buckets is fixed at the first start" {
-  with_server(() => {
+  with_server(12, () => {
     kill()
     since = checkpoint()
     start(["BUCKETS=13"])
@@ -53,7 +50,7 @@ const operator_requests: List<(Str, Str, Str)> = [
 ]
 
 test "only an operator's key works on the operators' routes" {
-  with_server(() => {
+  with_server(12, () => {
     expect_refused(anonymous(), operator_requests, 401)
     expect_refused(anonymous().with_header("authorization", "Bearer key_0"), operator_requests, 401)
     expect_refused(admin(), operator_requests, 401)
@@ -62,7 +59,7 @@ test "only an operator's key works on the operators' routes" {
 }
 
 test "only the admin manages keys" {
-  with_server(() => {
+  with_server(12, () => {
     id = create_key(admin(), "router").text_at("id")
     requests: List<(Str, Str, Str)> = [
       ("GET", "/keys", ""),
@@ -79,7 +76,7 @@ test "only the admin manages keys" {
 }
 
 test "a key is shown once, and works until it's revoked" {
-  with_server(() => {
+  with_server(12, () => {
     (kept, revoked) = (create_key(admin(), "operator"), create_key(admin(), "operator"))
     listed = admin().get("/keys")
     expect listed.int_at("keys.size") == 2 and listed.text_at("keys.0.kind") == "operator"
@@ -96,7 +93,7 @@ test "a key is shown once, and works until it's revoked" {
 }
 
 test "a key of either kind is revoked by its id, and no other is" {
-  with_server(() => {
+  with_server(12, () => {
     keys = ["router", "operator", "router", "operator"].map(kind => create_key(admin(), kind))
     _ = add_hop(holder_of(keys[1]), "a")
     revoked = each(0..4)
@@ -112,7 +109,7 @@ test "a key of either kind is revoked by its id, and no other is" {
 }
 
 test "a key that's sent in place of its id isn't logged" {
-  with_server(() => {
+  with_server(12, () => {
     key = create_key(admin(), "operator").text_at("key")
     since = checkpoint()
     expect admin().delete("/keys/{key}").status() == 404
@@ -121,7 +118,7 @@ test "a key that's sent in place of its id isn't logged" {
 }
 
 test "the log says which hop or key each write was about, and who made it" {
-  with_server(() => {
+  with_server(12, () => {
     created = create_key(admin(), "operator")
     (operator, id) = (holder_of(created), created.text_at("id"))
     since = checkpoint()
@@ -136,7 +133,7 @@ test "the log says which hop or key each write was about, and who made it" {
 }
 
 test "an old session needs the password to create a key" {
-  with_server(() => {
+  with_server(12, () => {
     session = admin()
     wait(11m)
     expect create_key(session, "router").status() == 403
@@ -148,7 +145,7 @@ test "an old session needs the password to create a key" {
 }
 
 test "keys outlast a change of the admin's password" {
-  with_server(() => {
+  with_server(12, () => {
     operator = new_operator()
     body = `{"password":"a long password","new_password":"another long password"}`
     expect admin().put("/password", body).status() == 200
@@ -158,7 +155,7 @@ test "keys outlast a change of the admin's password" {
 }
 
 test "an operator adds, reweighs, drains, resumes and removes hops" {
-  with_server(() => {
+  with_server(12, () => {
     operator = new_operator()
     expect operator.get("/hops").body
       == `{"bucket_count":12,"last_change":0,"is_balanced":true,"hops":[]}`
@@ -181,7 +178,7 @@ test "an operator adds, reweighs, drains, resumes and removes hops" {
 }
 
 test "a change that's refused leaves the table alone" {
-  with_server(() => {
+  with_server(12, () => {
     operator = new_operator()
     before = add_hop(operator, "a").body
     expect add_hop(operator, "a", 2).text_at("error") == "name_taken"
@@ -200,7 +197,7 @@ test "a change that's refused leaves the table alone" {
 }
 
 test "a guard or a preview that's asked for in the wrong place gets 400" {
-  with_server(() => {
+  with_server(12, () => {
     (operator, router) = (new_operator(), new_router())
     for name in ["a", "b"] { _ = add_hop(operator, name) }
     before = operator.get("/hops").body
@@ -224,7 +221,7 @@ test "a guard or a preview that's asked for in the wrong place gets 400" {
 }
 
 test "an empty object does for no body, and a read ignores parameters that it doesn't know" {
-  with_server(() => {
+  with_server(12, () => {
     operator = new_operator()
     for name in ["a", "b"] { _ = add_hop(operator, name) }
     body = each("", `{}`, " \{ }\n")
@@ -243,7 +240,7 @@ test "an empty object does for no body, and a read ignores parameters that it do
 
 // This is the example in README.md.
 test "a table that can't be balanced without moving bystanders says so, until it's rebalanced" {
-  scenarios.run(main, settings: admin_settings + ["BUCKETS=8"], () => {
+  with_server(8, () => {
     operator = new_operator()
     _ = add_hop(operator, "A", 8)
     for i in 0..8 { _ = add_hop(operator, "s{i}") }
@@ -261,7 +258,7 @@ test "a table that can't be balanced without moving bystanders says so, until it
 }
 
 test "a lookup needs a key, a whole flow and a hop" {
-  with_server(() => {
+  with_server(12, () => {
     (operator, router) = (new_operator(), new_router())
     expect look_up(router, 1).status() == 409
     _ = add_hop(operator, "a")
@@ -294,7 +291,7 @@ test "each address and port counts toward the bucket, and nothing else does" {
 }
 
 test "a flow changes its path only if its own hop leaves, or a new hop takes it" {
-  with_server(() => {
+  with_server(12, () => {
     (operator, router) = (new_operator(), new_router())
     for name in ["a", "b", "c"] { _ = add_hop(operator, name) }
     first = paths(router)
@@ -314,7 +311,7 @@ test "a flow changes its path only if its own hop leaves, or a new hop takes it"
 }
 
 test "the last change lists the buckets that moved" {
-  with_server(() => {
+  with_server(12, () => {
     operator = new_operator()
     expect operator.get("/last-change").status() == 404
     _ = add_hop(operator, "a")
@@ -355,5 +352,5 @@ fn set_up_network(name: Str) -> Customer {
 // a panic or gets a 500.
 test "no sequence of requests breaks a rule" (seed: request_search.Seed) {
   set_time_limit(120s)
-  request_search.run(with_server, seed, set_up_network)
+  request_search.run(scene => with_server(12, scene), seed, set_up_network)
 }

@@ -3,7 +3,7 @@ import json { Json }
 import server/scenarios { TestClient, anonymous, kill, start }
 import ./clients { add_hop, look_up, new_operator, new_router, paths, preview, send_batch }
 import ./flows { sample_key }
-import ./known_key { with_key }
+import ./servers { with_eight_hops, with_key }
 
 with scenarios
 
@@ -28,17 +28,10 @@ fn after_moves(earlier: [Answer], moved: Map<Int, Text>) -> List<Answer> {
   earlier.map(answer => Answer { ..answer, hop: moved.get(answer.bucket) else answer.hop })
 }
 
-fn with_eight_hops(scene: fn(TestClient, TestClient)) {
-  with_key(sample_key, 65_536, () => {
-    operator = new_operator()
-    for i in 1..=8 { _ = add_hop(operator, "h{i}") }
-    scene(operator, new_router())
-  })
-}
-
 test "an open connection keeps its hop through one change, and only one" {
   set_time_limit(120s)
-  with_eight_hops((operator, router) => {
+  with_eight_hops(operator => {
+    router = new_router()
     first = answers(router)
     expect first.all(answer => answer.last_change == 8)
 
@@ -67,7 +60,8 @@ test "an open connection keeps its hop through one change, and only one" {
 }
 
 test "a batch counts as one change" {
-  with_eight_hops((operator, router) => {
+  with_eight_hops(operator => {
+    router = new_router()
     first = answers(router)
     _ = send_batch(operator, "add x 4, add y 4")
     moved = moved_buckets(operator)
@@ -101,7 +95,8 @@ test "before the first change, no connection had a hop to keep" {
 }
 
 test "since is a whole number of any size, and needs the same key as any lookup" {
-  with_eight_hops((operator, router) => {
+  with_eight_hops(operator => {
+    router = new_router()
     port = paths(router).find_where(path => path.1 == "h8") else panic("no flow goes to h8")
     (open, new) = (look_up(router, port, 7).body, look_up(router, port).body)
     expect open != new and look_up(operator, port, 7).body == open
@@ -140,7 +135,8 @@ test "no open connection stays on a hop that was drained or removed" {
 }
 
 test "removing a drained hop moves no open connection" {
-  with_eight_hops((operator, router) => {
+  with_eight_hops(operator => {
+    router = new_router()
     _ = operator.post("/hops/h8/drain", "")
     opened = answers(router)
     _ = add_hop(operator, "h9")

@@ -7,12 +7,13 @@ import ./clients {
   add_hop, admin_settings, holdings, look_up, new_operator, new_router, paths, preview, send_batch,
 }
 import ./main
+import ./servers { with_server }
 
 with scenarios
 
 // Runs a server whose 12 buckets are shared by the hops a and b.
 fn with_two_hops(scene: fn(TestClient, TestClient)) {
-  scenarios.run(main.main, settings: admin_settings + ["BUCKETS=12"], () => {
+  with_server(12, () => {
     operator = new_operator()
     for name in ["a", "b"] { _ = add_hop(operator, name) }
     scene(operator, new_router())

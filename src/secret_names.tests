@@ -5,7 +5,7 @@ import ./clients {
   send_batch,
 }
 import ./flows { sample_key }
-import ./known_key { with_key, with_saved_changes }
+import ./servers { with_key, with_saved_changes }
 
 with scenarios
 

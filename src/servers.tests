@@ -1,12 +1,17 @@
-// Runs the real server on a table whose hash key the test has chosen.
+// Ways to run the real server, on a simulated network, disk and clock.
 import server/rules
 import server/saved_state
-import server/scenarios
-import ./clients { admin_settings }
-import ./flows { HashKey }
+import server/scenarios { TestClient }
+import ./clients { add_hop, admin_settings, new_operator }
+import ./flows { HashKey, sample_key }
 import ./hop_table { BucketCount, Change }
 import ./main
 import ./state { database }
+
+// Runs a server that starts on an empty disk, and so makes its own hash key.
+pub fn with_server(bucket_count: BucketCount, scene: fn()) {
+  scenarios.run(main.main, settings: admin_settings + ["BUCKETS={bucket_count}"], scene)
+}
 
 // Saves the key and the changes as an earlier start would have, unless that's done already, and
 // then serves.
@@ -23,6 +28,7 @@ fn serve_with(key: HashKey, bucket_count: BucketCount, changes: [Change]) -> u8 
   main.main()
 }
 
+// Runs a server whose hash key the test has chosen.
 pub fn with_key(key: HashKey, bucket_count: BucketCount, scene: fn()) {
   with_saved_changes(key, bucket_count, [], scene)
 }
@@ -30,4 +36,14 @@ pub fn with_key(key: HashKey, bucket_count: BucketCount, scene: fn()) {
 // The changes don't go through a route, so they can be ones that only an earlier release took.
 pub fn with_saved_changes(key: HashKey, bucket_count: BucketCount, changes: [Change], scene: fn()) {
   scenarios.run(() => serve_with(key, bucket_count, changes), settings: admin_settings, scene)
+}
+
+// Runs a server whose 65,536 buckets are shared by the hops h1 to h8, after 8 changes, and passes
+// on an operator.
+pub fn with_eight_hops(scene: fn(TestClient)) {
+  with_key(sample_key, 65_536, () => {
+    operator = new_operator()
+    for i in 1..=8 { _ = add_hop(operator, "h{i}") }
+    scene(operator)
+  })
 }
