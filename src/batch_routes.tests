@@ -3,8 +3,8 @@ import server/scenarios {
   Reply, TestClient, checkpoint, kill, set_disk_fault, start, stored_rows, wait,
 }
 import ./clients {
-  add_hop, admin, admin_settings, batch_of, create_key, holder_of, holdings, new_operator, paths,
-  preview, send_batch,
+  add_hop, admin, admin_settings, batch_of, create_key, holder_of, holdings, moves_in, new_operator,
+  paths, preview, send_batch,
 }
 import ./servers { with_eight_hops, with_server }
 
@@ -16,10 +16,9 @@ fn for_hops(last: Int, pattern: Str) -> Text {
 }
 
 // Returns the hops that each move is from and to, and its number of buckets.
-fn moves_in(reply: Reply) -> List<(Text, Text, Int)> {
-  List.filled_by(reply.int_at("moves.size"), i => {
-    at = "moves.{i}"
-    (reply.text_at("{at}.from"), reply.text_at("{at}.to"), reply.int_at("{at}.buckets.size"))
+fn move_sizes(reply: Reply) -> List<(Text, Text, Int)> {
+  moves_in(reply).map(move => {
+    (move.from else panic("a bucket had no hop"), move.to, move.buckets.size)
   })
 }
 
@@ -54,12 +53,12 @@ test "hops that leave together only give, and hops that join together only take"
     expect holdings(drained) == "h1=0 h2=0 h3=0 h4=0 h5=16384 h6=16384 h7=16384 h8=16384"
     change = operator.get("/last-change")
     expect change.int_at("buckets_moved") == 32_768
-    expect moves_in(change).all(move => move.0 <= "h4")
+    expect move_sizes(change).all(move => move.0 <= "h4")
 
     expect send_batch(operator, for_hops(4, "resume *")).status() == 200
     resumed = operator.get("/last-change")
     expect resumed.int_at("buckets_moved") == 32_768
-    expect moves_in(resumed).all(move => move.1 <= "h4")
+    expect move_sizes(resumed).all(move => move.1 <= "h4")
   })
 }
 
@@ -68,7 +67,7 @@ test "a hop that replaces another gets just its buckets, in either order" {
     (edits, added_at) = each(("remove h3, add n", 1), ("add n, remove h3", 0))
     expect send_batch(operator, edits).status() == 200
     change = operator.get("/last-change")
-    expect moves_in(change) == [("h3", "n", 8_192)]
+    expect move_sizes(change) == [("h3", "n", 8_192)]
     expect change.json_at("edits.{added_at}") == `{"action":"add","hop":"n","weight":1}`
     expect change.json_at("edits.{1 - added_at}") == `{"action":"remove","hop":"h3"}`
   })
@@ -81,7 +80,7 @@ test "a hop that replaces another keeps its rounding" {
     (before, at) = (operator.get("/hops"), each(0..3))
     (name, held) = (before.text_at("hops.{at}.name"), before.int_at("hops.{at}.buckets"))
     _ = send_batch(operator, "remove {name}, add n")
-    expect moves_in(operator.get("/last-change")) == [(name, "n", held)]
+    expect move_sizes(operator.get("/last-change")) == [(name, "n", held)]
   })
 }
 
@@ -152,7 +151,7 @@ test "edits that cancel out move nothing" {
     expect send_batch(operator, "add n 4, drain n").int_at("last_change") == 9
     expect operator.get("/last-change").json_at("moves") == "[]"
     _ = send_batch(operator, "remove h1, add x, add h1, remove h2")
-    expect moves_in(operator.get("/last-change")) == [("h2", "x", 8_192)]
+    expect move_sizes(operator.get("/last-change")) == [("h2", "x", 8_192)]
   })
 }
 
@@ -199,7 +198,7 @@ test "a preview shows what its batch then does, even after a restart" {
     shown = preview(operator, edits)
     expect shown.status() == 200 and shown.int_at("last_change") == 8
     expect holdings(shown).starts_with("h1=0 h2=16384 ")
-    expect moves_in(shown) == [("h1", "h2", 8_192)] and shown.int_at("buckets_moved") == 8_192
+    expect move_sizes(shown) == [("h1", "h2", 8_192)] and shown.int_at("buckets_moved") == 8_192
     expect all_that_is_read(operator) == before and paths(operator) == flows
 
     kill()

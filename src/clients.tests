@@ -47,11 +47,21 @@ pub fn preview(operator: TestClient, edits: Str, if_last_change: Int? = none) ->
   operator.post("/changes/preview", batch_of(edits, if_last_change))
 }
 
-data Holding is Json { name: Text, buckets: Int }
+pub data ListedHop is Json { name: Text, weight: Int, is_drained: Bool, buckets: Int }
+
+pub fn hops_in(reply: Reply) -> List<ListedHop> {
+  json.decode<List<ListedHop>>(reply.json_at("hops"))
+}
 
 // Writes the buckets of each hop in a reply, as in "a=4 b=8".
 pub fn holdings(reply: Reply) -> Text {
-  json.decode<List<Holding>>(reply.json_at("hops")).map(hop => "{hop.name}={hop.buckets}").join(" ")
+  hops_in(reply).map(hop => "{hop.name}={hop.buckets}").join(" ")
+}
+
+pub data ListedMove is Json { from: Text?, to: Text, buckets: List<Int> }
+
+pub fn moves_in(reply: Reply) -> List<ListedMove> {
+  json.decode<List<ListedMove>>(reply.json_at("moves"))
 }
 
 // Looks up the flow that has this source port.

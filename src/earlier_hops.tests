@@ -1,11 +1,7 @@
 // Checks the table for open connections against the whole tables from before and after a change.
 import random
-import ./hop_table { Change, Edit, HopTable }
+import ./hop_table { Change, Edit, HopTable, picture }
 import ./moves
-
-fn picture(made: HopTable) -> Text {
-  List.filled_by(made.bucket_count(), bucket => Text(made.hop_of(bucket) else "-")).join("")
-}
 
 // Writes the buckets' hops before a change, after it, and for the connections that were open.
 fn pictures(before: HopTable, change: Change) -> Text {

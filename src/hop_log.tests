@@ -1,9 +1,9 @@
 // What the log says of changes to the hops, on the real server.
-import json { Json }
 import server/scenarios { Checkpoint, TestClient, checkpoint }
-import ./clients { add_hop, admin, create_key, holder_of, send_batch }
+import ./clients { add_hop, admin, create_key, holder_of, hops_in, send_batch }
 import ./flows { sample_key }
 import ./servers { with_key }
+import ./steps { EditStep, Letter, words_of }
 
 with scenarios
 
@@ -45,36 +45,21 @@ test "an edit's line ends with its hop's state before and after" {
   })
 }
 
-type Letter = a | b | c
-type SmallWeight = Int where 1 <= it <= 9
-type Action = add | remove | drain | resume | set_weight
-data Step { action: Action, hop: Letter, weight: SmallWeight }
-type Batch = List<Step> where 1 <= it.size <= 4
-type Request = alone(Step) | batch(Batch)
+type Batch = List<EditStep> where 1 <= it.size <= 4
+type Request = alone(EditStep) | batch(Batch)
 type Requests = List<Request> where it.size <= 12
-
-fn Step.words(self) -> Text {
-  "{@action.name} {@hop.name}" + if @action is :add | :set_weight { " {@weight}" } else { "" }
-}
 
 fn Request.send(self, operator: TestClient) {
   _ = match self {
-    :batch(steps) => send_batch(operator, steps.map(step => step.words()).join(", "))
-    :alone(Step { action, hop, weight }) => match action {
-      :add => add_hop(operator, hop.name, weight)
-      :remove => operator.delete("/hops/{hop.name}")
-      :drain | :resume => operator.post("/hops/{hop.name}/{action.name}", "")
-      :set_weight => operator.put("/hops/{hop.name}/weight", "\{\"weight\":{weight}}")
-    }
+    :alone(step) => step.send(operator)
+    :batch(edits) => send_batch(operator, words_of(edits))
   }
 }
-
-data ListedHop is Json { name: Text, weight: Int, is_drained: Bool }
 
 // Returns the state of the hop with each letter's name, in the log's words.
 fn states(operator: TestClient) -> Map<Text, Text> {
   var found = Map.of(Letter.all, letter => (Text(letter.name), Text("none")))
-  for hop in json.decode<List<ListedHop>>(operator.get("/hops").json_at("hops")) {
+  for hop in hops_in(operator.get("/hops")) {
     found[hop.name] = "{if hop.is_drained { "drained" } else { "active" }} {hop.weight}"
   }
 

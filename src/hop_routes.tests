@@ -1,36 +1,20 @@
 // Compares what operators are told with what routers really get. The claims stop at the functions
 // that the routes call, so this covers the way there and back.
-import json { Json }
 import time
 import server/scenarios { Reply, TestClient, kill, start, wait }
-import ./clients { add_hop, look_up, new_operator, new_router, preview, send_batch }
+import ./clients {
+  add_hop, hops_in, look_up, moves_in, new_operator, new_router, preview, send_batch,
+}
 import ./flows { sample_key }
 import ./servers { with_key }
+import ./steps { EditStep, Step, words_of }
 
 with scenarios
 
 const bucket_count = 7
 
-type Letter = a | b | c | d
-type SmallWeight = Int where 1 <= it <= 9
-type Action = add | remove | drain | resume | set_weight | rebalance
-data Step { action: Action, hop: Letter, weight: SmallWeight, then_crash: Bool }
-type Steps = List<Step> where it.size <= 10
-
-data ListedMove is Json { from: Text?, to: Text, buckets: List<Int> }
-data ListedHop is Json { name: Text, weight: Int, is_drained: Bool, buckets: Int }
-
-fn Step.send(self, operator: TestClient) -> Reply {
-  path = "/hops/{@hop.name}"
-  match @action {
-    :add => add_hop(operator, @hop.name, @weight)
-    :remove => operator.delete(path)
-    :drain => operator.post("{path}/drain", "")
-    :resume => operator.post("{path}/resume", "")
-    :set_weight => operator.put("{path}/weight", json.object().put("weight", Int(@weight)).finish())
-    :rebalance => operator.post("/rebalance", "")
-  }
-}
+data Turn { step: Step, then_crash: Bool }
+type Turns = List<Turn> where it.size <= 10
 
 // Returns, for each bucket, the source port of a flow that's hashed to it.
 fn port_of_each_bucket(router: TestClient) -> List<Int> {
@@ -44,7 +28,7 @@ fn port_of_each_bucket(router: TestClient) -> List<Int> {
 }
 
 fn check_counts(listing: Reply, owners: [Text]) {
-  hops = json.decode<List<ListedHop>>(listing.json_at("hops"))
+  hops = hops_in(listing)
   total = hops.sum(hop => if hop.is_drained { 0 } else { hop.weight })
   expect hops.sum(hop => hop.buckets) == bucket_count
   expect hops.all(hop => hop.buckets == owners.count(owner => owner == hop.name))
@@ -53,10 +37,6 @@ fn check_counts(listing: Reply, owners: [Text]) {
     hop => hop.is_drained or (hop.buckets * total - bucket_count * hop.weight).abs() < total
   )
   expect listing.json_at("is_balanced") == "{is_balanced}"
-}
-
-fn moves_in(reply: Reply) -> List<ListedMove> {
-  json.decode<List<ListedMove>>(reply.json_at("moves"))
 }
 
 fn check_moves(change: Reply, step: Step, before: [Text], after: [Text]) {
@@ -110,7 +90,7 @@ fn OpenFlows.check(self, router: TestClient, ports: [Int]) {
   }
 }
 
-fn check_steps(steps: [Step]) {
+fn check_turns(turns: [Turn]) {
   with_key(sample_key, bucket_count, () => {
     (operator, router) = (new_operator(), new_router())
     for name in ["a", "b"] { _ = add_hop(operator, name) }
@@ -118,13 +98,13 @@ fn check_steps(steps: [Step]) {
     var owners = ports.map(port => look_up(router, port).text_at("hop")), number = 2
     only_a = List.filled(bucket_count, Text("a"))
     var open = OpenFlows { by_since: [only_a, only_a, owners] }
-    for step in steps {
+    for Turn { step, then_crash } in turns {
       wait(1m)
       earlier = operator.get("/last-change").body
       sent_at = Moment.from_ms(Clock.now().ms())  // A change's time is in whole milliseconds.
       reply = step.send(operator)
       expect reply.status() is 200 | 201 | 404 | 409
-      if step.then_crash {
+      if then_crash {
         kill()
         start([])
       }
@@ -151,23 +131,16 @@ fn check_steps(steps: [Step]) {
   })
 }
 
-test "the counts and moves that operators read match the routers' lookups" (steps: Steps) {
+test "the counts and moves that operators read match the routers' lookups" (turns: Turns) {
   set_time_limit(120s)
-  check_steps(steps)
+  check_turns(turns)
 }
 
-type BatchAction = add | remove | drain | resume | set_weight
-data BatchEdit { action: BatchAction, hop: Letter, weight: SmallWeight }
-type Batch = List<BatchEdit> where 1 <= it.size <= 3
+type Batch = List<EditStep> where 1 <= it.size <= 3
 type Batches = List<Batch> where it.size <= 8
 
-fn BatchEdit.words(self) -> Text {
-  "{@action.name} {@hop.name}" + if @action is :add | :set_weight { " {@weight}" } else { "" }
-}
-
 fn active_weights(listing: Reply) -> Map<Text, Int> {
-  hops = json.decode<List<ListedHop>>(listing.json_at("hops"))
-  Map.of(hops.filter(hop => not hop.is_drained), hop => (hop.name, hop.weight))
+  Map.of(hops_in(listing).filter(hop => not hop.is_drained), hop => (hop.name, hop.weight))
 }
 
 fn check_stayers(was: Map<Text, Int>, now: Map<Text, Int>, before: [Text], after: [Text]) {
@@ -188,7 +161,7 @@ test "a batch moves the flows that its preview showed, and none between hops tha
     var owners = ports.map(port => look_up(router, port).text_at("hop"))
     var open = OpenFlows { by_since: [owners, owners] }
     for batch in batches {
-      edits = batch.map(each => each.words()).join(", ")
+      edits = words_of(batch)
       shown = preview(operator, edits)
       reply = send_batch(operator, edits, earlier.int_at("last_change"))
       now = ports.map(port => look_up(router, port).text_at("hop"))

@@ -9,16 +9,16 @@ fn table_after(bucket_count: BucketCount, changes: [Change]) -> HopTable {
 }
 
 // Writes the hop of each bucket, or "-" for none.
-fn HopTable.picture(self) -> Text {
-  List.filled_by(@bucket_count(), bucket => Text(@hop_of(bucket) else "-")).join("")
+pub fn picture(made: HopTable) -> Text {
+  List.filled_by(made.bucket_count(), bucket => Text(made.hop_of(bucket) else "-")).join("")
 }
 
 const three_hops: List<Change> = [:add("a", 1), :add("b", 1), :add("c", 1)]
 
-fn picture_after(changes: [Change]) -> Text { table_after(6, three_hops + changes).picture() }
+fn picture_after(changes: [Change]) -> Text { picture(table_after(6, three_hops + changes)) }
 
-expect table_after(6, []).picture() == "------"
-expect table_after(6, [:add("a", 1)]).picture() == "aaaaaa"
+expect picture(table_after(6, [])) == "------"
+expect picture(table_after(6, [:add("a", 1)])) == "aaaaaa"
 expect picture_after([]) == "cbbcaa"
 expect picture_after([:remove("b")]) == "caccaa"
 expect picture_after([:drain("b")]) == "caccaa"
@@ -44,24 +44,24 @@ test "a full table takes another hop only once one is removed" {
 test "only a new weight or a rebalance moves a bystander's buckets" {
   var made = table_after(8, [:add("big", 8)])
   for i in 0..8 { made = made.after(:add("small-{i}", 1)) }
-  before = made.picture()
+  before = picture(made)
   for (hop, count) in made.holdings() {
     if count == 0 { made = made.after(:remove(hop.name)) }
   }
 
-  expect made.picture() == before and not made.is_balanced()
-  expect made.after(:set_weight("big", 8)).picture() == before
-  expect made.after(:resume("big")).picture() == before
+  expect picture(made) == before and not made.is_balanced()
+  expect picture(made.after(:set_weight("big", 8))) == before
+  expect picture(made.after(:resume("big"))) == before
   expect made.after(:set_weight("big", 9)).is_balanced()
   expect made.after(:rebalance).is_balanced()
 }
 
 test "a hop whose weight is lowered gives up its own bucket before a bystander does" {
   before = table_after(6, [:add("c", 1), :add("a", 9), :add("b", 7)])
-  expect before.picture() == "bbaaac"
+  expect picture(before) == "bbaaac"
 
   // The shares are now 2.57 for a, 3 for b and 0.43 for c, so b needs a bucket from either.
-  expect before.after(:set_weight("a", 6)).picture() == "bbbaac"
+  expect picture(before.after(:set_weight("a", 6))) == "bbbaac"
 }
 
 // Returns how many buckets differ, and how many of those go neither from nor to the hop in slot 0.
@@ -172,7 +172,7 @@ test "any series of changes follows the rules" (
     }
 
     next = current.after(change)
-    (was, now) = (current.picture(), next.picture())
+    (was, now) = (picture(current), picture(next))
     expect now.size == bucket_count and next.holdings().size == hops.size
     for bucket in 0..bucket_count {
       expect hops.get(now[bucket..bucket + 1])?.is_drained == false
@@ -206,7 +206,7 @@ test "a change to one hop moves the buckets that it always has" {
       (at, weight) = (rng.below(names.size), 1 + rng.below([1, 3, 30][bucket_count % 3]))
       change = change_for(Action.all[rng.below(Action.all.size)], names[at..at + 1], weight)
       current = current.after(change) catch _ { continue }
-      pictures.add(current.picture())
+      pictures.add(picture(current))
     }
   }
 

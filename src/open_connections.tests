@@ -1,14 +1,15 @@
 // Lookups with `since`, on the real server.
 import json { Json }
 import server/scenarios { TestClient, anonymous, kill, start }
-import ./clients { add_hop, look_up, new_operator, new_router, paths, preview, send_batch }
+import ./clients {
+  add_hop, look_up, moves_in, new_operator, new_router, paths, preview, send_batch,
+}
 import ./flows { sample_key }
 import ./servers { with_eight_hops, with_key }
 
 with scenarios
 
 data Answer is Json { bucket: Int, hop: Text, last_change: Int }
-data Move is Json { to: Text, buckets: List<Int> }
 
 fn answers(router: TestClient, since: Int? = none) -> List<Answer> {
   List.filled_by(1_000, port => json.decode<Answer>(look_up(router, port, since).body))
@@ -20,7 +21,7 @@ fn numbered(earlier: [Answer], last_change: Int) -> List<Answer> {
 
 // Returns the hop that each bucket in the last change went to.
 fn moved_buckets(operator: TestClient) -> Map<Int, Text> {
-  moves = json.decode<List<Move>>(operator.get("/last-change").json_at("moves"))
+  moves = moves_in(operator.get("/last-change"))
   Map.of_pairs(moves.flat_map(move => move.buckets.map(bucket => (bucket, copy move.to))))
 }
 
