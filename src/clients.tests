@@ -77,3 +77,8 @@ pub fn paths(router: TestClient, count: Size = 40, since: Int? = none) -> List<(
     (reply.int_at("bucket"), reply.text_at("hop"))
   })
 }
+
+// Expects each of `requests`, which are a method, a path and a body, to get this status.
+pub fn expect_refused(client: TestClient, requests: [(Str, Str, Str)], status: Int) {
+  for (method, path, body) in requests { expect client.call(method, path, body).status() == status }
+}

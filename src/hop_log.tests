@@ -1,8 +1,8 @@
 // What the log says of changes to the hops, on the real server.
 import server/scenarios { Checkpoint, TestClient, checkpoint }
-import ./clients { add_hop, admin, create_key, holder_of, hops_in, send_batch }
+import ./clients { add_hop, admin, create_key, holder_of, hops_in, log_in, send_batch }
 import ./flows { sample_key }
-import ./servers { with_key }
+import ./servers { with_key, with_server }
 import ./steps { EditStep, Letter, words_of }
 
 with scenarios
@@ -42,6 +42,21 @@ test "an edit's line ends with its hop's state before and after" {
       "hops: resume h4 by {caller} (drained 3 -> active 3)",
       "hops: rebalance - by {caller}",
     ]
+  })
+}
+
+test "the log says which hop or key each write was about, and who made it" {
+  with_server(12, () => {
+    created = create_key(admin(), "operator")
+    (operator, id) = (holder_of(created), created.text_at("id"))
+    since = checkpoint()
+    for name in ["a", "b"] { _ = add_hop(operator, name) }
+    _ = operator.post("/hops/a/drain", "")
+    _ = operator.post("/hops/b/drain", "")  // This is refused.
+    _ = admin().delete("/keys/{id}")
+    expect since.was_logged("hops: add b by key:{id}")
+    expect since.was_logged("hops: drain a by key:{id}") and not since.was_logged("drain b")
+    expect since.was_logged("keys: revoke {id} by {log_in().text_at("id")}")
   })
 }
 
