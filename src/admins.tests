@@ -2,7 +2,7 @@
 import json
 import tasks
 import server/scenarios {
-  Reply, TestClient, as_user, checkpoint, kill, power_loss, send_sigterm, set_disk_fault, start,
+  Reply, TestClient, as_user, checkpoint, power_loss, send_sigterm, set_disk_fault, start,
 }
 import ./clients { add_hop, admin, admin_settings, create_key, holder_of, log_in, paths }
 import ./main

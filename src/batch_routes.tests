@@ -3,8 +3,7 @@ import server/scenarios {
   Reply, TestClient, checkpoint, kill, set_disk_fault, start, stored_rows, wait,
 }
 import ./clients {
-  add_hop, admin, admin_settings, batch_of, create_key, holder_of, holdings, moves_in, new_operator,
-  paths, preview, send_batch,
+  add_hop, batch_of, holdings, moves_in, new_operator, paths, preview, refusal_of, send_batch,
 }
 import ./servers { with_eight_hops, with_server }
 
@@ -82,13 +81,6 @@ test "a hop that replaces another keeps its rounding" {
     _ = send_batch(operator, "remove {name}, add n")
     expect move_sizes(operator.get("/last-change")) == [(name, "n", held)]
   })
-}
-
-// Returns the status, the code and the message of a batch that's refused, as its preview must be.
-fn refusal_of(operator: TestClient, body: Str) -> Text {
-  (shown, reply) = (operator.post("/changes/preview", body), operator.post("/changes", body))
-  expect shown.status() == reply.status() and shown.body == reply.body
-  "{reply.status()} {reply.text_at("error")}: {reply.text_at("message")}"
 }
 
 test "a batch gets the first refusal that applies, which changes nothing" {
@@ -170,24 +162,6 @@ test "a batch that can't balance the table without moving bystanders says so" {
 
     expect shown.json_at("moves") == "[]"
     expect operator.get("/last-change").json_at("moves") == "[]"
-  })
-}
-
-test "the log names a batch's edits and who asked, unless it's refused" {
-  with_eight_hops(_ => {
-    created = create_key(admin(), "operator")
-    (operator, id, key) = (holder_of(created), created.text_at("id"), created.text_at("key"))
-    since = checkpoint()
-    _ = send_batch(operator, "drain h1, add n")
-    expect since.was_logged("hops: batch 1/2: drain h1 by key:{id}")
-    expect since.was_logged("hops: batch 2/2: add n by key:{id}")
-
-    for edits in ["drain h2, drain {key}", "drain h2, {key} h3", "add {key}, add {key}"] {
-      expect refusal_of(operator, batch_of(edits)).starts_with("4")
-    }
-
-    wait(1m)  // Refusals are logged in batches.
-    expect not since.was_logged("drain h2") and not since.was_logged(key)
   })
 }
 

@@ -1,8 +1,10 @@
 // What the log says of changes to the hops, on the real server.
-import server/scenarios { Checkpoint, TestClient, checkpoint }
-import ./clients { add_hop, admin, create_key, holder_of, hops_in, log_in, send_batch }
+import server/scenarios { Checkpoint, TestClient, checkpoint, wait }
+import ./clients {
+  add_hop, admin, batch_of, create_key, holder_of, hops_in, log_in, refusal_of, send_batch,
+}
 import ./flows { sample_key }
-import ./servers { with_key, with_server }
+import ./servers { with_eight_hops, with_key, with_server }
 import ./steps { EditStep, Letter, words_of }
 
 with scenarios
@@ -57,6 +59,33 @@ test "the log says which hop or key each write was about, and who made it" {
     expect since.was_logged("hops: add b by key:{id}")
     expect since.was_logged("hops: drain a by key:{id}") and not since.was_logged("drain b")
     expect since.was_logged("keys: revoke {id} by {log_in().text_at("id")}")
+  })
+}
+
+test "the log names a batch's edits and who asked, unless it's refused" {
+  with_eight_hops(_ => {
+    created = create_key(admin(), "operator")
+    (operator, id, key) = (holder_of(created), created.text_at("id"), created.text_at("key"))
+    since = checkpoint()
+    _ = send_batch(operator, "drain h1, add n")
+    expect since.was_logged("hops: batch 1/2: drain h1 by key:{id}")
+    expect since.was_logged("hops: batch 2/2: add n by key:{id}")
+
+    // A key is never taken as a name, so only a password can get as far as `name_taken`.
+    password = "a-pasted-password"
+    refused: List<(Text, Str)> = [
+      ("drain h2, drain {key}", "404 not_found"),
+      ("drain h2, {key} h3", "400 bad_request"),
+      ("add {key}, add {key}", "400 bad_request"),
+      ("add {password}, add {password}", "409 name_taken"),
+    ]
+
+    for (edits, refusal) in refused {
+      expect refusal_of(operator, batch_of(edits)).starts_with(refusal)
+    }
+
+    wait(1m)  // Refusals are logged in batches.
+    for unlogged in ["drain h2", key[..], password] { expect not since.was_logged(unlogged) }
   })
 }
 
