@@ -72,6 +72,18 @@ test "a hop that replaces another gets just its buckets, in either order" {
   })
 }
 
+test "a hop that comes in with a larger weight takes from the others too" {
+  with_eight_hops(operator => {
+    shown = preview(operator, "remove h3, add n 2")
+    expect shown.int_at("buckets_moved") == 14_563 and moves_in(shown).all(move => move.to == "n")
+    expect move_sizes(shown).has(("h3", "n", 8_192))
+
+    _ = send_batch(operator, "remove h3, add h3 2")
+    change = operator.get("/last-change")
+    expect change.int_at("buckets_moved") == 6_371 and moves_in(change).all(move => move.to == "h3")
+  })
+}
+
 test "a hop that replaces another keeps its rounding" {
   with_server(10, () => {
     operator = new_operator()
@@ -147,21 +159,38 @@ test "edits that cancel out move nothing" {
   })
 }
 
-// This is the table in README.md.
-test "a batch that can't balance the table without moving bystanders says so" {
+// This is the table in README.md, in which the hops that `remove_idle_hops` names hold no bucket.
+fn with_tiny_shares(scene: fn(TestClient)) {
   with_server(8, () => {
     operator = new_operator()
     _ = add_hop(operator, "A", 8)
     for i in 0..8 { _ = add_hop(operator, "s{i}") }
-    edits = "remove s0, remove s3, remove s5, remove s6"
-    shown = preview(operator, edits)
-    for reply in [copy shown, send_batch(operator, edits)] {
+    scene(operator)
+  })
+}
+
+const remove_idle_hops = "remove s0, remove s3, remove s5, remove s6"
+
+test "a batch that can't balance the table without moving bystanders says so" {
+  with_tiny_shares(operator => {
+    shown = preview(operator, remove_idle_hops)
+    for reply in [copy shown, send_batch(operator, remove_idle_hops)] {
       expect holdings(reply) == "A=4 s1=1 s2=1 s4=1 s7=1"
       expect reply.json_at("is_balanced") == "false"
     }
 
     expect shown.json_at("moves") == "[]"
     expect operator.get("/last-change").json_at("moves") == "[]"
+  })
+}
+
+test "multiplying every weight balances a table that wasn't" {
+  with_tiny_shares(operator => {
+    expect send_batch(operator, remove_idle_hops).json_at("is_balanced") == "false"
+    edits =
+      "set_weight A 80, set_weight s1 10, set_weight s2 10, set_weight s4 10, set_weight s7 10"
+    expect send_batch(operator, edits).json_at("is_balanced") == "true"
+    expect move_sizes(operator.get("/last-change")) == [("s1", "A", 1)]
   })
 }
 

@@ -47,11 +47,16 @@ pub fn preview(operator: TestClient, edits: Str, if_last_change: Int? = none) ->
   operator.post("/changes/preview", batch_of(edits, if_last_change))
 }
 
-// Returns the status, the code and the message of a batch that's refused, as its preview must be.
+// Writes the status, the code and the message of a refusal.
+pub fn summary(refused: Reply) -> Text {
+  "{refused.status()} {refused.text_at("error")}: {refused.text_at("message")}"
+}
+
+// Returns the summary of a batch that's refused, as its preview must be.
 pub fn refusal_of(operator: TestClient, body: Str) -> Text {
   (shown, reply) = (operator.post("/changes/preview", body), operator.post("/changes", body))
   expect shown.status() == reply.status() and shown.body == reply.body
-  "{reply.status()} {reply.text_at("error")}: {reply.text_at("message")}"
+  summary(reply)
 }
 
 pub data ListedHop is Json { name: Text, weight: Int, is_drained: Bool, buckets: Int }

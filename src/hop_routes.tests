@@ -1,6 +1,6 @@
 // Changes to one hop, and what operators then read, on the real server.
 import server/scenarios
-import ./clients { add_hop, holdings, new_operator }
+import ./clients { add_hop, holdings, hops_in, new_operator }
 import ./servers { with_server }
 
 with scenarios
@@ -75,5 +75,29 @@ test "the last change lists the buckets that moved" {
     _ = operator.delete("/hops/b")
     removed = operator.get("/last-change")
     expect removed.text_at("action") == "remove" and removed.json_at("moves") == "[]"
+  })
+}
+
+test "a retry changes nothing, and says so unless its first reply was too large to keep" {
+  with_server(12, () => {
+    operator = new_operator()
+    for name in ["a", "b"] { _ = add_hop(operator, name) }
+    for is_large in [false, true] {
+      if is_large {
+        for i in 0..100 { _ = add_hop(operator, i.zero_pad(64)) }
+      }
+
+      sender = operator.with_header("idempotency-key", "{is_large}")
+      first = sender.post("/hops/a/drain", "")
+      resumed = operator.post("/hops/a/resume", "")
+      retried = sender.post("/hops/a/drain", "")
+      expect retried.status() == 200 and operator.get("/hops").body == resumed.body
+      expect hops_in(resumed).all(hop => not hop.is_drained)
+      if is_large {
+        expect retried.body == resumed.body and not retried.contains("x-already-done")
+      } else {
+        expect retried.body == first.body and retried.header("x-already-done") == "1"
+      }
+    }
   })
 }

@@ -191,6 +191,32 @@ test "connections are carried through changes that move nothing, until one moves
   })
 }
 
+test "connections are carried through batches that alter hops and move nothing" {
+  with_key(sample_key, 6, () => {
+    (operator, router) = (new_operator(), new_router())
+    _ = send_batch(operator, "add a, add b")
+    _ = add_hop(operator, "c")
+    expect operator.get("/last-change").json_at("moves")
+      == `[{"from":"a","to":"c","buckets":[0]},{"from":"b","to":"c","buckets":[3]}]`
+
+    for step in 0..4 {
+      match step {
+        0 => {}
+        1 => _ = send_batch(operator, "set_weight a 10, set_weight b 10, set_weight c 10")
+        2 => _ = send_batch(operator, "drain a, resume a, add x, drain x")
+        else => restart()
+      }
+
+      expect operator.get("/hops").int_at("last_change") == min(2 + step, 4)
+      (open, new) = (paths(router, since: 1), paths(router, since: 2))
+      for (bucket, earlier) in [(0, "a"), (3, "b")] {
+        port = open.find_where(path => path.0 == bucket) else panic("no flow is in the bucket")
+        expect open[port].1 == earlier and new[port].1 == "c"
+      }
+    }
+  })
+}
+
 test "a connection leaves a hop that holds no bucket when that hop leaves, and doesn't go back" {
   with_key(sample_key, 2, () => {
     (operator, router) = (new_operator(), new_router())
