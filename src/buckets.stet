@@ -122,7 +122,7 @@ pub fn reassigned(owners: [Int], weights: [Int], scope: Scope) -> List<Int> {
     if role == :joiner { is_within(1, result, weights, hop) }
   }
 
-  claim if scope.is_open or is_fair(owners, weights) { is_fair(result, weights) }
+  claim if scope.allows_any_move or is_fair(owners, weights) { is_fair(result, weights) }
 
   held = count_by_hop(owners, weights.size)
   proof counts_add_up(owners, weights.size)
@@ -202,7 +202,7 @@ fn next_short(counts: [Int], target: [Int], start: Int, scope: Scope, is_limited
   }
 
   for hop in start..counts.size {
-    needs_leaver = not scope.is_open and scope.roles[hop] is not :joiner
+    needs_leaver = not scope.allows_any_move and scope.roles[hop] is not :joiner
     if counts[hop] < target[hop] and needs_leaver == is_limited { return hop }
   }
 

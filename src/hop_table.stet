@@ -248,7 +248,7 @@ pub fn HopTable.after(self, change: Change) -> HopTable {
     new_weight_spares_others(self, next, name, weight, scope)
   }
 
-  proof if (scope.is_open or differ_in_one_hop(@slots, next.slots))
+  proof if (scope.allows_any_move or differ_in_one_hop(@slots, next.slots))
       and (@slots == [none] or is_fair(@owners, share_weights(@slots))) {
     one_hop_keeps_balance(self, next, scope)
   }
@@ -289,7 +289,7 @@ fn scope_between(before: [Hop?], after: [Hop?], is_rebalance: Bool) -> Scope {
   claim is_scope_of(result, before, after, is_rebalance)
 
   roles = List.filled_by(after.size, at => role_of(before.get(at) else none, after[at]))
-  Scope { roles: roles + [:leaver], is_open: is_rebalance or roles.has(:reweighted) }
+  Scope { roles: roles + [:leaver], allows_any_move: is_rebalance or roles.has(:reweighted) }
 }
 
 // Returns the role of the hop that a slot ends up with. One that isn't active is a bystander.

@@ -181,14 +181,14 @@ spec fn has_roles(scope: Scope, before: [Hop?], after: [Hop?]) -> Bool {
       scope.role(at) != :leaver
         and (scope.role(at) == :joiner) == (not stays and share_weight(slot) > 0)
         and (scope.role(at) == :reweighted) == (stays and before.get(at) != some(slot))
-        and (scope.role(at) != :reweighted or scope.is_open)
+        and (scope.role(at) != :reweighted or scope.allows_any_move)
     }
 }
 
 // Whether `scope` is the one that a change calls for.
 spec fn is_scope_of(scope: Scope, before: [Hop?], after: [Hop?], is_rebalance: Bool) -> Bool {
   has_roles(scope, before, after)
-    and scope.is_open == (is_rebalance or scope.roles.has(:reweighted))
+    and scope.allows_any_move == (is_rebalance or scope.roles.has(:reweighted))
 }
 
 // The table is balanced if the scope allows that. No fewer moves would balance it, and no other way
@@ -199,7 +199,7 @@ spec fn HopTable.is_best_plan(self, slots: [Hop?], owners: [Int], scope: Scope) 
     and moves_one_way(start, owners)
     and is_best(start, owners, weights, scope)
     and is_nearest(start, owners, weights, scope)
-    and (not scope.is_open or is_fair(owners, share_weights(slots)))
+    and (not scope.allows_any_move or is_fair(owners, share_weights(slots)))
 }
 
 // No flow moves between two hops that are active in both tables.

@@ -10,9 +10,9 @@ pub fn scope_of(initials: Str) -> Scope {
     else => Role.bystander
   })
 
-  Scope { roles, is_open: initials.has('r') }
+  Scope { roles, allows_any_move: initials.has('r') }
 }
 
 pub fn rebalance_of(hop_count: Size) -> Scope {
-  Scope { roles: List.filled(hop_count, Role.bystander), is_open: true }
+  Scope { roles: List.filled(hop_count, Role.bystander), allows_any_move: true }
 }

@@ -7,9 +7,9 @@ import ./queue { Queue, Turn }
 // What a change does to a hop's share. Only a hop that's active before and after is `reweighted`.
 pub type Role = bystander | leaver | joiner | reweighted
 
-// Which moves a change may make. Unless it's open, a bucket only moves from a leaver or to a
-// joiner.
-pub data Scope { roles: List<Role>, is_open: Bool }
+// Which moves a change may make. A rebalance or a new weight allows any move. Any other scope is
+// narrow: a bucket only moves from a leaver or to a joiner.
+pub data Scope { roles: List<Role>, allows_any_move: Bool }
 
 // Each hop's count less its exact share, in units of which a bucket has `weights.sum()`.
 pub spec fn surpluses(counts: [Int], weights: [Int]) -> [Int] {
@@ -43,7 +43,7 @@ pub spec fn disturbance(before: [Int], after: [Int], scope: Scope) -> Int {
 pub spec fn Scope.role(self, hop: Int) -> Role { @roles.get(hop) else :bystander }
 
 pub spec fn Scope.lets_move(self, from: Int, to: Int) -> Bool {
-  @is_open or @role(from) == :leaver or @role(to) == :joiner
+  @allows_any_move or @role(from) == :leaver or @role(to) == :joiner
 }
 
 // What the leavers give, less what the bystanders gain. That many go straight to joiners.
@@ -57,17 +57,17 @@ pub spec fn handed_by(role: Role, loss: Int) -> Int {
   if role == :leaver { loss } else if role == :bystander { min(loss, 0) } else { 0 }
 }
 
-// Unless the scope is open, the bystanders can only gain what the leavers give.
+// In a narrow scope, the bystanders can only gain what the leavers give.
 pub spec fn Scope.allows(self, before: [Int], after: [Int]) -> Bool {
-  before.size == after.size and (@is_open or handed_over(before, after, self) >= 0)
+  before.size == after.size and (@allows_any_move or handed_over(before, after, self) >= 0)
 }
 
-// A leaver has no weight any more, a joiner has no buckets yet, and a new weight opens the scope.
+// A leaver has no weight any more, a joiner has no buckets yet, and a new weight allows any move.
 pub spec fn Scope.suits(self, held: [Int], weights: [Int]) -> Bool {
   @roles.size == held.size and @roles.size == weights.size and every hop, role in @roles {
     (role != :leaver or weights[hop] == 0)
       and (role != :joiner or held[hop] == 0)
-      and (role != :reweighted or @is_open)
+      and (role != :reweighted or @allows_any_move)
   }
 }
 
@@ -104,8 +104,9 @@ pub spec fn spares_others(held: [Int], counts: [Int], weights: [Int], scope: Sco
   every hop in 0..counts.size {
     every other in 0..counts.size {
       is_spared = scope.role(hop) == :bystander and scope.role(other) != :bystander
-      is_out_of_reach =
-        not scope.is_open and scope.role(hop) != :bystander and scope.role(other) == :bystander
+      is_out_of_reach = not scope.allows_any_move
+        and scope.role(hop) != :bystander
+        and scope.role(other) == :bystander
 
       (counts[hop] >= held[hop]
           or surplus[hop] >= 0
@@ -124,7 +125,7 @@ pub spec fn spares_others(held: [Int], counts: [Int], weights: [Int], scope: Sco
 pub spec fn is_settled(counts: [Int], weights: [Int], scope: Scope) -> Bool {
   if counts.size != weights.size { return false }
   (surplus, one_bucket) = (surpluses(counts, weights), weights.sum())
-  (not scope.is_open or within_one(counts, weights)) and every hop in 0..counts.size {
+  (not scope.allows_any_move or within_one(counts, weights)) and every hop in 0..counts.size {
     (scope.role(hop) != :leaver or counts[hop] == 0)
       and (scope.role(hop) != :joiner
         or surplus[hop] >= 0
@@ -239,10 +240,10 @@ fn next_move(givers: Side, takers: Side, one_bucket: Int, scope: Scope) -> (Int,
     needs_no_move(givers.distances(), takers.distances(), one_bucket, scope)
   }
 
-  // In a closed scope, a bystander can only take from a leaver, and only give to a joiner.
-  may_take = scope.is_open or givers.changed.first() is not none
+  // In a narrow scope, a bystander can only take from a leaver, and only give to a joiner.
+  may_take = scope.allows_any_move or givers.changed.first() is not none
   taker = try takers.next(one_bucket, with_bystanders: may_take)
-  may_give = scope.is_open or scope.roles[taker.hop] is not :bystander
+  may_give = scope.allows_any_move or scope.roles[taker.hop] is not :bystander
   giver = try givers.next(one_bucket, with_bystanders: may_give)
   if max(giver.distance, taker.distance) >= one_bucket { (giver.hop, taker.hop) } else { none }
 }

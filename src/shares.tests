@@ -58,7 +58,7 @@ fn stays_in(scope: Scope, held: [Int], deal: [Int]) -> Bool {
     if role == :bystander { taken += max(deal[hop] - held[hop], 0) }
   }
 
-  scope.is_open or taken <= given
+  scope.allows_any_move or taken <= given
 }
 
 fn felt_by_bystanders(scope: Scope, held: [Int], deal: [Int]) -> Int {

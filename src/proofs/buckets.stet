@@ -54,7 +54,7 @@ proof fn none_over_means_equal(counts: [Int], target: [Int]) {
 }
 
 spec fn only_takes_from_leavers(scope: Scope, hop: Int) -> Bool {
-  not scope.is_open and scope.role(hop) != :joiner
+  not scope.allows_any_move and scope.role(hop) != :joiner
 }
 
 // The hops that the two searches for a taker have passed need no more.
@@ -74,7 +74,7 @@ spec fn can_match(counts: [Int], target: [Int], scope: Scope) -> Bool {
   scope.allows(counts, target) and counts.sum() == target.sum() and every hop, count in counts {
     (scope.role(hop) != :leaver or count >= target[hop])
       and (scope.role(hop) != :joiner or count <= target[hop])
-      and (scope.role(hop) != :reweighted or scope.is_open)
+      and (scope.role(hop) != :reweighted or scope.allows_any_move)
   }
 }
 
@@ -108,14 +108,14 @@ proof fn rest_can_match(counts: [Int], target: [Int], scope: Scope, giver: Int, 
   require counts[giver] > target[giver],
     counts[taker] < target[taker],
     scope.lets_move(giver, taker)
-  require scope.is_open
+  require scope.allows_any_move
     or scope.role(giver) != :leaver
     or scope.role(taker) != :joiner
     or every hop, count in counts { scope.role(hop) != :bystander or count >= target[hop] }
   claim can_match(shares.passed(counts, giver, taker, 1), target, scope)
 
   next = shares.passed(counts, giver, taker, 1)
-  if scope.is_open { return }
+  if scope.allows_any_move { return }
   if scope.role(giver) == :leaver and scope.role(taker) == :joiner {
     sum_le(
       range_list(0, counts.size),
@@ -156,7 +156,7 @@ proof fn losses_are_moves(before: [Int], after: [Int], hop_count: Size) {
 
 // Each bucket that a bystander gained came from a leaver.
 proof fn scope_limits_counts(scope: Scope, before: [Int], after: [Int], hop_count: Size) {
-  require moves_within(scope, before, after), not scope.is_open
+  require moves_within(scope, before, after), not scope.allows_any_move
   require are_hops(before, hop_count), are_hops(after, hop_count)
   claim shares.handed_over(counts_of(before, hop_count), counts_of(after, hop_count), scope) >= 0
 
@@ -204,7 +204,7 @@ proof fn other_is_no_better(
   fair_means_within_one(other, weights)
   shares.none_is_better(held, counts_of(moved, weights.size), others, weights, scope)
   losses_are_moves(owners, other, weights.size)
-  if moves_within(scope, owners, other) and not scope.is_open {
+  if moves_within(scope, owners, other) and not scope.allows_any_move {
     scope_limits_counts(scope, owners, other, weights.size)
   }
 }

@@ -8,7 +8,7 @@ part of shares
 
 // The weights differ only in that `mover` has lost its weight, or has gained one.
 pub spec fn Scope.explains(self, before: [Int], after: [Int], mover: Int) -> Bool {
-  not @is_open
+  not @allows_any_move
     and differ_at(before, after, mover)
     and match @role(mover) {
       :leaver => before[mover] > 0 and after[mover] == 0

@@ -110,7 +110,7 @@ spec fn HopTable.leads_to(self, next: HopTable, scope: Scope) -> Bool {
 
 // Only a leaver gives and only a joiner takes, in terms of the slots.
 proof fn moves_are_allowed(was: HopTable, next: HopTable, scope: Scope) {
-  require was.leads_to(next, scope), not scope.is_open
+  require was.leads_to(next, scope), not scope.allows_any_move
   claim every bucket, from in was.owners {
     to = next.owners[bucket]
     from == to
@@ -189,7 +189,8 @@ proof fn new_weight_spares_others(
 
 // Why a change to one hop leaves a balanced table balanced, or nearly so.
 proof fn one_hop_keeps_balance(was: HopTable, next: HopTable, scope: Scope) {
-  require was.leads_to(next, scope), scope.is_open or differ_in_one_hop(was.slots, next.slots)
+  require was.leads_to(next, scope),
+    scope.allows_any_move or differ_in_one_hop(was.slots, next.slots)
   require was.slots == [none] or is_fair(was.owners, share_weights(was.slots))
   claim every position in 0..next.slots.size {
     is_within(2, next.owners, share_weights(next.slots), position)
@@ -240,7 +241,7 @@ proof fn padding_is_fair(was: HopTable, size: Size) {
 }
 
 proof fn mover_keeps_balance(was: HopTable, next: HopTable, scope: Scope, mover: Int) {
-  require was.leads_to(next, scope), not scope.is_open
+  require was.leads_to(next, scope), not scope.allows_any_move
   require 0 <= mover < next.slots.size, differ_only_at(was.slots, next.slots, mover)
   require was.slots == [none] or is_fair(was.owners, share_weights(was.slots))
   claim is_near_balance(was, next)

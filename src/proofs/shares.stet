@@ -16,7 +16,7 @@ pub spec fn is_on_course(held: [Int], counts: [Int], weights: [Int], scope: Scop
     and serves_bystanders_first(held, counts, weights, scope)
 }
 
-// In a closed scope, a leaver only gives to a joiner once every bystander is near its share.
+// In a narrow scope, a leaver only gives to a joiner once every bystander is near its share.
 pub spec fn serves_bystanders_first(
   held: [Int],
   counts: [Int],
@@ -24,7 +24,7 @@ pub spec fn serves_bystanders_first(
   scope: Scope,
 ) -> Bool {
   if held.size != weights.size or counts.size != weights.size { return false }
-  scope.is_open
+  scope.allows_any_move
     or handed_over(held, counts, scope) == 0
     or every hop, surplus in surpluses(counts, weights) {
       scope.role(hop) != :bystander or -weights.sum() < surplus < weights.sum()
@@ -109,8 +109,14 @@ spec fn is_next_move(
   giver: Int,
   taker: Int,
 ) -> Bool {
-  is_next(under, one_bucket, scope, scope.is_open or has_changed_hop(over, scope), taker)
-    and is_next(over, one_bucket, scope, scope.is_open or scope.role(taker) != :bystander, giver)
+  is_next(under, one_bucket, scope, scope.allows_any_move or has_changed_hop(over, scope), taker)
+    and is_next(
+      over,
+      one_bucket,
+      scope,
+      scope.allows_any_move or scope.role(taker) != :bystander,
+      giver,
+    )
     and max(over[giver], under[taker]) >= one_bucket
 }
 
@@ -124,7 +130,7 @@ spec fn needs_no_move(over: [Int], under: [Int], one_bucket: Int, scope: Scope) 
 }
 
 spec fn may_pair(scope: Scope, giver: Int, taker: Int) -> Bool {
-  scope.is_open or scope.role(giver) != :bystander or scope.role(taker) != :bystander
+  scope.allows_any_move or scope.role(giver) != :bystander or scope.role(taker) != :bystander
 }
 
 pub spec fn passed(numbers: [Int], giver: Int, taker: Int, amount: Int) -> [Int] {
@@ -205,7 +211,7 @@ spec fn is_sound_move(
       (surplus[giver] >= one_bucket or each < one_bucket)
         and (surplus[taker] <= -one_bucket
           or each > -one_bucket
-          or (is_bystander and not scope.is_open and from == :bystander))
+          or (is_bystander and not scope.allows_any_move and from == :bystander))
         and (from != :bystander
           or counts[other] > held[other]
           or if is_bystander {
@@ -284,7 +290,7 @@ proof fn stops_when_settled(
   taker = surplus.find_where(each => each < 0) else return
   prove every hop, each in surplus { each < one_bucket or not may_pair(scope, hop, taker) }
   prove every hop, each in surplus {
-    each > -one_bucket or (not scope.is_open and scope.role(hop) == :bystander)
+    each > -one_bucket or (not scope.allows_any_move and scope.role(hop) == :bystander)
   }
 }
 
@@ -318,7 +324,7 @@ pub proof fn two_hops_hand_over(
 
 pub proof fn one_more_bucket(held: [Int], counts: [Int], scope: Scope, from: Int, to: Int) {
   require held.size == counts.size, 0 <= from < held.size, 0 <= to < held.size
-  require not scope.is_open, from == to or scope.lets_move(from, to)
+  require not scope.allows_any_move, from == to or scope.lets_move(from, to)
   claim handed_over(
     held.with_item_at(from, held[from] + 1),
     counts.with_item_at(to, counts[to] + 1),
@@ -509,7 +515,7 @@ proof fn balances_if_allowed(
   require every weight in weights { weight >= 0 }
   claim within_one(counts, weights)
 
-  if scope.is_open { return }
+  if scope.allows_any_move { return }
   (surplus, one_bucket) = (surpluses(counts, weights), weights.sum())
   compare_with_balanced(counts, other, weights)
   surplus_bounds(counts, weights)
@@ -556,7 +562,7 @@ pub proof fn room_is_enough(held: [Int], counts: [Int], weights: [Int], scope: S
   require has_room(held, weights, scope), is_nearest(held, counts, weights, scope)
   claim within_one(counts, weights)
 
-  if scope.is_open { return }
+  if scope.allows_any_move { return }
   (first, now) = (surpluses(held, weights), surpluses(counts, weights))
   surpluses_cancel(counts, weights)
   signs_are_mixed(now)
