@@ -1,5 +1,5 @@
 // The next hops, and which of them each bucket names.
-part hop_edits, hop_table_terms, open_flows, proofs/hop_table
+part hop_edits, hop_table_terms, open_connections/open_table, proofs/hop_table
 
 import server/store
 import ./buckets {

@@ -210,15 +210,3 @@ pub spec fn HopTable.keeps_stayers_in(self, other: HopTable) -> Bool {
     }
   }
 }
-
-// Each bucket has its hop from `before` if that's still active in `after`, and otherwise its hop
-// from `after`.
-pub spec fn HopTable.carries_flows(self, before: HopTable, after: HopTable) -> Bool {
-  every bucket in 0..after.owners.size {
-    if before.name_at(bucket) is some(earlier) and after.is_active(earlier) {
-      @name_at(bucket) == some(earlier)
-    } else {
-      @name_at(bucket) == after.name_at(bucket)
-    }
-  }
-}

@@ -4,7 +4,7 @@ import error
 import server/http { SignedIn }
 import server/verbs { Verbs }
 import ./flows { Flow }
-import ./open_table_cache
+import ./open_connections/cache
 import ./replies { LookupReply }
 import ./state { database }
 
@@ -28,6 +28,6 @@ fn look_up(_: SignedIn<Text>, query: FlowQuery) -> LookupReply {
   // A number that's too large for an Int is past every change, which is the same as having none.
   since = query.since?.to_int()
   state = database.state()
-  replies.lookup(state, open_table_cache.table_for(state), flow, since)
+  replies.lookup(state, cache.open_table(state), flow, since)
     else fail error.conflict("No hop has been added yet.", code: "no_active_hop")
 }

@@ -18,7 +18,7 @@ import ./flows { HashKey }
 import ./hop_routes
 import ./hop_table { max_buckets, BucketCount }
 import ./lookup_routes
-import ./open_table_cache { LatestTable, OpenTableCache }
+import ./open_connections/cache { LatestTable, OpenTableCache }
 import ./replies
 import ./state { database }
 

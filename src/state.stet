@@ -1,6 +1,6 @@
 // The stored data, and the rules that it follows. Each change is synced to disk before its response
 // is sent.
-part connections, saves, secrecy
+part open_connections/carried, open_connections/proofs, saves, secrecy
 
 import server/saved_state { Tx }
 import server/store
@@ -20,10 +20,6 @@ pub data ChangeRecord {
   moves: List<Move>,
   carried: Carried? = none,
 }
-
-// What a change that moves no bucket keeps from earlier ones: the number of the change that open
-// connections are carried through, and the moves that would take them to their buckets' hops.
-pub data Carried { number: Int, moves: List<Move> }
 
 pub type State {
   hash_key: store.Table<Int, HashKey> = store.Table(),
@@ -62,36 +58,6 @@ pub fn State.route(self, flow: Flow) -> Route? {
 
   key = @hash_key.get(only_row) else not_set_up()
   @hop_table.read(only_row, current => current.route(key, flow)) else not_set_up()
-}
-
-// Returns the table for connections that were open before change `carried_through`. It visits each
-// bucket that moved, so lookups get it from open_table_cache.
-pub fn State.open_table(self) -> HopTable {
-  claim @saved_table() is some(now)
-    and result.slots == now.slots
-    and result.bucket_count() == now.bucket_count()
-
-  // It carries the flows of the table that the saved moves lead from.
-  claim every earlier: HopTable {
-    if @saved_table() is some(now)
-        and @saved_record() is some(record)
-        and moves.are_exact(record.carried?.moves else record.moves, earlier, now) {
-      result.carries_flows(earlier, now)
-    }
-  }
-
-  current = @current_table()
-  @change_record.read(only_row, record => {
-    current.for_open_flows(
-      if record.carried is some(carried) { carried.moves } else { record.moves }
-    )
-  }) else current
-}
-
-// Returns the number of the change that open connections are carried through, which is the last one
-// that moved a bucket. Returns 0 if there has been no change yet.
-pub fn State.carried_through(self) -> Int {
-  @change_record.read(only_row, record => record.carried?.number else record.number) else 0
 }
 
 // Returns where a flow goes in the table that `open_table` gave.

@@ -315,26 +315,6 @@ proof fn slot_counts_its_name(hops: HopTable, position: Int, hop: Hop, end: Int)
   if end > 0 { slot_counts_its_name(hops, position, hop, end - 1) }
 }
 
-// The position that a move's buckets go back to, if their earlier hop has one.
-spec fn target_of(move: Move, positions: Map<Text, Int>) -> Int? { positions.get(try move.from) }
-
-// `owner` is the position that one of the moves sends the bucket back to, or `present` if none
-// does.
-spec fn is_put_back(
-  moved: [Move],
-  positions: Map<Text, Int>,
-  bucket: Int,
-  present: Int,
-  owner: Int,
-) -> Bool {
-  (any move in moved {
-    move.buckets.has(bucket) and target_of(move, positions) == some(owner)
-  })
-    or (owner == present and every move in moved {
-      not move.buckets.has(bucket) or target_of(move, positions) is none
-    })
-}
-
 proof fn new_hop_was_added(slots: [Hop?], edits: [Edit], name: Str) {
   claim edited(slots, edits, name) is none
     or hop_named(slots, name) is not none

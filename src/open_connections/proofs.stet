@@ -37,7 +37,7 @@ pub proof fn no_move_keeps_lookups(before: State, after: State, flow: Flow, sinc
     prove now == was or after.saved_record()?.carried is not none
     prove after.carried_through() == before.carried_through()
     prove if now == was { now_open == was_open }
-    prove if now != was { now_open.carries_flows(was_open, now) }
+    prove if now != was { now_open.carries_connections(was_open, now) }
   }
 }
 

@@ -1,11 +1,11 @@
 // Lookups with `since`, on the real server.
 import json { Json }
 import server/scenarios { TestClient, anonymous, kill, start }
-import ./clients {
+import /src/clients {
   add_hop, look_up, moves_in, new_operator, new_router, paths, preview, send_batch,
 }
-import ./flows { sample_key }
-import ./servers { with_eight_hops, with_key }
+import /src/flows { sample_key }
+import /src/servers { with_eight_hops, with_key }
 
 with scenarios
 
@@ -29,7 +29,7 @@ fn after_moves(earlier: [Answer], moved: Map<Int, Text>) -> List<Answer> {
   earlier.map(answer => Answer { ..answer, hop: moved.get(answer.bucket) else answer.hop })
 }
 
-test "an open connection keeps its hop through one change, and only one" {
+test "an open connection keeps its hop until buckets move a second time" {
   set_time_limit(120s)
   with_eight_hops(operator => {
     router = new_router()

@@ -1,15 +1,15 @@
-// Where the flows go whose connections were open before buckets last moved.
+// Works out the open table, by undoing moves.
 part of hop_table
 
-import ./moves { Move }
+import /src/moves { Move }
 
 // Returns the table for connections that were open before `moved` led to this one. Each bucket is
 // back with the hop that it left, unless it had none, or that hop is now drained or removed.
-pub fn HopTable.for_open_flows(self, moved: [Move]) -> HopTable {
+pub fn HopTable.for_open_connections(self, moved: [Move]) -> HopTable {
   // It has the same hops in the same states, so `route` never names one that has left.
   claim result.slots == @slots and result.bucket_count() == @bucket_count()
   claim every before: HopTable {
-    if moves.are_exact(moved, before, self) { result.carries_flows(before, self) }
+    if moves.are_exact(moved, before, self) { result.carries_connections(before, self) }
   }
 
   positions = active_positions(@slots)
@@ -49,4 +49,38 @@ fn active_positions(slots: [Hop?]) -> Map<Text, Int> {
   }
 
   positions
+}
+
+// The rest of this file has the terms that the claims use.
+
+// Each bucket has its hop from `before` if that's still active in `after`, and otherwise its hop
+// from `after`.
+pub spec fn HopTable.carries_connections(self, before: HopTable, after: HopTable) -> Bool {
+  every bucket in 0..after.owners.size {
+    if before.name_at(bucket) is some(earlier) and after.is_active(earlier) {
+      @name_at(bucket) == some(earlier)
+    } else {
+      @name_at(bucket) == after.name_at(bucket)
+    }
+  }
+}
+
+// The position that a move's buckets go back to, if their earlier hop has one.
+spec fn target_of(move: Move, positions: Map<Text, Int>) -> Int? { positions.get(try move.from) }
+
+// `owner` is the position that one of the moves sends the bucket back to, or `present` if none
+// does.
+spec fn is_put_back(
+  moved: [Move],
+  positions: Map<Text, Int>,
+  bucket: Int,
+  present: Int,
+  owner: Int,
+) -> Bool {
+  (any move in moved {
+    move.buckets.has(bucket) and target_of(move, positions) == some(owner)
+  })
+    or (owner == present and every move in moved {
+      not move.buckets.has(bucket) or target_of(move, positions) is none
+    })
 }

@@ -1,8 +1,7 @@
-// Keeps the table for open connections from one lookup to the next, so that a lookup needn't search
-// the saved moves. It's kept outside the store, which takes no edit after a start on a full
-// disk.
-import ./hop_table { HopTable }
-import ./state { State }
+// Keeps the open table from one lookup to the next, so that a lookup needn't search the saved
+// moves. It's kept outside the store, which takes no edit after a start on a full disk.
+import /src/hop_table { HopTable }
+import /src/state { State }
 
 pub locked port OpenTableCache = LatestTable
 
@@ -21,7 +20,7 @@ internal fn LatestTable.put(edit self, change_number: Int, take open: Frozen<Hop
 
 // Returns `state.open_table()`. The saved table and its record only ever change together with the
 // change's number, so that says whether the one that's kept is still right.
-pub fn table_for(state: State) -> Frozen<HopTable> {
+pub fn open_table(state: State) -> Frozen<HopTable> {
   number = state.last_change_number()
   if OpenTableCache.get(number) is some(kept) { return kept }
   open = Frozen.of(state.open_table())

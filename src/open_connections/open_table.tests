@@ -1,12 +1,12 @@
-// Checks the table for open connections against the whole tables from before and after a change.
+// Checks the open table against the whole tables from before and after a change.
 import random
-import ./hop_table { Change, Edit, HopTable, picture }
-import ./moves
+import /src/hop_table { Change, Edit, HopTable, picture }
+import /src/moves
 
 // Writes the buckets' hops before a change, after it, and for the connections that were open.
 fn pictures(before: HopTable, change: Change) -> Text {
   after = before.after(change)
-  open = after.for_open_flows(moves.between(before, after))
+  open = after.for_open_connections(moves.between(before, after))
   "{picture(before)} {picture(after)} {picture(open)}"
 }
 
@@ -40,7 +40,7 @@ test "after any batch, an open connection has its earlier hop just if that's sti
   for _ in 0..3_000 {
     edits = List.filled_by(1 + rng.below(4), _ => random_edit(edit rng))
     after = before.after(:batch(edits)) catch _ { continue }
-    open = after.for_open_flows(moves.between(before, after))
+    open = after.for_open_connections(moves.between(before, after))
     active = after.holdings().filter(((hop, _)) => not hop.is_drained).map(((hop, _)) => hop.name)
     for bucket in 0..after.bucket_count() {
       (was, now) = (before.hop_of(bucket), after.hop_of(bucket))
