@@ -9,8 +9,7 @@ import ./state { State }
 
 pub data LookupReply is Json { bucket: Int, hop: Text, last_change: Int }
 
-// `open` is `state.open_table()`, and `since` is the last change's number when the flow's
-// connection opened. Returns none if no hop has been added yet.
+// Takes what `State.route` does. Returns none if no hop has been added yet.
 pub fn lookup(state: State, open: HopTable, flow: Flow, since: Int?) -> LookupReply? {
   spec present = state.saved_record()?.number else 0
   claim state.saved_key() is some(key)
@@ -41,8 +40,7 @@ pub fn lookup(state: State, open: HopTable, flow: Flow, since: Int?) -> LookupRe
     }
   }
 
-  was_open = since is some(number) and number < state.carried_through()
-  route = try if was_open { state.route_in(open, flow) } else { state.route(flow) }
+  route = try state.route(open, flow, since)
   LookupReply { bucket: route.bucket, hop: route.hop, last_change: state.last_change_number() }
 }
 

@@ -11,8 +11,8 @@ import ./moves { Move }
 // The service has one bucket table, so each of the store's tables has one row, under this key.
 const only_row = 0
 
-// Changes are numbered from 1, so a reader can tell whether they've missed one. Without `carried`,
-// open connections are carried through this change itself.
+// Changes are numbered from 1, so a reader can tell whether they've missed one. `carried` is
+// explained in open_connections/carried.stet.
 pub data ChangeRecord {
   number: Int,
   made_at: Moment,
@@ -50,21 +50,19 @@ fn not_set_up() -> never { panic("main sets the state up before it serves") }
 // Returns a copy of the table.
 pub fn State.current_table(self) -> HopTable { @hop_table.get(only_row) else not_set_up() }
 
-// Returns where a flow goes, or none if no hop has been added yet. It doesn't copy the table.
-pub fn State.route(self, flow: Flow) -> Route? {
+// Returns where a flow goes, or none if no hop has been added yet. `open` is `@open_table()`, and
+// `since` is the last change's number when the flow's connection opened. It copies no table.
+pub fn State.route(self, open: HopTable, flow: Flow, since: Int?) -> Route? {
   claim @saved_key() is some(secret)
-    and @saved_table() is some(saved)
-    and result == saved.route(secret, flow)
+    and if since is some(opened) and opened < @carried_through() {
+      result == open.route(secret, flow)
+    } else {
+      @saved_table() is some(saved) and result == saved.route(secret, flow)
+    }
 
   key = @hash_key.get(only_row) else not_set_up()
+  if since is some(number) and number < @carried_through() { return open.route(key, flow) }
   @hop_table.read(only_row, current => current.route(key, flow)) else not_set_up()
-}
-
-// Returns where a flow goes in the table that `open_table` gave.
-pub fn State.route_in(self, open: HopTable, flow: Flow) -> Route? {
-  claim @saved_key() is some(secret) and result == open.route(secret, flow)
-
-  open.route(@hash_key.get(only_row) else not_set_up(), flow)
 }
 
 pub fn State.last_change(self) -> ChangeRecord? { @change_record.get(only_row) }
@@ -89,21 +87,13 @@ pub fn State.apply(edit self, change: Change, now: Moment) {
   proof hop_table.new_hops_were_added(before, after, change)
   if after == before { return }
 
-  // A hop that leaves loses its connections in `open_table`, so they aren't among the moves that
-  // the next change carries on, even if that brings the hop back.
   moved = moves.between(before, after)
-  carried = if moved.is_empty() {
-    some(Carried { number: @carried_through(), moves: moves.between(@open_table(), after) })
-  } else {
-    none
-  }
-
   record = ChangeRecord {
     number: @last_change_number() + 1,
     made_at: now,
     change,
     moves: moved,
-    carried,
+    carried: if moved.is_empty() { some(@carried_on_to(after)) } else { none },
   }
 
   @change_record.put(only_row, record)
