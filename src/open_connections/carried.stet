@@ -55,5 +55,7 @@ pub fn State.open_table(self) -> HopTable {
 // loses its connections in the open table, so they aren't among the moves that the next change
 // carries on, even if that brings the hop back.
 fn State.carried_on_to(self, after: HopTable) -> Carried {
+  proved require @saved_table()?.bucket_count() == some(after.bucket_count()), after.slots != [none]
+
   Carried { number: @carried_through(), moves: moves.between(@open_table(), after) }
 }
