@@ -1,16 +1,14 @@
 // The body of a request for a batch.
 import error
 import json { Json }
-import ./hop_table { Change, Edit, HopName, Weight }
+import ./hop_table { Change, Edit, EditAction, HopName, Weight }
 
 const max_edits = 2_048
 
 // This is 512 bytes an edit. One with the longest name takes 113, without spaces or escapes.
 pub const max_body = 1 << 20
 
-type Action = add | remove | drain | resume | set_weight
-
-data SentEdit { action: Action, hop: HopName, weight: Weight? }
+data SentEdit { action: EditAction, hop: HopName, weight: Weight? }
 SentEdit is Json { null_is_none = false }
 
 type SentEdits = List<SentEdit> where 1 <= it.size <= max_edits, "must have 1 to 2,048 edits"

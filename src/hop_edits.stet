@@ -8,6 +8,25 @@ pub type Edit =
   | resume(HopName)
   | set_weight(HopName, Weight)
 
+// The API and the log call an edit by the name of one of these.
+pub type EditAction = add | remove | drain | resume | set_weight
+
+pub fn Edit.action(self) -> EditAction {
+  match self {
+    :add(_, _) => :add
+    :remove(_) => :remove
+    :drain(_) => :drain
+    :resume(_) => :resume
+    :set_weight(_, _) => :set_weight
+  }
+}
+
+pub fn Edit.hop_name(self) -> HopName {
+  match self {
+    :add(name, _) | :remove(name) | :drain(name) | :resume(name) | :set_weight(name, _) => name
+  }
+}
+
 pub type EditFault = name_taken | too_many_hops | no_such_hop
 
 // A change to one hop is worked out as a batch of one edit, so the two can't differ.
@@ -75,12 +94,6 @@ pub fn HopTable.effects(self, edits: [Edit]) -> List<Effect> {
   }
 
   effects
-}
-
-fn Edit.hop_name(self) -> HopName {
-  match self {
-    :add(name, _) | :remove(name) | :drain(name) | :resume(name) | :set_weight(name, _) => name
-  }
 }
 
 fn by_name(slots: [Hop?]) -> Map<HopName, Hop> {

@@ -1,7 +1,6 @@
 // What the log says of a change to the hops, which has to be enough to undo it.
 import server/saved_state { Tx }
 import ./hop_table { Change, Hop, HopTable }
-import ./replies { EditReply }
 
 // Logs a change that has been applied to `before`. A batch gets a line for each edit, since one
 // line for them all could be over 100 KB.
@@ -12,7 +11,7 @@ pub fn log_change(edit tx: Tx, before: HopTable, change: Change) {
 
   edits = change.edits()
   for index, effect in before.effects(edits) {
-    EditReply { action, hop, .. } = replies.edit_reply(edits[index])
+    (action, hop) = (edits[index].action().name, edits[index].hop_name())
     var line: LogLine = "hops:"
     if change is :batch(_) { line.add(" batch {index + 1}/{edits.size}:") }
 

@@ -42,6 +42,8 @@ pub fn may_hold_secret(name: Str) -> Bool {
 // A drained hop keeps its weight for when it's resumed, and holds no buckets meanwhile.
 pub data Hop { name: HopName, weight: Weight, is_drained: Bool = false }
 
+// The first five cases repeat Edit's, because the last change is saved, and records from before
+// there were batches have them. Use `edits` to treat them all alike.
 pub type Change =
   | add(HopName, Weight)
   | remove(HopName)

@@ -64,6 +64,12 @@ spec fn edits_of(change: Change) -> [Edit] {
   }
 }
 
+spec fn name_in(step: Edit) -> HopName {
+  match step {
+    :add(name, _) | :remove(name) | :drain(name) | :resume(name) | :set_weight(name, _) => name
+  }
+}
+
 // What one edit does to the hop with this name, which is none if there's no such hop.
 spec fn changed(hop: Hop?, step: Edit, name: Str) -> Hop? {
   if step is :add(added, weight) and added == name { return Hop { name: added, weight } }
@@ -96,8 +102,8 @@ spec fn is_edited(before: [Hop?], after: [Hop?], edits: [Edit]) -> Bool {
 // The effect has the hop that an edit names, as the earlier edits left it and as this one does.
 spec fn is_effect(effect: Effect, slots: [Hop?], edits: [Edit], at: Int) -> Bool {
   step = edits.get(at) else return false
-  effect.before == edited(slots, edits[..at], step.hop_name())
-    and effect.after == edited(slots, edits[..at + 1], step.hop_name())
+  effect.before == edited(slots, edits[..at], name_in(step))
+    and effect.after == edited(slots, edits[..at + 1], name_in(step))
 }
 
 spec fn alters_nothing(slots: [Hop?], edits: [Edit]) -> Bool {

@@ -124,7 +124,7 @@ pub fn preview(state: State, change: Change) -> PreviewReply {
   }
 }
 
-pub data EditReply { action: Text, hop: Text, weight: Int? = none }
+pub data EditReply { action: Text, hop: Text, weight: Int? }
 
 pub data ChangeReply is Json {
   number: Int,
@@ -159,23 +159,16 @@ pub fn last_change(state: State) -> ChangeReply? {
 }
 
 fn action_and_hop(change: Change) -> (Text, Text?) {
-  match change {
-    :add(name, _) => ("add", name)
-    :remove(name) => ("remove", name)
-    :drain(name) => ("drain", name)
-    :resume(name) => ("resume", name)
-    :set_weight(name, _) => ("set_weight", name)
-    :rebalance => ("rebalance", none)
-    :batch(_) => ("batch", none)
-  }
+  if change is :rebalance { return ("rebalance", none) }
+  if change is :batch(_) { return ("batch", none) }
+  [step] = change.edits() else panic("any other change is one edit")
+  (step.action().name, step.hop_name())
 }
 
-pub fn edit_reply(step: Edit) -> EditReply {
-  match step {
-    :add(hop, weight) => EditReply { action: "add", hop, weight }
-    :remove(hop) => EditReply { action: "remove", hop }
-    :drain(hop) => EditReply { action: "drain", hop }
-    :resume(hop) => EditReply { action: "resume", hop }
-    :set_weight(hop, weight) => EditReply { action: "set_weight", hop, weight }
+fn edit_reply(step: Edit) -> EditReply {
+  EditReply {
+    action: step.action().name,
+    hop: step.hop_name(),
+    weight: if step is :add(_, weight) | :set_weight(_, weight) { weight } else { none },
   }
 }

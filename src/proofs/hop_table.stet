@@ -62,12 +62,6 @@ proof fn same_hops_keep_slots(before: [Hop?], after: [Hop?], edits: [Edit]) {
   claim after == before
 }
 
-spec fn name_in(step: Edit) -> HopName {
-  match step {
-    :add(name, _) | :remove(name) | :drain(name) | :resume(name) | :set_weight(name, _) => name
-  }
-}
-
 // The edit did what it says to the slot of the hop that it names, and nothing to the others.
 spec fn is_one_edit(before: [Hop?], after: [Hop?], step: Edit) -> Bool {
   name = name_in(step)
