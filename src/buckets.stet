@@ -33,7 +33,7 @@ pub spec fn surplus_of(owners: [Int], weights: [Int], hop: Int) -> Int {
 
 // No hop gave or took a bucket where `first` could have done so in its place. So none was taken
 // under its share while `first` is over its own, or pushed over while `first` is under.
-pub spec fn spares_others(before: [Int], after: [Int], weights: [Int], first: Int) -> Bool {
+pub spec fn goes_first(before: [Int], after: [Int], weights: [Int], first: Int) -> Bool {
   own = surplus_of(after, weights, first)
   every hop in 0..weights.size {
     (gain, surplus) = (after.count_of(hop) - before.count_of(hop), surplus_of(after, weights, hop))

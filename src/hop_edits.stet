@@ -57,7 +57,7 @@ fn edited_slots(slots: [Hop?], edits: [Edit]) -> List<Hop?> {
   claim succeeds == can_edit(slots, edits)
   claim if fails Refusal(refusal) { is_first_fault(slots, edits, refusal) }
   claim if succeeds {
-    is_edited(slots, result, edits)
+    matches_edits(slots, result, edits)
       and keeps_positions(slots, result)
       and has_unique_names(result)
       and result.size <= max_hops

@@ -4,7 +4,7 @@ part hop_edits, hop_table_terms, open_connections/open_table, proofs/hop_table
 import server/store
 import ./buckets {
   are_hops, has_large_shares, is_best, is_fair, is_nearest, is_within, moves_one_way, moves_within,
-  spares_others,
+  goes_first,
 }
 import ./flows { Flow, HashKey }
 import ./shares { Role, Scope }
@@ -150,7 +150,8 @@ pub fn HopTable.after(self, change: Change) -> HopTable {
   }
 
   claim if succeeds {
-    is_edited(@slots, result.slots, edits_of(change)) and result.bucket_count() == @bucket_count()
+    matches_edits(@slots, result.slots, edits_of(change))
+      and result.bucket_count() == @bucket_count()
   }
 
   // When a hop leaves, all of its buckets move, and no others.
@@ -213,7 +214,7 @@ pub fn HopTable.after(self, change: Change) -> HopTable {
   claim if succeeds and change is :set_weight(name, _) {
     every position, slot in result.slots {
       if is_named(slot, name) {
-        spares_others(@owners, result.owners, share_weights(result.slots), position)
+        goes_first(@owners, result.owners, share_weights(result.slots), position)
       }
     }
   }
@@ -247,7 +248,7 @@ pub fn HopTable.after(self, change: Change) -> HopTable {
   proof stayers_keep_paths(self, next, change, scope)
   proof if edits_of(change) is [step] { one_edit_keeps_paths(self, next, step, scope) }
   proof if change is :set_weight(name, weight) {
-    new_weight_spares_others(self, next, name, weight, scope)
+    new_weight_goes_first(self, next, name, weight, scope)
   }
 
   proof if (scope.allows_any_move or differ_in_one_hop(@slots, next.slots))

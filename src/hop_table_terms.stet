@@ -90,7 +90,7 @@ spec fn edited(slots: [Hop?], edits: [Edit], name: Str) -> Hop? {
 }
 
 // The edits did what they say to the hops that they name, and nothing to the others.
-spec fn is_edited(before: [Hop?], after: [Hop?], edits: [Edit]) -> Bool {
+spec fn matches_edits(before: [Hop?], after: [Hop?], edits: [Edit]) -> Bool {
   (every slot in after {
     slot is none or (slot is some(hop) and slot == edited(before, edits, hop.name))
   })

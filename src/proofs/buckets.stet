@@ -399,7 +399,13 @@ pub proof fn spare_hop_is_ignored(owners: [Int], weights: [Int]) {
   }
 }
 
-pub proof fn spares_for(owners: [Int], moved: [Int], weights: [Int], scope: Scope, first: Int) {
+pub proof fn reweighted_goes_first(
+  owners: [Int],
+  moved: [Int],
+  weights: [Int],
+  scope: Scope,
+  first: Int,
+) {
   require are_hops(owners, weights.size), are_hops(moved, weights.size), owners.size == moved.size
   require is_nearest(owners, moved, weights, scope),
     0 <= first < weights.size,
@@ -410,7 +416,7 @@ pub proof fn spares_for(owners: [Int], moved: [Int], weights: [Int], scope: Scop
       or (scope.role(hop) == :leaver and weights[hop] == 0)
   }
 
-  claim spares_others(owners, moved, weights, first)
+  claim goes_first(owners, moved, weights, first)
 
   counts_add_up(moved, weights.size)
   prove every hop in 0..weights.size {

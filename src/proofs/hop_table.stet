@@ -28,16 +28,17 @@ spec fn HopTable.is_plan(self, slots: [Hop?], owners: [Int], scope: Scope) -> Bo
     and (not is_fair(@pooled_owners(slots), weights + [0]) or is_fair(owners, weights))
 }
 
-// What `edited_slots` knows about its result.
-spec fn are_edited(before: [Hop?], after: [Hop?], edits: [Edit]) -> Bool {
+// What `edited_slots` knows about its result: it matches the edits, and no hop has changed its
+// slot.
+spec fn is_edited_in_place(before: [Hop?], after: [Hop?], edits: [Edit]) -> Bool {
   has_unique_names(before)
     and has_unique_names(after)
-    and is_edited(before, after, edits)
+    and matches_edits(before, after, edits)
     and keeps_positions(before, after)
 }
 
 proof fn weight_means_active_hop(before: [Hop?], after: [Hop?], edits: [Edit]) {
-  require is_edited(before, after, edits)
+  require matches_edits(before, after, edits)
   claim share_weights(after).sum() >= 0
   claim (share_weights(after).sum() > 0)
     == any name: HopName { share_weight(edited(before, edits, name)) > 0 }
@@ -45,7 +46,7 @@ proof fn weight_means_active_hop(before: [Hop?], after: [Hop?], edits: [Edit]) {
 
 // A hop that the edits leave as it was is in the slot that it had, and in no other.
 proof fn same_hop_keeps_slot(before: [Hop?], after: [Hop?], edits: [Edit], at: Int) {
-  require are_edited(before, after, edits), 0 <= at < after.size
+  require is_edited_in_place(before, after, edits), 0 <= at < after.size
   claim if before.get(at) is some(some(hop))
       and edited(before, edits, hop.name) == hop_named(before, hop.name) {
     after[at] == before[at]
@@ -58,7 +59,7 @@ proof fn same_hop_keeps_slot(before: [Hop?], after: [Hop?], edits: [Edit], at: I
 }
 
 proof fn same_hops_keep_slots(before: [Hop?], after: [Hop?], edits: [Edit]) {
-  require are_edited(before, after, edits), alters_nothing(before, edits)
+  require is_edited_in_place(before, after, edits), alters_nothing(before, edits)
   claim after == before
 }
 
@@ -76,7 +77,7 @@ spec fn is_one_edit(before: [Hop?], after: [Hop?], step: Edit) -> Bool {
 }
 
 proof fn one_edit_changes_one_slot(before: [Hop?], after: [Hop?], step: Edit) {
-  require are_edited(before, after, [step]), can_edit(before, [step]), before.size > 0
+  require is_edited_in_place(before, after, [step]), can_edit(before, [step]), before.size > 0
   claim is_one_edit(before, after, step) and differ_in_one_hop(before, after)
 
   name = name_in(step)
@@ -147,7 +148,7 @@ proof fn one_edit_keeps_paths(was: HopTable, next: HopTable, step: Edit, scope: 
   moves_are_allowed(was, next, scope)
 }
 
-proof fn new_weight_spares_others(
+proof fn new_weight_goes_first(
   was: HopTable,
   next: HopTable,
   name: HopName,
@@ -158,7 +159,7 @@ proof fn new_weight_spares_others(
   require is_one_edit(was.slots, next.slots, :set_weight(name, weight))
   claim every position, slot in next.slots {
     if is_named(slot, name) {
-      spares_others(was.owners, next.owners, share_weights(next.slots), position)
+      goes_first(was.owners, next.owners, share_weights(next.slots), position)
     }
   }
 
@@ -175,7 +176,7 @@ proof fn new_weight_spares_others(
 
   prove was.pooled_owners(next.slots) == was.owners
   if scope.roles.find_where(role => role == :reweighted) is some(first) {
-    buckets.spares_for(was.owners, next.owners, weights + [0], scope, first)
+    buckets.reweighted_goes_first(was.owners, next.owners, weights + [0], scope, first)
   } else {
     prove next.owners == was.owners
   }
@@ -319,7 +320,7 @@ proof fn new_hop_was_added(slots: [Hop?], edits: [Edit], name: Str) {
 
 // Each hop was there before a change, or one of its edits added it.
 pub proof fn new_hops_were_added(before: HopTable, after: HopTable, change: Change) {
-  require is_edited(before.slots, after.slots, edits_of(change))
+  require matches_edits(before.slots, after.slots, edits_of(change))
   claim every slot in after.slots {
     if slot is some(hop) and hop_named(before.slots, hop.name) is none {
       any step in edits_of(change) { step is :add(added, _) and added == hop.name }
