@@ -1,10 +1,15 @@
-// The next hops, and which of them each bucket names.
-part hop_edits, hop_table_terms, open_connections/open_table, proofs/hop_table
+// The next hops, and which of them each bucket names. hop_changes.stet says how they change.
+part hop_change_rules
+part hop_changes
+part hop_edits
+part hop_table_terms
+part open_connections/open_table
+part proofs/hop_table
 
 import server/store
 import ./buckets {
-  are_hops, has_large_shares, is_best, is_fair, is_nearest, is_within, moves_one_way, moves_within,
-  goes_first,
+  are_hops, goes_first, has_large_shares, is_best, is_fair, is_nearest, is_within, moves_one_way,
+  moves_within,
 }
 import ./flows { Flow, HashKey }
 import ./shares { Role, Scope }
@@ -134,174 +139,6 @@ pub fn HopTable.is_balanced(self) -> Bool {
   proof buckets.fair_means_within_one(@owners, share_weights(@slots))
   @slots == [none]
     or shares.is_balanced(buckets.count_by_hop(@owners, @slots.size), active_weights(@slots))
-}
-
-// Returns the table after a change, or fails with a Refusal.
-pub fn HopTable.after(self, change: Change) -> HopTable {
-  claim never panics
-  claim terminates
-
-  // A change is refused only if it makes no sense, or would leave no active hop.
-  claim succeeds
-    == (can_edit(@slots, edits_of(change))
-      and any name: HopName { share_weight(edited(@slots, edits_of(change), name)) > 0 })
-  claim if fails Refusal(refusal) and not can_edit(@slots, edits_of(change)) {
-    is_first_fault(@slots, edits_of(change), refusal)
-  }
-
-  claim if succeeds {
-    matches_edits(@slots, result.slots, edits_of(change))
-      and result.bucket_count() == @bucket_count()
-  }
-
-  // When a hop leaves, all of its buckets move, and no others.
-  claim if succeeds and change is :remove(name) | :drain(name) {
-    every bucket in 0..@bucket_count() {
-      result.hop_of(bucket) != some(name)
-        and (result.hop_of(bucket) == @hop_of(bucket) or @hop_of(bucket) == some(name))
-    }
-  }
-
-  // When a hop joins, buckets move only to it.
-  claim if succeeds and change is :add(name, _) | :resume(name) {
-    every bucket in 0..@bucket_count() {
-      result.hop_of(bucket) == @hop_of(bucket) or result.hop_of(bucket) == some(name)
-    }
-  }
-
-  // A hop that joins gets its share, even if the table can't be balanced.
-  claim if succeeds {
-    every position, slot in result.slots {
-      if slot is some(hop) and not hop.is_drained and not @is_active(hop.name) {
-        is_within(1, result.owners, share_weights(result.slots), position)
-      }
-    }
-  }
-
-  // Whatever the change, only a new weight or a rebalance moves a flow between hops that stay.
-  claim if succeeds and change is not :rebalance and not @is_reweighted_in(result) {
-    @keeps_stayers_in(result)
-  }
-
-  // The buckets that move are the best that the change's scope allows.
-  claim if succeeds and (result.slots != @slots or change is :rebalance) {
-    keeps_positions(@slots, result.slots) and any scope: Scope {
-      is_scope_of(scope, @slots, result.slots, change is :rebalance)
-        and @is_best_plan(result.slots, result.owners, scope)
-    }
-  }
-
-  // With large shares, a change to one hop always leaves a balanced table balanced.
-  claim if succeeds
-      and (change is not :batch(_) or differ_in_one_hop(@slots, result.slots))
-      and (@slots == [none] or is_fair(@owners, share_weights(@slots)))
-      and has_large_shares(share_weights(@slots), @bucket_count())
-      and has_large_shares(share_weights(result.slots), @bucket_count()) {
-    is_fair(result.owners, share_weights(result.slots))
-  }
-
-  // With any shares, a change to one hop takes no hop of a balanced table two buckets from its
-  // share.
-  claim if succeeds
-      and (change is not :batch(_) or differ_in_one_hop(@slots, result.slots))
-      and (@slots == [none] or is_fair(@owners, share_weights(@slots))) {
-    every position in 0..result.slots.size {
-      is_within(2, result.owners, share_weights(result.slots), position)
-    }
-  }
-
-  // A hop with a new weight gives or takes a bucket itself, wherever that spares another hop.
-  claim if succeeds and change is :set_weight(name, _) {
-    every position, slot in result.slots {
-      if is_named(slot, name) {
-        goes_first(@owners, result.owners, share_weights(result.slots), position)
-      }
-    }
-  }
-
-  // A new weight for a drained hop moves nothing.
-  claim if succeeds
-      and change is :set_weight(name, _)
-      and any slot in @slots { is_named(slot, name) and share_weight(slot) == 0 } {
-    result.owners == @owners
-  }
-
-  // A request that alters no hop moves nothing.
-  claim if succeeds and change is not :rebalance and alters_nothing(@slots, edits_of(change)) {
-    result == self
-  }
-
-  slots = edited_slots(@slots, change.edits())
-
-  // Every bucket has to name a hop, so the last active one can't leave.
-  proof weight_means_active_hop(@slots, slots, edits_of(change))
-  if active_weights(slots).sum() == 0 { fail Refusal.no_active_hop }
-  proof if alters_nothing(@slots, edits_of(change)) {
-    same_hops_keep_slots(@slots, slots, edits_of(change))
-  }
-
-  proof if edits_of(change) is [step] { one_edit_changes_one_slot(@slots, slots, step) }
-  if slots == @slots and change is not :rebalance { return self }
-
-  scope = scope_between(@slots, slots, is_rebalance: change is :rebalance)
-  next = HopTable { slots, owners: @owners_for(slots, scope) }
-  proof stayers_keep_paths(self, next, change, scope)
-  proof if edits_of(change) is [step] { one_edit_keeps_paths(self, next, step, scope) }
-  proof if change is :set_weight(name, weight) {
-    new_weight_goes_first(self, next, name, weight, scope)
-  }
-
-  proof if (scope.allows_any_move or differ_in_one_hop(@slots, next.slots))
-      and (@slots == [none] or is_fair(@owners, share_weights(@slots))) {
-    one_hop_keeps_balance(self, next, scope)
-  }
-
-  next
-}
-
-// A batch of one edit moves the very same buckets as that edit does by itself.
-pub proof fn batch_of_one_is_same(hops: HopTable, alone: Change, batch: Change) {
-  require alone is not :batch(_), batch is :batch(_), edits_of(alone).size == 1
-  require edits_of(batch) == edits_of(alone)
-  claim if hops.after(alone) returns one and hops.after(batch) returns other { one == other }
-}
-
-// Returns the owners once the hops are `slots`, in which each hop that stays has kept its position.
-fn HopTable.owners_for(self, slots: [Hop?], scope: Scope) -> List<Int> {
-  proved require @slots.size <= slots.size <= max_hops, share_weights(slots).sum() > 0
-  proved require has_roles(scope, @slots, slots)
-  claim never panics
-  claim @is_plan(slots, result, scope)
-
-  // A joiner may have taken a leaver's slot, so all the leavers' buckets are pooled, as if they
-  // were held by one more hop, which comes last.
-  (weights, pool) = (active_weights(slots), slots.size)
-  start = @owners.map(owner => {
-    if weights[owner] > 0 and scope.roles[owner] != :joiner { owner } else { pool }
-  })
-
-  prove start == @pooled_owners(slots)
-  prove every hop, role in scope.roles { role != :joiner or start.count_of(hop) == 0 }
-  owners = buckets.reassigned(start, weights + [0], scope)
-  proof buckets.spare_hop_is_ignored(owners, share_weights(slots))
-  owners
-}
-
-// The scope's last position is for the leavers' pool.
-fn scope_between(before: [Hop?], after: [Hop?], is_rebalance: Bool) -> Scope {
-  claim is_scope_of(result, before, after, is_rebalance)
-
-  roles = List.filled_by(after.size, at => role_of(before.get(at) else none, after[at]))
-  Scope { roles: roles + [:leaver], allows_any_move: is_rebalance or roles.has(:reweighted) }
-}
-
-// Returns the role of the hop that a slot ends up with. One that isn't active is a bystander.
-fn role_of(before: Hop?, after: Hop?) -> Role {
-  now = after else return :bystander
-  if now.is_drained { return :bystander }
-  was = before else return :joiner
-  if was.name != now.name or was.is_drained { return :joiner }
-  if was.weight == now.weight { :bystander } else { :reweighted }
 }
 
 fn active_weights(slots: [Hop?]) -> List<Int> {

@@ -156,6 +156,10 @@ spec fn can_edit(slots: [Hop?], edits: [Edit]) -> Bool {
   every at, step in edits { fault_of(slots, edits[..at], step) is none }
 }
 
+spec fn leaves_active_hop(slots: [Hop?], edits: [Edit]) -> Bool {
+  any name: HopName { share_weight(edited(slots, edits, name)) > 0 }
+}
+
 // The refusal names the first edit that makes no sense, and says what's wrong with it.
 spec fn is_first_fault(slots: [Hop?], edits: [Edit], refusal: Refusal) -> Bool {
   refusal is :bad_edit(number, fault)

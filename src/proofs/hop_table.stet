@@ -40,8 +40,7 @@ spec fn is_edited_in_place(before: [Hop?], after: [Hop?], edits: [Edit]) -> Bool
 proof fn weight_means_active_hop(before: [Hop?], after: [Hop?], edits: [Edit]) {
   require matches_edits(before, after, edits)
   claim share_weights(after).sum() >= 0
-  claim (share_weights(after).sum() > 0)
-    == any name: HopName { share_weight(edited(before, edits, name)) > 0 }
+  claim (share_weights(after).sum() > 0) == leaves_active_hop(before, edits)
 }
 
 // A hop that the edits leave as it was is in the slot that it had, and in no other.
@@ -95,12 +94,48 @@ proof fn one_edit_changes_one_slot(before: [Hop?], after: [Hop?], step: Edit) {
   prove 0 <= mover < after.size and differ_only_at(before, after, mover)
 }
 
+// What `after` needs to know about the slots, before it moves a bucket.
+proof fn slots_follow_edits(before: [Hop?], after: [Hop?], edits: [Edit]) {
+  require is_edited_in_place(before, after, edits), can_edit(before, edits), before.size > 0
+  claim share_weights(after).sum() >= 0
+  claim (share_weights(after).sum() > 0) == leaves_active_hop(before, edits)
+  claim if alters_nothing(before, edits) { after == before }
+  claim if edits is [step] {
+    is_one_edit(before, after, step) and differ_in_one_hop(before, after)
+  }
+
+  weight_means_active_hop(before, after, edits)
+  if alters_nothing(before, edits) { same_hops_keep_slots(before, after, edits) }
+  if edits is [step] { one_edit_changes_one_slot(before, after, step) }
+}
+
 // What `after` knows about the tables before and after a change.
 spec fn HopTable.leads_to(self, next: HopTable, scope: Scope) -> Bool {
   keeps_positions(@slots, next.slots)
     and next.slots != [none]
     and has_roles(scope, @slots, next.slots)
     and @is_plan(next.slots, next.owners, scope)
+}
+
+// Why the buckets that `owners_for` moves keep the rules.
+proof fn plan_keeps_rules(was: HopTable, change: Change, next: HopTable, scope: Scope) {
+  require was.leads_to(next, scope), is_scope_of(scope, was.slots, next.slots, change is :rebalance)
+  require can_edit(was.slots, edits_of(change))
+  require if edits_of(change) is [step] {
+    is_one_edit(was.slots, next.slots, step) and differ_in_one_hop(was.slots, next.slots)
+  }
+
+  claim only_leaver_gives(was, change, next) and only_joiner_takes(was, change, next)
+  claim no_move_between_stayers(was, change, next) and joiners_get_their_shares(was, next)
+  claim large_shares_stay_balanced(was, change, next)
+  claim no_hop_drifts_two_buckets(was, change, next)
+  claim reweighted_hop_goes_first(was, change, next)
+  claim drained_weight_moves_nothing(was, change, next)
+
+  stayers_keep_paths(was, next, change, scope)
+  if edits_of(change) is [step] { one_edit_keeps_paths(was, next, step, scope) }
+  if change is :set_weight(name, weight) { new_weight_goes_first(was, next, name, weight, scope) }
+  if changes_one_hop_of_balanced(was, change, next) { one_hop_keeps_balance(was, next, scope) }
 }
 
 // Only a leaver gives and only a joiner takes, in terms of the slots.
