@@ -369,9 +369,7 @@ pub proof fn stays_within_two(
   fair_means_within_one(owners, before)
   counts_add_up(owners, after.size)
   (held, counts) = (counts_of(owners, after.size), counts_of(moved, after.size))
-  prove every owner in owners { before[owner] != 0 } by {
-    if before[owner] == 0 { weightless_holds_none(owners, before, owner) }
-  }
+  prove every owner in owners { before[owner] != 0 }
 
   prove every hop, count in counts {
     hop == mover
@@ -381,7 +379,6 @@ pub proof fn stays_within_two(
       keeps_its_count(owners, moved, hop)
     }
 
-    if before[hop] == 0 { weightless_holds_none(owners, before, hop) }
     if hop != mover and scope.role(mover) == :joiner { keeps_its_count(moved, owners, hop) }
   }
 
