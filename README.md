@@ -1,43 +1,69 @@
 # Resilient multipath bucket table
 
-An HTTP service that maps flows onto next hops. It saves a table of buckets, each naming a hop, and
-hashes a flow's addresses and ports with a secret key to a bucket. When a hop leaves or joins, the
-fewest possible buckets move, and every other flow keeps its path.
+This is an HTTP service for networks that spread their traffic over several next hops. Moving a flow
+to another hop in the middle of a connection reorders its packets, so the service keeps each flow on
+its path while hops come and go.
+
+It saves a table with a fixed number of buckets, each of which names a hop. A *router* sends a
+flow's addresses and ports, and the service hashes them with a secret key to a bucket and returns
+that bucket's hop. An *operator* adds, drains and removes hops, and gives them weights. When a hop
+leaves or joins, the fewest possible buckets move, and every other flow keeps its path. An *admin*
+issues the keys with which routers and operators call the service.
+
+A hop is *active* unless it's drained or removed. It *joins* when it's added or resumed, and
+*leaves* when it's drained or removed. Its *share* is its part of the buckets by weight, among the
+active hops. A table is *balanced* if every hop is less than one bucket from its share.
 
 ## Running it
 
-    stet build
-    ADMIN_NAME=admin ADMIN_PASSWORD='choose a password' tmp/main
+The examples need Python 3 and curl 7.82 or later. Run them in order, in one shell, from the top of
+the project. First build the server, start it in the background, and wait until it's ready:
 
-| Setting | Meaning |
-|-|-|
-| `ADMIN_NAME`, `ADMIN_PASSWORD` | Adds an admin, who issues the keys, and shuts out every earlier admin. A name that has been used before adds nobody, and never resets a password |
-| `BUCKETS` | The table's size, from 1 to 65,536, which is the default. It's fixed at the first start, and a later start that asks for another size is refused |
-| `DATA` | The folder for the table, the hash key and the API keys. The default is `data` |
-| `DATA_THERE` | Set it to 1 after the first start. Otherwise a missing folder starts an empty table with a new hash key |
-| `HOST`, `PORT`, `HOSTS` | Where it listens (127.0.0.1:8080), and the names that it answers to |
+    stet build
+    ADMIN_NAME=admin ADMIN_PASSWORD='choose a password' tmp/main > server.log 2>&1 &
+    url=http://127.0.0.1:8080
+    curl -s --retry 10 --retry-connrefused $url/healthz
 
 Log in, and issue a key for an operator and one for a router. Each key is shown only once.
 
-    url=http://127.0.0.1:8080
     field() { python3 -c "import json, sys; print(json.load(sys.stdin)['$1'])"; }
     admin=$(curl -s $url/login --json '{"name": "admin", "password": "choose a password"}' | field token)
     operator=$(curl -s $url/keys --oauth2-bearer $admin --json '{"kind": "operator", "label": "noc"}' | field key)
     router=$(curl -s $url/keys --oauth2-bearer $admin --json '{"kind": "router", "label": "edge"}' | field key)
 
-Add two hops, look a flow up, and then drain a hop and see what moved:
+Add two hops, and look a flow up:
 
     curl $url/hops --oauth2-bearer $operator --json '{"name": "10.0.0.1"}'
     curl $url/hops --oauth2-bearer $operator --json '{"name": "10.0.0.2", "weight": 3}'
     curl "$url/lookup?src=192.0.2.1&src_port=40000&dst=198.51.100.7&dst_port=443" --oauth2-bearer $router
+
+The lookup returns something like `{"bucket":43864,"hop":"10.0.0.1","last_change":2}`. Your bucket
+and hop may differ, since each server makes its own hash key. Now drain the first hop. Only its
+16,384 buckets move, which is a quarter of the table:
+
     curl -X POST $url/hops/10.0.0.1/drain --oauth2-bearer $operator
-    curl $url/last-change --oauth2-bearer $operator
+    curl -s $url/last-change --oauth2-bearer $operator | field buckets_moved
+
+When you've finished with the examples, `kill $!` stops the server. Its data stays in the folder
+`data`. It reads these settings from its environment:
+
+| Setting | Meaning |
+|-|-|
+| `ADMIN_NAME`, `ADMIN_PASSWORD` | These add an admin, and shut out every earlier one. A name that has been used before adds nobody, and never resets a password. |
+| `BUCKETS` | This is the table's size, from 1 to 65,536, which is the default. It's fixed at the first start, and a later start that asks for another size is refused. |
+| `DATA` | This is the folder for the table, the hash key and the API keys. The default is `data`. |
+| `DATA_THERE` | Set this to 1 after the first start. Otherwise a missing folder starts an empty table with a new hash key. |
+| `HOST`, `PORT` | The server listens there. The default is 127.0.0.1:8080. |
+| `HOSTS` | This lists the host names that the server answers to. |
 
 ## Changing several hops at once
 
-A batch makes its edits in order, and then moves buckets once, for their net effect. So replacing a
-hop moves only its own buckets, and multiplying every weight by 10 moves none. To replace 10.0.0.2
-with 10.0.0.3, first preview the batch, which changes nothing:
+A batch makes its edits in order, and then moves buckets once, for their net effect. So in a
+balanced table, replacing a hop with another of the same weight moves only its own buckets, and
+multiplying every weight by 10 moves none. If the weights differ or the table isn't balanced, other
+hops' buckets may move too.
+
+To replace 10.0.0.2 with 10.0.0.3, first preview the batch, which changes nothing:
 
     edits='[{"action": "remove", "hop": "10.0.0.2"}, {"action": "add", "hop": "10.0.0.3", "weight": 3}]'
     preview=$(curl -s $url/changes/preview --oauth2-bearer $operator --json "{\"edits\": $edits}")
@@ -58,15 +84,16 @@ of these refusals that applies, and then nothing changes:
 1. 400 if it's malformed, or adds a hop whose name looks like a secret (see "Routes").
 2. 409 `table_changed` if `if_last_change` is given and isn't the present `last_change`.
 3. 404, or 409 `name_taken` or `too_many_hops`, for the first edit that its own route would refuse
-   in that way. The message says "edit N", counting from 1.
+   in that way.
 4. 409 `no_active_hop` if no hop is active at the end.
 
-Hops are matched by name, so one that's removed and added again keeps its buckets. A bucket only
-moves from a hop that leaves or to one that joins, unless a hop that's active both before and after
-has a new weight. A batch that leaves every hop as it was succeeds, and isn't recorded.
+A refusal can point to an edit in two ways. "edit N" counts from 1, but `edits[N]` counts from 0. So
+"edit 2" and `edits[1].weight` are both about the second edit.
 
-A release from before batches can't open data that has recorded one, so back up before the first
-batch if you may need to go back.
+Hops are matched by name, so one that a batch removes and adds again keeps its buckets if it has the
+same weight. A bucket only moves from a hop that leaves or to one that joins, unless a hop that's
+active both before and after has a new weight. A batch that leaves every hop as it was succeeds, and
+isn't recorded.
 
 ## Keeping open connections on their hops
 
@@ -91,10 +118,6 @@ present one. `since` is a whole number, 0 or more, and anything else gets 400.
   removes that hop. It still has a number, and is what `GET /last-change` shows.
 - **No connection stays on a hop that was drained or removed.** It gets its bucket's present hop,
   whatever `since` is, and isn't put back if its earlier hop is resumed or added again.
-
-A release that stopped carrying connections at any change can't open data in which this one has
-recorded a change that moves no bucket. So back up before upgrading if you may need to go back. An
-upgrade alters no lookup, so connections that such a release has already moved aren't put back.
 
 ## Recovering from a stolen or forgotten password
 
@@ -128,8 +151,26 @@ Replace the admin. Do the same when an admin leaves the team. It changes no key,
        hops: drain h3 by key:ID (active 5 -> drained 5)
 
 An old name that's left in the settings does no harm, and the log warns that `no working admin has
-the admin's name`. A backup from before the replacement still has the earlier admin and the keys of
-that time, so repeat these steps if you restore one.
+the admin's name`.
+
+## Upgrading, going back and restoring a backup
+
+**Back up the data before you upgrade, if you may need to go back.** An older release can't open
+data that has recorded either of these, even if other changes have come since:
+
+- A release from before batches can't open data that has recorded a batch.
+- A release that stopped carrying connections at any change can't open data in which this one has
+  recorded a change that moves no bucket.
+
+An upgrade alters no lookup, so connections that an older release has already moved aren't put back.
+
+Restoring a backup has two dangers of its own:
+
+- **The numbers of the changes that came after the backup are used again.** So a stale
+  `if_last_change` or `since` can match a different change. A batch may then move other buckets than
+  its preview showed, and an open connection may be taken for a new one.
+- A backup from before an admin was replaced still has the earlier admin and the keys of that time,
+  so repeat the steps for a stolen password.
 
 ## Routes
 
@@ -153,10 +194,10 @@ that time, so repeat these steps if you restore one.
 | `GET /healthz` | anyone | Says whether the server is ready |
 
 A route that changes hops, or previews a change, refuses any query parameter with 400, and any field
-that it doesn't know. A drain, a resume, a removal and a rebalance take an empty body or `{}`, and
-refuse any other. So to guard one edit with `if_last_change`, send it as a batch. A missing or wrong
-key gets its 401 or 403 first. **Lookups and other reads ignore parameters that they don't know,**
-so a lookup with a misspelled `since` gets the present hop.
+that it doesn't know (NOTES.md has one exception). A drain, a resume, a removal and a rebalance take
+an empty body or `{}`, and refuse any other. So to guard one edit with `if_last_change`, send it as
+a batch. A missing or wrong key gets its 401 or 403 first. **Lookups and other reads ignore
+parameters that they don't know,** so a lookup with a misspelled `since` gets the present hop.
 
 A new hop's name gets 400 if it has `key_` or `s_` followed by 32 hexadecimal digits, as keys and
 sessions do. A hop that already has such a name works as any other, and the log calls it `(hidden)`.
@@ -164,10 +205,13 @@ Replies still show that name, to routers too, so revoke the key or end the sessi
 can't be told from a name.** One that's sent as a new hop's name may be accepted, logged and given
 to routers, and then has to be changed.
 
-A change to the hops responds as `GET /hops` does, once it's on disk. Send an `idempotency-key`
-header to make it safe to retry for a day. A retry changes nothing, and gets the first reply, or the
-hops as they are now if that reply was over 4 KB. A table has up to 1,024 hops, with weights from 1
-to 1,000,000.
+A change to the hops responds as `GET /hops` does, once it's on disk. A table has up to 1,024 hops,
+with weights from 1 to 1,000,000.
+
+Send an `idempotency-key` header to make a change safe to retry for a day. A retry changes nothing,
+and gets the first reply with the header `x-already-done`. But if that reply was over 4 KB, the
+retry gets the hops as they are now, without the header. After 100,000 idempotency keys in a day, an
+operator's key gets 429 on a change that sends another. Changes without one still work.
 
 On a full disk, a drain is refused with 507, as is any other change to the hops, since one that
 wasn't saved would be undone by the next restart. Lookups go on, so a dead hop keeps its flows until
@@ -188,11 +232,10 @@ large hop's share is now 5⅓.
 
 ## What's proved
 
-A hop is *active* unless it's drained or removed. It *joins* when it's added or resumed, and
-*leaves* when it's drained or removed. Its *share* is its part of the buckets by weight, among the
-active hops. A table is *balanced* if every hop is less than one bucket from its share.
+`stet prove` proves these statements for every input, except where one says that a part of it is
+only tested.
 
-**Of every save, whichever route makes it:**
+**Every save follows these rules, whichever route makes it.**
 - The table starts empty. After that it's only ever replaced by the result of one change, so all
   that's proved of a change below holds of what's saved.
 - The same save records that change under the next number, and lists each bucket that changed its
@@ -202,7 +245,7 @@ active hops. A table is *balanced* if every hop is less than one bucket from its
 - The hash key and the number of buckets never change. These two rules, and that the number goes up
   with each change, are also checked at each save as the server runs.
 
-**Of which buckets move, for any hops and weights:**
+**These rules limit which buckets move, for any hops and weights.**
 - When one hop leaves and nothing else changes, all of its buckets move and no others do. When one
   joins and nothing else changes, buckets move only to it. A new weight for a drained hop moves
   nothing.
@@ -215,7 +258,7 @@ active hops. A table is *balanced* if every hop is less than one bucket from its
 - When a change only gives one hop a new weight, no other hop is taken under its share while that
   one is over its own, or pushed over while that one is under.
 
-**Of shares:**
+**Hops get their shares, as far as paths allow.**
 - A rebalance, or a new weight for a hop that stays active, always leaves the table balanced.
 - Any other change leaves it balanced if the moves allowed above can do that. They always can if the
   table was balanced, only one hop changes, and the shares are as large as "Paths and shares" says.
@@ -230,9 +273,8 @@ active hops. A table is *balanced* if every hop is less than one bucket from its
     share. There's no such limit otherwise: a single batch, or a series of changes, can take a hop
     hundreds of buckets from its share.
 
-**Of edits:**
-- They do what they say to the hops that they name, in order, and leave the other hops' weights and
-  states alone.
+**Edits do what they say.**
+- They change the hops that they name, in order, and leave the other hops' weights and states alone.
 - An edit is refused only if its name is unknown or in use, or the list of hops is full, and the
   refusal has the first such edit's number. Otherwise, a change is refused only if no hop would be
   active at the end.
@@ -242,7 +284,7 @@ active hops. A table is *balanced* if every hop is less than one bucket from its
   after that edit. That working them out never panics is only tested.
 - Working out the new table, its counts and its moves never overflows or panics.
 
-**Of lookups:**
+**Lookups follow the saved table.**
 - A lookup finds the flow's bucket with the saved key, and returns the present `last_change`.
   Without `since`, it gets the bucket's hop in the saved table.
 - After a save that moves a bucket, a lookup whose `since` is less than `last_change` gets the hop
@@ -251,11 +293,11 @@ active hops. A table is *balanced* if every hop is less than one bucket from its
   still active, and otherwise the present one.
 - `since` never alters a flow's bucket. A lookup never names a drained or removed hop, and has an
   answer whenever there's a hop.
-- The earlier hops are worked out once for each change, and kept in a cache. The rules for `since`
-  are proved if the cache is up to date. That it is, and that filling it never panics, are only
-  tested.
+- The hops of open connections are worked out once for each change, and kept in a cache. The rules
+  for `since` are proved if the cache is up to date. That it is, and that filling it never panics,
+  are only tested.
 
-**Of what operators read, and who may act:**
+**Operators read what's saved, and a change needs their key.**
 - The list of hops has each hop once, with its weight, its state and the number of buckets that name
   it. `is_balanced` is true just when the table is balanced, or there are no hops yet.
 - The last change has the number and the moves that were saved, and `buckets_moved` is their total.
@@ -267,43 +309,45 @@ active hops. A table is *balanced* if every hop is less than one bucket from its
 - A change or a preview is only made in a request that has passed the check for an operator's
   key.
 
-**Of adding an admin:**
+**Adding an admin picks the right ones to shut out.**
 - Every other admin is chosen to be shut out, unless they already are, and the new one never is.
   That this really ends their password and sessions is only tested.
 
-The proofs stop at the functions that the routes call, in src/state.stet and src/replies.stet, at
-the one that works out an edit's states, in src/hop_edits.stet, and at the one that chooses whom to
-shut out, in src/admins.stet. They take the store's word for its rows, and say nothing of time or
-memory.
+The proofs stop at the functions that the routes call: those that read and save the state, build the
+replies, work out an edit's states and choose which admins to shut out. They take the store's word
+for its rows, and say nothing of time or memory.
 
 ## What's only tested
 
-- That each route passes on the flow or the change that was asked for, and sends the answer that it
-  gets. Generated changes compare the operators' counts and moves with the routers' lookups.
-- Reading `since`, that a lookup saves nothing, and that the cache of earlier hops is filled again
-  after each change or restart. Generated changes and batches compare lookups that have `since` with
-  a model, through whole series of changes.
-- That a record which an earlier release saved gives the lookups that it did.
-- The hash, and that it depends only on the flow and the key. `GET /lookup` has to give fixed
+`stet test --scripts` runs the tests. Nothing in this list is proved.
+
+- Each route passes on the flow or the change that was asked for, and sends the answer that it gets.
+  Generated changes compare the operators' counts and moves with the routers' lookups.
+- `since` is read correctly, a lookup saves nothing, and the cache for open connections is filled
+  again after each change or restart. Generated changes and batches compare lookups that have
+  `since` with a model, through whole series of changes.
+- A record that an earlier release saved gives the lookups that it did.
+- The hash is right, and depends only on the flow and the key. `GET /lookup` has to give fixed
   buckets for a known key, so that a release can't move the flows of a saved table.
-- Reading a batch's body, the check of `if_last_change`, the order and wording of refusals, and that
-  a preview saves nothing and works on a full disk.
-- That a change or a preview is refused if it has a query, or more in its body than it takes.
-- That batches with the same net effect move the same buckets, and that a change to one hop moves
-  the same ones as it did before there were batches.
-- The last change's `action`, `hop`, `edits` and `made_at`, how its moves are grouped, the order of
-  hops, and what the log says of a change. Generated changes are undone from their lines alone.
-- That the hash key stays out of whole replies, which are compared under two keys for every route
-  and kind of caller. The log is only searched for the key in hex, base64 and decimal.
-- That keys, sessions and passwords stay out of the log, even if they're sent in the wrong place,
-  apart from a password that's a valid name for a hop.
-- Who may call each route, including that the check for an operator's key is right.
-- That a shut-out admin's password and sessions get 401, that the keys go on working, and which
-  starts add an admin. Also that adding one and shutting out the others are saved together or not at
-  all, whatever fails.
-- That a retry isn't done twice, and that what's kept for it doesn't grow with the table.
-- Callers who overlap, and what survives a restart, a power loss or a disk fault.
-- That the heaviest changes fit the server's limits, which a script tries on the built server with
-  the most buckets, hops and edits.
-- That revoking the most keys, one by one, takes under 30 seconds. That's in slow/many_keys.stet,
+- A batch's body is read correctly, `if_last_change` is checked, and refusals have the right order
+  and wording. A preview saves nothing, and works on a full disk.
+- A change or a preview is refused if it has a query, or more in its body than it takes.
+- Batches with the same net effect move the same buckets, and a change to one hop moves the same
+  ones as it did before there were batches.
+- The last change has the right `action`, `hop`, `edits` and `made_at`, its moves are grouped by
+  hop, and hops are listed in order. The log says enough of a change to undo it: generated changes
+  are undone from their lines alone.
+- The hash key stays out of whole replies, which are compared under two keys for every route and
+  kind of caller. The log is only searched for the key in hex, base64 and decimal.
+- Keys, sessions and passwords stay out of the log, even if they're sent in the wrong place, apart
+  from a password that's a valid name for a hop.
+- Each route works for its own callers and no others, and the check for an operator's key is right.
+- A shut-out admin's password and sessions get 401, the keys go on working, and only the right
+  starts add an admin. Adding one and shutting out the others are saved together or not at all,
+  whatever fails.
+- A retry isn't done twice, and what's kept for it doesn't grow with the table.
+- The rules hold when callers overlap, and through a restart, a power loss or a disk fault.
+- The heaviest changes fit the server's limits. A script tries them on the built server with the
+  most buckets, hops and edits.
+- Revoking the most keys, one by one, takes under 30 seconds. That test is slow/many_keys.stet,
   which is run by hand.
